@@ -1,0 +1,117 @@
+// Local paths. Nothing here looks at a disk, so either system's paths can be read on any machine.
+
+import ./flaw { Flaw }
+
+pub type PathStyle = unix | windows
+
+// Where a path starts. A drive is an upper-case letter.
+pub type Anchor =
+  | working_folder      // ./notes or ../notes
+  | home                // ~/notes
+  | root                // /notes, which on Windows is on the current drive
+  | drive_folder(Char)  // C:.\notes, in that drive's own working folder
+  | drive_root(Char)    // C:\notes
+  | share               // \\server\share\notes
+
+pub data LocalPath {
+  anchor: Anchor,
+  // The names after the anchor, without the empty ones and ".". Each ".." stays, since a link can
+  // make a/.. differ from the folder that holds a.
+  names: List<Text>,
+  // The whole path, ready to open, except that the caller has to replace the ~ of a home path.
+  text: Text,
+}
+
+const unix_separators = ascii_set("/")
+const windows_separators = ascii_set(`/\`)
+
+fn PathStyle.separators(self) -> AsciiSet {
+  match self {
+    :unix => unix_separators
+    :windows => windows_separators
+  }
+}
+
+// Whether the text's beginning says that it's a path.
+pub fn is_marked(text: Str, style: PathStyle) -> Bool { split_anchor(text, style) is not none }
+
+// Reads a path. One with no mark is relative, and is given a mark.
+pub fn read(text: Str, style: PathStyle) -> LocalPath fails Flaw {
+  // A system call would stop at a NUL, and so open another file.
+  if text.has(0) { fail :control_character }
+
+  marked = with_mark(text, style)
+  (anchor, rest) = split_anchor(marked, style) else panic("with_mark leaves a mark")
+  var names = List<Text>()
+  for name in rest.split_in(style.separators()) {
+    if name != "" and name != "." { names.push(name) }
+  }
+
+  LocalPath { anchor, names, text: marked }
+}
+
+// Reads what follows "file:". That's a URL's path, or a relative one as in npm's file:../lib.
+pub fn read_url(rest: Str, style: PathStyle) -> LocalPath fails Flaw {
+  // These could be part of a name or the end of it, and a wrong guess would open another file.
+  if rest.has('?') or rest.has('#') { fail :query_on_path }
+
+  decoded = rest.percent_decode_lenient().into_text() else fail :bad_escape
+  var path = decoded[..]
+  if decoded.strip_prefix("//") is some(after) and rest.starts_with("//") {
+    host = after.cut('/').0
+    if host == "" or host.equals_no_case_ascii("localhost") {
+      path = if after == host { "/" } else { after[host.size..] }
+    } else if drive_of(after, style) is not none {
+      path = after
+    } else if style is :unix {
+      fail :remote_file
+    }
+  }
+
+  if path.strip_prefix("/") is some(after) and drive_of(after, style) is not none { path = after }
+  read(path, style)
+}
+
+// Returns the same path, written so that its beginning says that it's one.
+pub fn with_mark(text: Str, style: PathStyle) -> Text {
+  if is_marked(text, style) { return text }
+  if drive_of(text, style) is not none { return text[..2] + `.\` + text[2..] }
+  "./" + text
+}
+
+// Returns the drive that a Windows path such as C:notes begins with.
+pub fn drive_of(text: Str, style: PathStyle) -> Char? {
+  if style is :windows and text.size >= 2 and text[0].is_letter() and text[1] == ':' {
+    Char(text[0].upper_ascii())
+  } else {
+    none
+  }
+}
+
+// Returns where a marked path starts, and the text that holds its names.
+fn split_anchor(text: Str, style: PathStyle) -> (Anchor, Str)? {
+  if drive_of(text, style) is some(drive) {
+    rest = text[2..]
+    if is_separator(rest, 0, style) { return (:drive_root(drive), rest) }
+    return if starts_with_dots(rest, style) { (:drive_folder(drive), rest) } else { none }
+  }
+
+  if is_separator(text, 0, style) {
+    return (if style is :windows and is_separator(text, 1, style) { :share } else { :root }, text)
+  }
+
+  if starts_with_name(text, "~", style) { return (:home, text[1..]) }
+  if starts_with_dots(text, style) { (:working_folder, text) } else { none }
+}
+
+fn starts_with_dots(text: Str, style: PathStyle) -> Bool {
+  starts_with_name(text, ".", style) or starts_with_name(text, "..", style)
+}
+
+fn starts_with_name(text: Str, name: Str, style: PathStyle) -> Bool {
+  text.starts_with(name) and (text.size == name.size or is_separator(text, name.size, style))
+}
+
+fn is_separator(text: Str, at: Int, style: PathStyle) -> Bool {
+  text.get(at) is some(byte) and style.separators().has(byte)
+}

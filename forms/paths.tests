@@ -1,0 +1,53 @@
+fn parts(path: LocalPath) -> Text { "{path.anchor} {path.names.join("|")} {path.text}" }
+
+fn on_unix(text: Str) -> Text { parts(read(text, :unix)) }
+fn on_windows(text: Str) -> Text { parts(read(text, :windows)) }
+
+test on_unix {
+  "./a//b/./c/" => "working_folder a|b|c ./a//b/./c/"
+  "../a"        => "working_folder ..|a ../a"
+  "."           => "working_folder  ."
+  ".profile"    => "working_folder .profile ./.profile"
+  "-rf"         => "working_folder -rf ./-rf"
+  "//etc/hosts" => "root etc|hosts //etc/hosts"
+  "~"           => "home  ~"
+  "~/notes"     => "home notes ~/notes"
+  "~ann/notes"  => "working_folder ~ann|notes ./~ann/notes"
+  `C:\notes`    => `working_folder C:\notes ./C:\notes`
+}
+
+test on_windows {
+  `.\a/b`        => `working_folder a|b .\a/b`
+  `c:\notes`     => `drive_root('C') notes c:\notes`
+  "C:/notes"     => "drive_root('C') notes C:/notes"
+  "C:notes"      => `drive_folder('C') notes C:.\notes`
+  `C:..\notes`   => `drive_folder('C') ..|notes C:..\notes`
+  "C:"           => `drive_folder('C')  C:.\`
+  `\notes`       => `root notes \notes`
+  `\\box\docs\a` => `share box|docs|a \\box\docs\a`
+  `~\notes`      => `home notes ~\notes`
+}
+
+fn url_path(rest: Str, style: PathStyle) -> Text {
+  read_url(rest, style).text catch flaw { flaw.name }
+}
+
+test url_path {
+  "///etc/my%20hosts", :unix => "/etc/my hosts"
+  "/etc", :unix              => "/etc"
+  "//LocalHost/etc", :unix   => "/etc"
+  "//", :unix                => "/"
+  "../lib", :unix            => "../lib"
+  "lib", :unix               => "./lib"
+  "100%", :unix              => "./100%"
+  "///C:/a", :unix           => "/C:/a"
+  "///C:/a", :windows        => "C:/a"
+  "///c%3A/a", :windows      => "c:/a"
+  "//C:/a", :windows         => "C:/a"
+  "//box/docs", :windows     => "//box/docs"
+  "//box/docs", :unix        => "remote_file"
+  "///a#top", :unix          => "query_on_path"
+  "///a%23top", :unix        => "/a#top"
+  "///a%00", :unix           => "control_character"
+  "///a%ff", :unix           => "bad_escape"
+}
