@@ -5,4 +5,10 @@ pub table Flaw      | message: Str {
   bad_escape        | "its percent escapes don't spell UTF-8 text"
   remote_file       | "it names a file on another machine"
   query_on_path     | "a ? or # in its path has to be written as %3F or %23"
+  missing_slashes   | "its scheme has to be followed by ://"
+  bad_host          | "its host isn't a name or an IP address"
+  bad_port          | "its port isn't a number from 0 to 65535"
+  missing_port      | "it has no port"
+  bad_user          | "its user name isn't valid"
+  extra_parts       | "it has more than a host and a port"
 }

@@ -1,0 +1,91 @@
+// Hosts, and the user@host:port that web addresses, logins and endpoints have in common.
+
+import addr
+import unicode
+import ./flaw { Flaw }
+
+// A name that isn't ASCII is kept as it was typed, and isn't converted to Punycode.
+pub type Host = name(Text) | address(addr.Addr)
+
+// An IPv6 address is shown without brackets, as a resolver takes it.
+pub Host is Shown {
+  fn text(self) -> Text {
+    match self {
+      :name(name) => name
+      :address(address) => "{address}"
+    }
+  }
+}
+
+pub fn Host.lower_ascii(self) -> Host {
+  if self is :name(name) { :name(name.lower_ascii()) } else { self }
+}
+
+pub data Authority { user: Str?, host: Host, port: u16? }
+
+// A host and a port, such as tcp://notes:8080.
+pub data Endpoint { host: Host, port: u16 }
+
+// Reads a name, an IPv4 address, or an IPv6 address in brackets. Spellings that programs disagree
+// on, such as 127.1 and 010.0.0.1, aren't hosts.
+pub fn read(text: Str) -> Host? {
+  // ssh and its like would take this for an option.
+  if text.starts_with("-") { return none }
+
+  match try Url.host_kind(text) {
+    :name | :ends_in_number => :name(text)
+    :unicode => if text.chars.all(is_name_character) { :name(text) } else { none }
+    :v4(number) => :address(:v4(number))
+    :v6(high, low) => if text.starts_with("[") { :address(:v6(high, low)) } else { none }
+  }
+}
+
+// Beyond ASCII, this leaves out spaces, invisible characters and look-alikes of / and @, any of
+// which could make one host pass for another.
+pub fn is_name_character(character: Char) -> Bool {
+  Int(character) < 128
+    or unicode.is_letter(character)
+    or unicode.category(character) is :nonspacing_mark | :spacing_mark | :decimal_number
+}
+
+pub fn read_port(text: Str) -> u16? { u16.of(try text.bytes.parse_digits(10)) }
+
+// Splits at the colon that follows a host, passing over those of an IPv6 address in brackets.
+pub fn cut_after_host(text: Str) -> (Str, Str?) {
+  var is_in_brackets = false
+  for at, byte in text.bytes {
+    if byte == ':' and not is_in_brackets { return (text[..at], text[at + 1..]) }
+    if byte is '[' | ']' { is_in_brackets = byte == '[' }
+  }
+
+  (text, none)
+}
+
+const authority_ends = ascii_set("/?#")
+
+// Splits what follows a URL's "scheme:" into its authority and the path, query and fragment.
+pub fn split_url(rest: Str) -> (Str, Str) fails Flaw {
+  after_slashes = rest.strip_prefix("//") else fail :missing_slashes
+  end = after_slashes.bytes.find_in(authority_ends) else after_slashes.size
+  (after_slashes[..end], after_slashes[end..])
+}
+
+// Reads [user@]host[:port]. The user isn't checked, since each form has its own rule for that.
+pub fn read_authority(text: Str) -> Authority fails Flaw {
+  (before_at, after_at) = text.cut_last('@')
+  (host_text, port_text) = cut_after_host(after_at else text)
+  host = read(host_text) else fail :bad_host
+
+  var port: u16? = none
+  if port_text is some(digits) and digits != "" { port = read_port(digits) else fail :bad_port }
+
+  Authority { user: if after_at is none { none } else { before_at }, host, port }
+}
+
+// Reads what follows "tcp:".
+pub fn read_endpoint(rest: Str) -> Endpoint fails Flaw {
+  (authority_text, tail) = split_url(rest)
+  authority = read_authority(authority_text)
+  if authority.user is not none or (tail != "" and tail != "/") { fail :extra_parts }
+  Endpoint { host: authority.host.lower_ascii(), port: authority.port else fail :missing_port }
+}

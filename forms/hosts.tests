@@ -1,0 +1,49 @@
+fn host(text: Str) -> Text {
+  match read(text) {
+    some(:name(name)) => "name {name}"
+    some(:address(address)) => "address {address}"
+    none => "none"
+  }
+}
+
+test host {
+  "Box"                        => "name Box"
+  "my_db.internal."            => "name my_db.internal."
+  "web.1"                      => "name web.1"
+  "münchen.de"                 => "name münchen.de"
+  "10.0.0.1"                   => "address 10.0.0.1"
+  "[0:0::1]"                   => "address ::1"
+  "::1"                        => "none"
+  ""                           => "none"
+  "10"                         => "none"
+  "127.1"                      => "none"
+  "010.0.0.1"                  => "none"
+  "a..b"                       => "none"
+  "a b"                        => "none"
+  "ü b"                        => "none"
+  "ü;b"                        => "none"
+  "-oProxyCommand"             => "none"
+  "bank.com\u{ff0f}.evil.test" => "none"
+  "bank\u{200b}.com"           => "none"
+}
+
+fn endpoint(rest: Str) -> Text {
+  found = read_endpoint(rest) catch flaw { return flaw.name }
+  "{found.host} {found.port}"
+}
+
+test endpoint {
+  "//Notes:8080"                 => "notes 8080"
+  "//notes:65535/"               => "notes 65535"
+  "//[::1]:0"                    => "::1 0"
+  "//notes:65536"                => "bad_port"
+  "//notes:+80"                  => "bad_port"
+  "//notes:99999999999999999999" => "bad_port"
+  "//notes"                      => "missing_port"
+  "//notes:"                     => "missing_port"
+  "//:80"                        => "bad_host"
+  "//[::1:80"                    => "bad_host"
+  "//me@notes:80"                => "extra_parts"
+  "//notes:80/a"                 => "extra_parts"
+  "notes:80"                     => "missing_slashes"
+}
