@@ -1,0 +1,53 @@
+import url
+
+test "an address is split into its parts" {
+  expect read("https", "//ann:pw@Example.COM:8443/a b/ü%2F?q=1?2#top#2") == WebAddress {
+    scheme: "https",
+    user_info: "ann:pw",
+    host: :name("example.com"),
+    port: 8443,
+    path: "/a%20b/%C3%BC%2F",
+    query: "q=1?2",
+    fragment: "top#2",
+  }
+}
+
+fn host_and_path(rest: Str) -> Text {
+  address = read("https", rest) catch flaw { return flaw.name }
+  "{address.host} {address.path}"
+}
+
+test host_and_path {
+  "//example.com"          => "example.com /"
+  "//example.com:?a/b"     => "example.com /"
+  "//[::1]:80/a"           => "::1 /a"
+  "//bank.com@evil.test/a" => "evil.test /a"
+  "//a.test/@b.test"       => "a.test /@b.test"
+  "//a.test#@b.test"       => "a.test /"
+  `//a.test\@b.test`       => "bad_host"
+  "//a.test/a\nb"          => "control_character"
+  "//a%2etest"             => "bad_host"
+  "///a"                   => "bad_host"
+  "//a.test:http"          => "bad_port"
+  "/a.test"                => "missing_slashes"
+}
+
+test "it finds the same parts as the url package, wherever that accepts the address" {
+  pieces = ["", "a.test", "B", "@", ":", "80", "/", "?", "#", "[::1]"]
+  for a in pieces {
+    for b in pieces {
+      for c in pieces {
+        for d in pieces {
+          rest = "//{a}{b}{c}{d}"
+          whole = "https:{rest}"
+          expected = url.parse(whole) else continue
+          address = read("https", rest)
+          expect some(address.host) == hosts.read((expected.raw_host else "").lower_ascii())
+          expect address.user_info == expected.userinfo and address.port == expected.port
+          expect address.path == if expected.path == "" { "/" } else { expected.path }
+          expect address.query == expected.query and address.fragment == expected.fragment
+        }
+      }
+    }
+  }
+}
