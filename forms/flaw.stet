@@ -11,4 +11,6 @@ pub table Flaw      | message: Str {
   missing_port      | "it has no port"
   bad_user          | "its user name isn't valid"
   extra_parts       | "it has more than a host and a port"
+  bad_project       | "its project name doesn't fit the shorthand"
+  bad_revision      | "its revision isn't valid"
 }

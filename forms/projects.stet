@@ -1,0 +1,61 @@
+// Project shorthands, such as team/repo#main.
+
+import ./flaw { Flaw }
+
+pub table RevisionMark | byte: Ascii {
+  hash                 | '#'
+  at                   | '@'
+  colon                | ':'
+}
+
+// One way to write a project: the lead, then names with slashes between them, and then perhaps the
+// mark and a revision. The defaults describe team/repo#main.
+pub data Shorthand {
+  name: Text,       // This is its scheme, as in gh:team/repo.
+  lead: Text = "",  // For @scope/package, this is "@".
+  min_names: Int = 2,
+  max_names: Int = 2,
+  revision_mark: RevisionMark = :hash,
+  needs_scheme: Bool = false,  // If true, text without the scheme is never read this way.
+}
+
+pub data Project {
+  shorthand: Text,  // The name of the Shorthand that read it.
+  owner: Text?,     // All but the last name, such as "group/subgroup".
+  name: Text,
+  revision: Text?,
+}
+
+const name_bytes =
+  ascii_set_where(byte => byte.is_letter() or byte.is_digit() or byte is '.' | '_' | '-')
+
+// Reads what follows the shorthand's scheme.
+pub fn Shorthand.read(self, rest: Str) -> Project fails Flaw {
+  after_lead = rest.strip_prefix(@lead) else fail :bad_project
+  (full_name, revision) = after_lead.cut(@revision_mark.byte)
+  names = full_name.split('/').list()
+  if not (@min_names <= names.size <= @max_names and names.all(is_name)) { fail :bad_project }
+  if revision is some(text) and not is_revision(text) { fail :bad_revision }
+
+  (first, last) = full_name.cut_last('/')
+  Project {
+    shorthand: @name,
+    owner: if last is none { none } else { first },
+    name: last else first,
+    revision,
+  }
+}
+
+// Callers put these names in URLs, paths and commands, so none can be "..", or look like an option.
+fn is_name(text: Str) -> Bool {
+  text is not "" | "." | ".."
+    and not text.starts_with("-")
+    and text.bytes.all(byte => name_bytes.has(byte))
+}
+
+// This takes branches, tags, hashes and version ranges, without knowing any system's own rules.
+fn is_revision(text: Str) -> Bool {
+  text != ""
+    and not text.starts_with("-")
+    and not text.chars.any(character => character.is_space() or character.is_unsafe_to_print())
+}

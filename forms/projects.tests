@@ -1,0 +1,28 @@
+const plain = Shorthand { name: "project" }
+const nested = Shorthand { name: "lab", max_names: 20 }
+const scoped = Shorthand { name: "npm", lead: "@", revision_mark: :at }
+const image = Shorthand { name: "image", min_names: 1, revision_mark: :colon }
+
+fn parts(shorthand: Shorthand, rest: Str) -> Text {
+  project = shorthand.read(rest) catch flaw { return flaw.name }
+  "{project.shorthand} {project.owner else "-"} {project.name} {project.revision else "-"}"
+}
+
+test parts {
+  plain, "team/repo#main"            => "project team repo main"
+  plain, "team/.github"              => "project team .github -"
+  plain, "team/repo#fix/a#2"         => "project team repo fix/a#2"
+  nested, "group/sub/repo"           => "lab group/sub repo -"
+  scoped, "@scope/pkg@^1.2"          => "npm scope pkg ^1.2"
+  image, "nginx:1.25"                => "image - nginx 1.25"
+  plain, "repo"                      => "bad_project"
+  plain, "a/b/c"                     => "bad_project"
+  plain, "team/"                     => "bad_project"
+  plain, "team/.."                   => "bad_project"
+  plain, "team/-v"                   => "bad_project"
+  plain, "team/a b"                  => "bad_project"
+  scoped, "scope/pkg"                => "bad_project"
+  plain, "team/repo#"                => "bad_revision"
+  plain, "team/repo#--upload-pack=x" => "bad_revision"
+  plain, "team/repo#a b"             => "bad_revision"
+}
