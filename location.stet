@@ -1,0 +1,55 @@
+// What typed text can turn out to be, and why it may be refused.
+
+import ./forms/addresses { WebAddress }
+import ./forms/flaw { Flaw }
+import ./forms/hosts { Endpoint }
+import ./forms/logins { Login }
+import ./forms/paths { LocalPath }
+import ./forms/projects { Project }
+
+pub table Form | title: Str {
+  web          | "web address"
+  path         | "local path"
+  login        | "remote login"
+  endpoint     | "host and port"
+  project      | "project shorthand"
+  search       | "search"
+}
+
+pub type Location =
+  | web(WebAddress)
+  | path(LocalPath)
+  | login(Login)
+  | endpoint(Endpoint)
+  | project(Project)
+  | search(Text)
+
+pub fn Location.form(self) -> Form {
+  match self {
+    :web(_) => :web
+    :path(_) => :path
+    :login(_) => :login
+    :endpoint(_) => :endpoint
+    :project(_) => :project
+    :search(_) => :search
+  }
+}
+
+pub type Refusal =
+  | empty
+  | unrecognized  // No enabled form fits.
+  | unknown_scheme(Text)
+  | disabled(Form)         // The text says that it's a form that the caller didn't enable.
+  | malformed(Form, Flaw)  // The text says what it is, and then isn't a valid one.
+
+pub Refusal is Shown {
+  fn text(self) -> Text {
+    match self {
+      :empty => "nothing was typed"
+      :unrecognized => "that isn't in any form that's accepted here"
+      :unknown_scheme(name) => "the scheme {name}: isn't supported here"
+      :disabled(form) => "a {form.title} isn't accepted here"
+      :malformed(form, flaw) => "that isn't a valid {form.title}: {flaw.message}"
+    }
+  }
+}
