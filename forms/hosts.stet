@@ -21,6 +21,15 @@ pub fn Host.lower_ascii(self) -> Host {
   if self is :name(name) { :name(name.lower_ascii()) } else { self }
 }
 
+// Whether this always means the machine that it's used on (RFC 6761 for the names).
+pub fn Host.is_loopback(self) -> Bool {
+  match @lower_ascii() {
+    :name(name) => name == "localhost" or name.ends_with(".localhost")
+    :address(:v4(number)) => number >> 24 == 127
+    :address(:v6(high, low)) => high == 0 and low == 1
+  }
+}
+
 pub data Authority { user: Str?, host: Host, port: u16? }
 
 // A host and a port, such as tcp://notes:8080.

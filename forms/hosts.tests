@@ -47,3 +47,10 @@ test endpoint {
   "//notes:80/a"                 => "extra_parts"
   "notes:80"                     => "missing_slashes"
 }
+
+test "only this machine's own names and addresses are loopback" {
+  expect read(each("LocalHost", "app.localhost", "127.0.0.2", "[::1]")) is some(own)
+    and own.is_loopback()
+  expect read(each("localhost.test", "mylocalhost", "128.0.0.1", "[1::1]")) is some(other)
+    and not other.is_loopback()
+}
