@@ -1,0 +1,51 @@
+import locator { Classifier, Facts, Options }
+import ./helpers { dialog, with_forms }
+
+fn path_or_search(typed: Str, answers: Str) -> Text {
+  dialog(with_forms([:path, :search]), typed, answers)
+}
+
+test path_or_search {
+  "notes", "yes"         => "path ./notes? yes, ./notes"
+  "notes", "no"          => "path ./notes? no, search:notes"
+  "notes", "unsure"      => "path ./notes? unsure, ./notes"
+  " how to cook\n", "no" => "path ./how to cook? no, search:how to cook"
+  " ./notes", ""         => "./notes"
+  "~/notes", ""          => "~/notes"
+  "search:notes", ""     => "search:notes"
+  "https://a.test", ""   => "refused: a web address isn't accepted here"
+  "a\u{0}b", ""          => "search:a\u{0}b"
+  " \t", ""              => "refused: nothing was typed"
+}
+
+test "with one form, there's nothing to ask" {
+  expect dialog(with_forms([:path]), "new.txt") == "./new.txt"
+  expect dialog(with_forms([:search]), "notes") == "search:notes"
+  expect dialog(with_forms([]), "notes") == "refused: that isn't in any form that's accepted here"
+}
+
+test "a caller can answer in its own time" {
+  classifier = with_forms([:path, :search])
+  var facts = Facts()
+  facts[:path_exists("./other")] = :no
+  expect classifier.classify("notes", facts) == :ask(:path_exists("./notes"))
+  expect classifier.readings("notes", facts).map(reading => reading.spelling)
+    == ["./notes", "search:notes"]
+
+  facts[:path_exists("./notes")] = :no
+  expect classifier.classify("notes", facts) is :done(:decided(winner))
+    and winner.location == :search("notes")
+  expect classifier.readings("notes", facts).map(reading => reading.spelling)
+    == ["search:notes", "./notes"]
+}
+
+data DiskFailed {}
+
+test "a failure to answer reaches the caller" {
+  expect with_forms([:path, :search]).resolve("notes", _ => fail DiskFailed {}) fails DiskFailed {}
+}
+
+test "on Windows, a drive letter needs no question" {
+  windows = Classifier.new(Options { forms: [:path, :search], path_style: :windows })
+  expect dialog(windows, "C:notes") == `C:.\notes`
+}
