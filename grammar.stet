@@ -13,7 +13,15 @@ pub data Options {
   path_style: PathStyle = :unix,
   other_web_schemes: List<Text> = [],  // These are read as http and https are, such as "ftp".
   shorthands: List<Shorthand> = [Shorthand { name: "project" }],
+  domain_endings: List<Text> = common_domain_endings,  // These make a name look like a web host.
 }
+
+// This leaves out endings that are more often a file's, such as md, pl, py, rs, sh and zip. Names
+// that have those are still read as sites once the caller says that the host exists.
+pub const common_domain_endings: List<Text> = [
+  "com", "org", "net", "edu", "gov", "info", "io", "dev", "app", "ai", "co", "me", "tv", "eu", "us",
+  "uk", "de", "fr", "es", "it", "nl", "ch", "se", "ru", "ca", "br", "au", "jp", "cn", "kr", "in",
+]
 
 // Each case holds the name that was declared.
 pub type BadDeclaration = invalid_name(Text) | name_in_use(Text) | invalid_name_count(Text)

@@ -4,6 +4,8 @@
 // one parser, a reading can't disagree with its spelling, and a guess that's invalid or in a form
 // that isn't enabled drops out there.
 
+import ./forms/hosts { Host }
+import ./forms/logins
 import ./forms/paths { PathStyle }
 import ./grammar { Options }
 import ./ranking { Evidence }
@@ -11,10 +13,80 @@ import ./ranking { Evidence }
 pub data Guess { spelling: Text, evidence: Evidence }
 
 pub fn all(text: Str, options: Options) -> List<Guess> {
-  [as_path(text, options.path_style), Guess { spelling: "search:" + text, evidence: :any_text }]
+  var guesses: List<Guess> = [as_path(text, options.path_style)]
+  if as_endpoint(text) is some(guess) { guesses.push(guess) }
+  if as_web_address(text, options.domain_endings) is some(guess) { guesses.push(guess) }
+  guesses.append(as_logins(text))
+  for shorthand in options.shorthands {
+    if shorthand.needs_scheme { continue }
+    guesses.push(Guess { spelling: "{shorthand.name}:{text}", evidence: :project_shape })
+  }
+
+  guesses.push(Guess { spelling: "search:" + text, evidence: :any_text })
+  guesses
 }
 
 fn as_path(text: Str, style: PathStyle) -> Guess {
   evidence: Evidence = if paths.drive_of(text, style) is none { :file_name } else { :drive_letter }
   Guess { spelling: paths.with_mark(text, style), evidence }
 }
+
+fn as_endpoint(text: Str) -> Guess? {
+  _ = try hosts.read_port(try hosts.cut_after_host(text).1)
+  Guess { spelling: "tcp://" + text, evidence: :host_and_port }
+}
+
+// Without a scheme, text with a space is taken to be words, and user@host to be a login. That also
+// keeps bank.com@evil.test from being opened as a site.
+fn as_web_address(text: Str, domain_endings: [Text]) -> Guess? {
+  if has_spaces(text) { return none }
+
+  (host_text, port_text) = hosts.cut_after_host(hosts.split_authority(text).0)
+  host = try hosts.read(host_text)
+  var port: u16? = none
+  if port_text is some(digits) { port = try hosts.read_port(digits) }
+
+  scheme = if port == 80 or (host.is_loopback() and port != 443) { "http" } else { "https" }
+  is_likely = port is not none or looks_like_web_host(host, domain_endings)
+  Guess { spelling: "{scheme}://{text}", evidence: if is_likely { :web_host } else { :site_name } }
+}
+
+fn looks_like_web_host(host: Host, domain_endings: [Text]) -> Bool {
+  :name(name) = host.lower_ascii() else return true
+  if host.is_loopback() or name.starts_with("www.") { return true }
+
+  ending = name.trim_suffix(".").cut_last('.').1 else return false
+  domain_endings.any(known => known.equals_no_case_ascii(ending))
+}
+
+fn as_logins(text: Str) -> List<Guess> {
+  (account, path) = hosts.cut_after_host(text)
+  (user, host) = hosts.cut_user(account)
+  if hosts.read(host) is none { return [] }
+
+  spelling = logins.url_of(user, host, path)
+  after_colon = path else return [
+    Guess { spelling, evidence: if user is none { :machine_name } else { :user_at_host } },
+  ]
+
+  // std::vector is code, and rsync's box::module isn't a login.
+  if after_colon.starts_with(":") { return [] }
+
+  evidence = login_evidence(user, host, after_colon)
+  var guesses: List<Guess> = [Guess { spelling, evidence }]
+
+  // To scp, me@box:2222 is a file, but people often mean a port.
+  if hosts.read_port(after_colon) is not none {
+    guesses.push(Guess { spelling: "{logins.url_of(user, host, none)}:{after_colon}", evidence })
+  }
+
+  guesses
+}
+
+// The loose shapes are more often prose, such as "error: no disk", or a path from Windows.
+fn login_evidence(user: Str?, host: Str, path: Str) -> Evidence {
+  if user is not none and not path.starts_with(" ") { return :user_host_path }
+  if has_spaces(path) or host.size == 1 { :loose_host_and_path } else { :host_and_path }
+}
+
+fn has_spaces(text: Str) -> Bool { text.chars.any(character => character.is_space()) }

@@ -23,6 +23,8 @@ pub type Shorthand = projects.Shorthand
 pub type RevisionMark = projects.RevisionMark
 pub type BadDeclaration = grammar.BadDeclaration
 
+pub const common_domain_endings: List<Text> = grammar.common_domain_endings
+
 // What it's asked, and what it answers.
 pub type Question = ranking.Question
 pub type Answer = ranking.Answer

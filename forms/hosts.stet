@@ -74,21 +74,30 @@ const authority_ends = ascii_set("/?#")
 
 // Splits what follows a URL's "scheme:" into its authority and the path, query and fragment.
 pub fn split_url(rest: Str) -> (Str, Str) fails Flaw {
-  after_slashes = rest.strip_prefix("//") else fail :missing_slashes
-  end = after_slashes.bytes.find_in(authority_ends) else after_slashes.size
-  (after_slashes[..end], after_slashes[end..])
+  split_authority(rest.strip_prefix("//") else fail :missing_slashes)
+}
+
+pub fn split_authority(text: Str) -> (Str, Str) {
+  end = text.bytes.find_in(authority_ends) else text.size
+  (text[..end], text[end..])
+}
+
+// Splits [user@]host at the last @, as browsers and ssh do.
+pub fn cut_user(text: Str) -> (Str?, Str) {
+  (before, after) = text.cut_last('@')
+  if after is some(host) { (before, host) } else { (none, text) }
 }
 
 // Reads [user@]host[:port]. The user isn't checked, since each form has its own rule for that.
 pub fn read_authority(text: Str) -> Authority fails Flaw {
-  (before_at, after_at) = text.cut_last('@')
-  (host_text, port_text) = cut_after_host(after_at else text)
+  (user, host_and_port) = cut_user(text)
+  (host_text, port_text) = cut_after_host(host_and_port)
   host = read(host_text) else fail :bad_host
 
   var port: u16? = none
   if port_text is some(digits) and digits != "" { port = read_port(digits) else fail :bad_port }
 
-  Authority { user: if after_at is none { none } else { before_at }, host, port }
+  Authority { user, host, port }
 }
 
 // Reads what follows "tcp:".
