@@ -13,7 +13,18 @@ pub data Options {
   path_style: PathStyle = :unix,
   other_web_schemes: List<Text> = [],  // These are read as http and https are, such as "ftp".
   shorthands: List<Shorthand> = [Shorthand { name: "project" }],
+  prefixes: List<Prefix> = [],
   domain_endings: List<Text> = common_domain_endings,  // These make a name look like a web host.
+}
+
+// An abbreviation, so that wiki:Otter can stand for https://example.org/wiki/Otter.
+pub data Prefix {
+  name: Text,
+  // This replaces the name and its colon. It begins with a scheme or a path's mark, and not with
+  // another prefix.
+  expands_to: Text,
+  // If true, the rest of the text is percent-encoded, as a value in a query has to be.
+  percent_encodes: Bool = false,
 }
 
 // This leaves out endings that are more often a file's, such as md, pl, py, rs, sh and zip. Names
@@ -24,7 +35,12 @@ pub const common_domain_endings: List<Text> = [
 ]
 
 // Each case holds the name that was declared.
-pub type BadDeclaration = invalid_name(Text) | name_in_use(Text) | invalid_name_count(Text)
+pub type BadDeclaration =
+  | invalid_name(Text)
+  | name_in_use(Text)
+  | invalid_name_count(Text)
+  | expansion_not_explicit(Text)
+  | expansion_ends_in_host(Text)
 
 pub BadDeclaration is Shown {
   fn text(self) -> Text {
@@ -32,6 +48,9 @@ pub BadDeclaration is Shown {
       :invalid_name(name) => "\"{name}\" can't be the name of a scheme"
       :name_in_use(name) => "the scheme {name}: already has a meaning"
       :invalid_name_count(name) => "the shorthand {name} needs 1 <= min_names <= max_names"
+      :expansion_not_explicit(name) =>
+        "the prefix {name} has to expand to a known scheme or a marked path"
+      :expansion_ends_in_host(name) => "the prefix {name} lets typed text change its host"
     }
   }
 }
@@ -48,12 +67,16 @@ const foreign_schemes = [
 const scheme_bytes =
   ascii_set_where(byte => byte.is_letter() or byte.is_digit() or byte is '+' | '-' | '.')
 
-pub type Grammar { pub readonly options: Options, declared: Map<Text, Mark> }
+pub type Grammar {
+  pub readonly options: Options,
+  schemes: Map<Text, Mark>,
+  prefixes: Map<Text, Prefix>,
+}
 
 pub type Parsed = found(Location) | refused(Refusal)
 
 pub fn Grammar.new(take options: Options) -> Grammar fails BadDeclaration {
-  var grammar = Grammar { options: copy options, declared: Map() }
+  var grammar = Grammar { options: copy options, schemes: Map(), prefixes: Map() }
   for name in options.other_web_schemes { grammar.declare(name, :web(name.lower_ascii())) }
   for shorthand in options.shorthands {
     if not (1 <= shorthand.min_names <= shorthand.max_names) {
@@ -63,16 +86,53 @@ pub fn Grammar.new(take options: Options) -> Grammar fails BadDeclaration {
     grammar.declare(shorthand.name, :project(shorthand))
   }
 
+  for prefix in options.prefixes {
+    name = grammar.unused_name(prefix.name)
+    grammar.prefixes[name] = prefix
+  }
+
+  for prefix in options.prefixes { grammar.check_expansion(prefix) }
   grammar
 }
 
 fn Grammar.declare(edit self, name: Str, take mark: Mark) fails BadDeclaration {
+  scheme = @unused_name(name)
+  @schemes[scheme] = mark
+}
+
+// Returns the name in lower case, if it's free to be declared.
+fn Grammar.unused_name(self, name: Str) -> Text fails BadDeclaration {
   is_drive = paths.drive_of("{name}:", @options.path_style) is not none
   if not is_scheme(name) or is_drive { fail :invalid_name(name) }
 
   scheme = name.lower_ascii()
-  if built_in(scheme) is not none or @declared.has(scheme) { fail :name_in_use(name) }
-  @declared[scheme] = mark
+  if built_in(scheme) is not none or @schemes.has(scheme) or @prefixes.has(scheme) {
+    fail :name_in_use(name)
+  }
+
+  scheme
+}
+
+fn Grammar.check_expansion(self, prefix: Prefix) fails BadDeclaration {
+  // It's tried with a letter after it, since "." and "~" are only marks when they stand alone.
+  sample = prefix.expands_to + "x"
+  (mark, rest) = @split_mark(sample) else fail :expansion_not_explicit(prefix.name)
+  if mark is :unknown(_) { fail :expansion_not_explicit(prefix.name) }
+
+  if ends_in_host(mark, rest.trim_suffix("x")) { fail :expansion_ends_in_host(prefix.name) }
+}
+
+// After https://a.test, the user's .evil.test or @evil.test would choose another host. A bare
+// scheme names no host, so there the user is meant to choose one.
+fn ends_in_host(mark: Mark, rest: Str) -> Bool {
+  (authority, tail) = hosts.split_url(rest) catch _ { return false }
+  if authority == "" or tail != "" { return false }
+
+  match mark {
+    :web(_) | :ssh | :file => true
+    :tcp => hosts.cut_after_host(authority).1 is none
+    :path | :search | :project(_) | :unknown(_) => false
+  }
 }
 
 fn is_scheme(name: Str) -> Bool {
@@ -90,7 +150,7 @@ fn built_in(scheme: Str) -> Mark? {
   }
 }
 
-// Returns none if the text isn't explicit.
+// Returns none if the text isn't explicit, or has a prefix that needs expanding first.
 pub fn Grammar.read(self, text: Str) -> Parsed? {
   (mark, rest) = try @split_mark(text)
   match mark {
@@ -119,16 +179,27 @@ fn read_query(rest: Str) -> Text fails Flaw {
 fn Grammar.split_mark(self, text: Str) -> (Mark, Str)? {
   if paths.is_marked(text, @options.path_style) { return (:path, text) }
 
-  (name, after_colon) = text.cut(':')
-  rest = try after_colon
-  if not is_scheme(name) { return none }
-
-  scheme = name.lower_ascii()
+  (scheme, rest) = try split_scheme(text)
   if built_in(scheme) is some(mark) { return (mark, rest) }
-  if @declared.get(scheme) is some(mark) { return (mark, rest) }
+  if @schemes.get(scheme) is some(mark) { return (mark, rest) }
+  if @prefixes.has(scheme) { return none }
   if rest.starts_with("//") or foreign_schemes.has(scheme) {
     (:unknown(scheme), rest)
   } else {
     none
   }
+}
+
+// Returns the explicit text that this stands for, if it begins with a declared prefix.
+pub fn Grammar.expand(self, text: Str) -> Text? {
+  (scheme, after_colon) = try split_scheme(text)
+  prefix = try @prefixes.get(scheme)
+  rest = after_colon.trim()
+  prefix.expands_to + if prefix.percent_encodes { rest.percent_encode() } else { rest }
+}
+
+// Returns the name before the first colon in lower case, and the text after that colon.
+fn split_scheme(text: Str) -> (Text, Str)? {
+  (name, rest) = text.cut(':')
+  if is_scheme(name) { (name.lower_ascii(), try rest) } else { none }
 }

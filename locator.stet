@@ -19,6 +19,7 @@ import ./ranking
 pub type Options = grammar.Options
 pub type Form = location.Form
 pub type PathStyle = paths.PathStyle
+pub type Prefix = grammar.Prefix
 pub type Shorthand = projects.Shorthand
 pub type RevisionMark = projects.RevisionMark
 pub type BadDeclaration = grammar.BadDeclaration
@@ -62,7 +63,7 @@ pub fn Classifier.new(take options: Options) -> Classifier fails BadDeclaration 
 
 // Classifies the text, without the ASCII whitespace around it, given the answers so far.
 pub fn Classifier.classify(self, typed: Str, facts: Facts = Facts()) -> Outcome {
-  readings = match @candidates(typed.trim(), facts) {
+  readings = match @candidates(typed, facts) {
     :found(found) => found
     :refused(refusal) => return :done(:refused(refusal))
   }
@@ -91,19 +92,25 @@ pub fn Classifier.resolve<E>(self, typed: Str, answer: fn(Question) -> Answer fa
 // Returns every reading, best first on the answers so far, for a list of suggestions. The first
 // one isn't the winner until `classify` says so.
 pub fn Classifier.readings(self, typed: Str, facts: Facts = Facts()) -> List<Reading> {
-  :found(readings) = @candidates(typed.trim(), facts) else return []
+  :found(readings) = @candidates(typed, facts) else return []
   readings.sorted_by(reading => -reading.rank())
 }
 
 type Candidates = found(List<Reading>) | refused(Refusal)
 
-fn Classifier.candidates(self, text: Str, facts: Facts) -> Candidates {
+fn Classifier.candidates(self, typed: Str, facts: Facts) -> Candidates {
+  text = typed.trim()
   if text == "" { return :refused(:empty) }
+  if @explicit(text, facts) is some(candidates) { return candidates }
 
-  match @grammar.read(text) {
-    some(:found(place)) => :found([Reading.new(place, text, :explicit, facts)])
-    some(:refused(refusal)) => :refused(refusal)
-    none => :found(@guessed(text, facts))
+  expanded = @grammar.expand(text) else return :found(@guessed(text, facts))
+  @explicit(expanded.trim(), facts) else panic("each expansion was checked to be explicit")
+}
+
+fn Classifier.explicit(self, text: Str, facts: Facts) -> Candidates? {
+  match try @grammar.read(text) {
+    :found(place) => :found([Reading.new(place, text, :explicit, facts)])
+    :refused(refusal) => :refused(refusal)
   }
 }
 
