@@ -1,0 +1,148 @@
+// Tries the rules in NOTES.md on every text that a few awkward pieces can make, and on generated
+// ones.
+
+import locator {
+  Answer, Classifier, Facts, Form, Location, Options, PathStyle, Prefix, Reading, Shorthand,
+  Verdict,
+}
+
+const pieces = [
+  "",
+  "a",
+  "C",
+  "80",
+  "a.com",
+  "[::1]",
+  "ü",
+  ".",
+  "..",
+  "/",
+  `\`,
+  ":",
+  "@",
+  "#",
+  "?",
+  "~",
+  "-",
+  " ",
+  "%2D",
+  "\u{0}",
+  "./",
+  "://",
+  "https://",
+  "ssh://",
+  "file:",
+  "search:",
+  "npm:",
+  "go:",
+  "me@box:",
+]
+
+type Piece = Int where 0 <= it < pieces.size
+
+fn classifier_for(forms: [Form], path_style: PathStyle) -> Classifier {
+  Classifier.new(Options {
+    forms: copy forms,
+    path_style,
+    shorthands: [
+      Shorthand { name: "hub" },
+      Shorthand { name: "npm", lead: "@", revision_mark: :at },
+    ],
+    prefixes: [Prefix { name: "go", expands_to: "https://go.test/" }],
+  })
+}
+
+fn check_rules(classifier: Classifier, forms: [Form], typed: Str, answers: [Answer]) {
+  var facts = Facts()
+  verdict = classifier.resolve(typed, question => {
+    expect not facts.has(question)
+    answer = answers.get(facts.size) else :unsure
+    facts[question] = answer
+    answer
+  })
+
+  text = typed.trim()
+  is_explicit = ["./", "a://", "https://", "ssh://", "file:", "search:", "npm:", "go:"].any(
+    mark => text.starts_with(mark)
+  )
+  readings = classifier.readings(typed, facts)
+  if is_explicit {
+    expect facts.is_empty()
+      and readings.size <= 1
+      and readings.all(reading => reading.evidence is :explicit)
+  }
+
+  for reading in readings {
+    expect forms.has(reading.location.form())
+    expect arguments(reading.location).all(argument => not argument.starts_with("-"))
+    expect classifier.classify(reading.spelling) is :done(:decided(again))
+      and again.location == reading.location
+  }
+
+  best = winners(verdict)
+  expect best == readings[..best.size] and best.is_empty() == readings.is_empty()
+  expect readings[best.size..].all(loser => loser.rank() < best[0].rank())
+
+  could_be_path = forms.has(:path) and not is_explicit and not text.has(0)
+  if could_be_path and best.any(winner => winner.location is :search(_)) {
+    expect facts.get(:path_exists("./{text}")) == :no
+  }
+
+  if text.starts_with("go:") and best.first()?.location is some(:web(address)) {
+    expect address.host == :name("go.test")
+  }
+}
+
+fn winners(verdict: Verdict) -> List<Reading> {
+  match verdict {
+    :decided(winner) => [winner]
+    :ambiguous(tied) => tied
+    :refused(_) => []
+  }
+}
+
+// The parts that a caller might put on a command line.
+fn arguments(location: Location) -> List<Text> {
+  match location {
+    :web(address) => ["{address.host}", address.path]
+    :path(path) => [path.text]
+    :login(login) => [login.user else "", "{login.host}", login.path else ""]
+    :endpoint(endpoint) => ["{endpoint.host}"]
+    :project(project) => [project.owner else "", project.name, project.revision else ""]
+    :search(_) => []
+  }
+}
+
+test "the rules hold for every three pieces" {
+  set_time_limit(120s)
+  classifier = classifier_for(Form.all, each(:unix, :windows))
+  for first in pieces {
+    for second in pieces {
+      for third in pieces {
+        check_rules(classifier, Form.all, "{first}{second}{third}", [:no])
+      }
+    }
+  }
+}
+
+test "the rules hold for longer texts, any forms and any answers" (
+  chosen: List<Piece>,
+  disabled: List<Form>,
+  style: PathStyle,
+  answers: List<Answer>,
+) {
+  forms = Form.all.filter(form => not disabled.has(form))
+  check_rules(classifier_for(forms, style), forms, chosen.map(at => pieces[at]).join(""), answers)
+}
+
+test "the rules hold for any text" (typed: Text, style: PathStyle, answers: List<Answer>) {
+  check_rules(classifier_for(Form.all, style), Form.all, typed, answers)
+}
+
+test "a megabyte of one piece is read without a limit or a long wait" {
+  set_time_limit(120s)
+  piece = each("a", "a/", "a.", "a:", "a@", "[", "%", "ü")
+  check_rules(classifier_for(Form.all, :unix), Form.all, piece.repeat(1_000_000 / piece.size), [
+    :no,
+  ])
+}
