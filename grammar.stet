@@ -76,6 +76,8 @@ pub type Grammar {
 pub type Parsed = found(Location) | refused(Refusal)
 
 pub fn Grammar.new(take options: Options) -> Grammar fails BadDeclaration {
+  claim if succeeds { result.options == old options }
+
   var grammar = Grammar { options: copy options, schemes: Map(), prefixes: Map() }
   for name in options.other_web_schemes { grammar.declare(name, :web(name.lower_ascii())) }
   for shorthand in options.shorthands {
@@ -152,6 +154,8 @@ fn built_in(scheme: Str) -> Mark? {
 
 // Returns none if the text isn't explicit, or has a prefix that needs expanding first.
 pub fn Grammar.read(self, text: Str) -> Parsed? {
+  claim if result is some(:found(location)) { @options.forms.has(location.form()) }
+
   (mark, rest) = try @split_mark(text)
   match mark {
     :path => @read_as(:path, () => :path(paths.read(rest, @options.path_style)))

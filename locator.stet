@@ -58,11 +58,18 @@ pub type Outcome =
 pub type Classifier { grammar: Grammar }
 
 pub fn Classifier.new(take options: Options) -> Classifier fails BadDeclaration {
+  claim if succeeds { every form: Form { result.is_enabled(form) == (old options).forms.has(form) } }
+
   Classifier { grammar: Grammar.new(options) }
 }
 
+pub fn Classifier.is_enabled(self, form: Form) -> Bool { @grammar.options.forms.has(form) }
+
 // Classifies the text, without the ASCII whitespace around it, given the answers so far.
 pub fn Classifier.classify(self, typed: Str, facts: Facts = Facts()) -> Outcome {
+  claim if result is :ask(question) { not facts.has(question) }
+  claim if result is :done(verdict) { every winner in winners(verdict) { @is_sound(winner, facts) } }
+
   readings = match @candidates(typed, facts) {
     :found(found) => found
     :refused(refusal) => return :done(:refused(refusal))
@@ -99,6 +106,8 @@ pub fn Classifier.readings(self, typed: Str, facts: Facts = Facts()) -> List<Rea
 type Candidates = found(List<Reading>) | refused(Refusal)
 
 fn Classifier.candidates(self, typed: Str, facts: Facts) -> Candidates {
+  claim if result is :found(readings) { every reading in readings { @is_sound(reading, facts) } }
+
   text = typed.trim()
   if text == "" { return :refused(:empty) }
   if @explicit(text, facts) is some(candidates) { return candidates }
@@ -115,6 +124,8 @@ fn Classifier.explicit(self, text: Str, facts: Facts) -> Candidates? {
 }
 
 fn Classifier.guessed(self, text: Str, facts: Facts) -> List<Reading> {
+  claim every reading in result { @is_sound(reading, facts) }
+
   var readings = List<Reading>()
   for guess in guesses.all(text, @grammar.options) {
     if @grammar.read(guess.spelling) is some(:found(place)) {
@@ -123,4 +134,18 @@ fn Classifier.guessed(self, text: Str, facts: Facts) -> List<Reading> {
   }
 
   readings
+}
+
+pub spec fn winners(verdict: Verdict) -> [Reading] {
+  match verdict {
+    :decided(winner) => [winner]
+    :ambiguous(tied) => tied
+    :refused(_) => []
+  }
+}
+
+spec fn Classifier.is_sound(self, reading: Reading, facts: Facts) -> Bool {
+  @is_enabled(reading.location.form())
+    and @grammar.read(reading.spelling) is some(:found(place)) and place == reading.location
+    and (if reading.question is some(question) { reading.answer == facts.get(question) } else { reading.answer is none })
 }

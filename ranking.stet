@@ -93,6 +93,18 @@ pub type Standing = open(Question) | settled(List<Reading>)
 // Each open question is supposed to be answered yes. No answer can then raise a rank, so only a
 // leader's question matters, and only if another answer to it would change who leads.
 pub fn settle(readings: [Reading]) -> Standing {
+  claim if result is :open(question) {
+    any reading in readings { reading.question == question and reading.answer is none }
+  }
+
+  claim if result is :settled(best) {
+    best.is_empty() == readings.is_empty() and every winner in best {
+      readings.has(winner) and every other in readings {
+        other.best_rank() <= winner.best_rank() and (other.best_rank() < winner.best_rank() or best.has(other))
+      }
+    }
+  }
+
   top = readings.map(reading => reading.best_rank()).max() else return :settled([])
   for reading in readings {
     if reading.best_rank() < top or reading.answer is not none { continue }
