@@ -71,14 +71,23 @@ pub type Grammar {
   pub readonly options: Options,
   schemes: Map<Text, Mark>,
   prefixes: Map<Text, Prefix>,
+  pub readonly optional_schemes: List<Text>,  // The names of the shorthands that need no scheme.
 }
+  claim every _, mark in @schemes { mark is :web(_) | :project(_) }
+  claim every name in @optional_schemes { is_scheme(name) and name.lower_ascii() != "search" }
 
 pub type Parsed = found(Location) | refused(Refusal)
 
 pub fn Grammar.new(take options: Options) -> Grammar fails BadDeclaration {
   claim if succeeds { result.options == old options }
 
-  var grammar = Grammar { options: copy options, schemes: Map(), prefixes: Map() }
+  var grammar = Grammar {
+    options: copy options,
+    schemes: Map(),
+    prefixes: Map(),
+    optional_schemes: [],
+  }
+
   for name in options.other_web_schemes { grammar.declare(name, :web(name.lower_ascii())) }
   for shorthand in options.shorthands {
     if not (1 <= shorthand.min_names <= shorthand.max_names) {
@@ -86,6 +95,7 @@ pub fn Grammar.new(take options: Options) -> Grammar fails BadDeclaration {
     }
 
     grammar.declare(shorthand.name, :project(shorthand))
+    if not shorthand.needs_scheme { grammar.optional_schemes.push(shorthand.name) }
   }
 
   for prefix in options.prefixes {
@@ -98,6 +108,8 @@ pub fn Grammar.new(take options: Options) -> Grammar fails BadDeclaration {
 }
 
 fn Grammar.declare(edit self, name: Str, take mark: Mark) fails BadDeclaration {
+  require mark is :web(_) | :project(_)
+
   scheme = @unused_name(name)
   @schemes[scheme] = mark
 }
@@ -137,7 +149,7 @@ fn ends_in_host(mark: Mark, rest: Str) -> Bool {
   }
 }
 
-fn is_scheme(name: Str) -> Bool {
+pub fn is_scheme(name: Str) -> Bool {
   name.size > 0 and name[0].is_letter() and name.bytes.all(byte => scheme_bytes.has(byte))
 }
 
@@ -155,6 +167,14 @@ fn built_in(scheme: Str) -> Mark? {
 // Returns none if the text isn't explicit, or has a prefix that needs expanding first.
 pub fn Grammar.read(self, text: Str) -> Parsed? {
   claim if result is some(:found(location)) { @options.forms.has(location.form()) }
+  claim if result is some(:found(:search(_))) { says_search(text) }
+  claim if paths.is_marked(text, @options.path_style) {
+    if @options.forms.has(:path) and not text.has(0) {
+      result is some(:found(:path(path))) and path.text == text
+    } else {
+      result is some(:refused(_))
+    }
+  }
 
   (mark, rest) = try @split_mark(text)
   match mark {
@@ -206,4 +226,8 @@ pub fn Grammar.expand(self, text: Str) -> Text? {
 fn split_scheme(text: Str) -> (Text, Str)? {
   (name, rest) = text.cut(':')
   if is_scheme(name) { (name.lower_ascii(), try rest) } else { none }
+}
+
+pub spec fn says_search(text: [u8]) -> Bool {
+  text.size >= 7 and text[6] == ':' and every at in 0..6 { text[at].lower_ascii() == "search"[at] }
 }

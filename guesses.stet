@@ -7,31 +7,40 @@
 import ./forms/hosts { Host }
 import ./forms/logins
 import ./forms/paths { PathStyle }
-import ./grammar { Options }
+import ./grammar { Grammar, is_scheme, says_search }
 import ./ranking { Evidence }
 
 pub data Guess { spelling: Text, evidence: Evidence }
 
-pub fn all(text: Str, options: Options) -> List<Guess> {
-  var guesses: List<Guess> = [as_path(text, options.path_style)]
+pub fn all(text: Str, grammar: Grammar) -> List<Guess> {
+  claim result.size > 0 and result[0] == as_path(text, grammar.options.path_style)
+  claim every guess in result { guess.evidence is :any_text or is_no_search(guess.spelling) }
+
+  var guesses: List<Guess> = [as_path(text, grammar.options.path_style)]
   if as_endpoint(text) is some(guess) { guesses.push(guess) }
-  if as_web_address(text, options.domain_endings) is some(guess) { guesses.push(guess) }
+  if as_web_address(text, grammar.options.domain_endings) is some(guess) { guesses.push(guess) }
   guesses.append(as_logins(text))
-  for shorthand in options.shorthands {
-    if shorthand.needs_scheme { continue }
-    guesses.push(Guess { spelling: "{shorthand.name}:{text}", evidence: :project_shape })
-  }
+  for scheme in grammar.optional_schemes { guesses.push(as_project(text, scheme)) }
 
   guesses.push(Guess { spelling: "search:" + text, evidence: :any_text })
   guesses
 }
 
-fn as_path(text: Str, style: PathStyle) -> Guess {
+pub fn as_path(text: Str, style: PathStyle) -> Guess {
+  claim is_no_search(result.spelling) and paths.is_marked(result.spelling, style)
+  claim result.spelling.has(0) == text.has(0)
+  claim if text != "" and text.trim() == text { result.spelling.trim() == result.spelling }
+  claim paths.is_marked(text, style)
+    or result.evidence is :drive_letter
+    or (result.evidence is :file_name and result.spelling == "./" + text)
+
   evidence: Evidence = if paths.drive_of(text, style) is none { :file_name } else { :drive_letter }
   Guess { spelling: paths.with_mark(text, style), evidence }
 }
 
 fn as_endpoint(text: Str) -> Guess? {
+  claim if result is some(guess) { is_no_search(guess.spelling) }
+
   _ = try hosts.read_port(try hosts.cut_after_host(text).1)
   Guess { spelling: "tcp://" + text, evidence: :host_and_port }
 }
@@ -39,6 +48,8 @@ fn as_endpoint(text: Str) -> Guess? {
 // Without a scheme, text with a space is taken to be words, and user@host to be a login. That also
 // keeps bank.com@evil.test from being opened as a site.
 fn as_web_address(text: Str, domain_endings: [Text]) -> Guess? {
+  claim if result is some(guess) { is_no_search(guess.spelling) }
+
   if has_spaces(text) { return none }
 
   (host_text, port_text) = hosts.cut_after_host(hosts.split_authority(text).0)
@@ -60,6 +71,8 @@ fn looks_like_web_host(host: Host, domain_endings: [Text]) -> Bool {
 }
 
 fn as_logins(text: Str) -> List<Guess> {
+  claim every guess in result { is_no_search(guess.spelling) }
+
   (account, path) = hosts.cut_after_host(text)
   (user, host) = hosts.cut_user(account)
   if hosts.read(host) is none { return [] }
@@ -89,4 +102,15 @@ fn login_evidence(user: Str?, host: Str, path: Str) -> Evidence {
   if has_spaces(path) or host.size == 1 { :loose_host_and_path } else { :host_and_path }
 }
 
+fn as_project(text: Str, scheme: Str) -> Guess {
+  claim if is_scheme(scheme) and scheme.lower_ascii() != "search" { is_no_search(result.spelling) }
+
+  Guess { spelling: "{scheme}:{text}", evidence: :project_shape }
+}
+
 fn has_spaces(text: Str) -> Bool { text.chars.any(character => character.is_space()) }
+
+// No other guess can be read as a search, which would give a search a higher rank than its own.
+pub spec fn is_no_search(spelling: [u8]) -> Bool {
+  spelling.size > 0 and not spelling[0].is_space() and not says_search(spelling)
+}

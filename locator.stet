@@ -58,7 +58,9 @@ pub type Outcome =
 pub type Classifier { grammar: Grammar }
 
 pub fn Classifier.new(take options: Options) -> Classifier fails BadDeclaration {
-  claim if succeeds { every form: Form { result.is_enabled(form) == (old options).forms.has(form) } }
+  claim if succeeds {
+    every form: Form { result.is_enabled(form) == (old options).forms.has(form) }
+  }
 
   Classifier { grammar: Grammar.new(options) }
 }
@@ -67,8 +69,27 @@ pub fn Classifier.is_enabled(self, form: Form) -> Bool { @grammar.options.forms.
 
 // Classifies the text, without the ASCII whitespace around it, given the answers so far.
 pub fn Classifier.classify(self, typed: Str, facts: Facts = Facts()) -> Outcome {
+  claim match @grammar.read(typed.trim()) {
+    some(:found(place)) => result is :done(:decided(winner))
+      and winner.location == place
+      and winner.evidence is :explicit
+    some(:refused(refusal)) => result == :done(:refused(refusal))
+    none => true
+  }
+
+  claim if @grammar.expand(typed.trim()) is not none { is_explicit(result) }
+  claim if result is :done(verdict) and @is_enabled(:path) and not typed.trim().has(0) {
+    every winner in winners(verdict) {
+      if winner.location is :search(_) and winner.evidence is not :explicit {
+        is_missing(typed.trim(), facts)
+      }
+    }
+  }
+
   claim if result is :ask(question) { not facts.has(question) }
-  claim if result is :done(verdict) { every winner in winners(verdict) { @is_sound(winner, facts) } }
+  claim if result is :done(verdict) {
+    every winner in winners(verdict) { @is_sound(winner, facts) }
+  }
 
   readings = match @candidates(typed, facts) {
     :found(found) => found
@@ -106,30 +127,54 @@ pub fn Classifier.readings(self, typed: Str, facts: Facts = Facts()) -> List<Rea
 type Candidates = found(List<Reading>) | refused(Refusal)
 
 fn Classifier.candidates(self, typed: Str, facts: Facts) -> Candidates {
-  claim if result is :found(readings) { every reading in readings { @is_sound(reading, facts) } }
+  claim if result is :found(readings) {
+    every reading in readings { @is_sound(reading, facts) }
+  }
 
   text = typed.trim()
   if text == "" { return :refused(:empty) }
-  if @explicit(text, facts) is some(candidates) { return candidates }
+  if @read_explicit(text, :explicit, facts) is some(candidates) { return candidates }
 
   expanded = @grammar.expand(text) else return :found(@guessed(text, facts))
-  @explicit(expanded.trim(), facts) else panic("each expansion was checked to be explicit")
+  @read_explicit(expanded, :explicit, facts) else panic("each expansion was checked to be explicit")
 }
 
-fn Classifier.explicit(self, text: Str, facts: Facts) -> Candidates? {
-  match try @grammar.read(text) {
-    :found(place) => :found([Reading.new(place, text, :explicit, facts)])
+// Every reading is made here, from its spelling, whether that was typed, expanded or guessed.
+fn Classifier.read_explicit(self, text: Str, evidence: Evidence, facts: Facts) -> Candidates? {
+  claim if result is some(:found(found)) {
+    found.size == 1
+      and @is_sound(found[0], facts)
+      and found[0].evidence == evidence
+      and not (found[0].location is :search(_) and guesses.is_no_search(text))
+  }
+
+  spelling = text.trim()
+  match try @grammar.read(spelling) {
+    :found(place) => :found([Reading.new(place, spelling, evidence, facts)])
     :refused(refusal) => :refused(refusal)
   }
 }
 
 fn Classifier.guessed(self, text: Str, facts: Facts) -> List<Reading> {
   claim every reading in result { @is_sound(reading, facts) }
+  claim every reading in result {
+    if reading.location is :search(_) { reading.evidence is :any_text }
+  }
+
+  claim if @may_be_path(text) { result.size > 0 and holds_off_search(result[0], text, facts) }
 
   var readings = List<Reading>()
-  for guess in guesses.all(text, @grammar.options) {
-    if @grammar.read(guess.spelling) is some(:found(place)) {
-      readings.push(Reading.new(place, guess.spelling, guess.evidence, facts))
+  for at, guess in guesses.all(text, @grammar) {
+    invariant if @may_be_path(text) {
+      if at == 0 {
+        readings.size == 0
+      } else {
+        readings.size > 0 and holds_off_search(readings[0], text, facts)
+      }
+    }
+
+    if @read_explicit(guess.spelling, guess.evidence, facts) is some(:found(found)) {
+      readings.append(found)
     }
   }
 
@@ -146,6 +191,37 @@ pub spec fn winners(verdict: Verdict) -> [Reading] {
 
 spec fn Classifier.is_sound(self, reading: Reading, facts: Facts) -> Bool {
   @is_enabled(reading.location.form())
-    and @grammar.read(reading.spelling) is some(:found(place)) and place == reading.location
-    and (if reading.question is some(question) { reading.answer == facts.get(question) } else { reading.answer is none })
+    and reading.spelling.trim() == reading.spelling
+    and @grammar.read(reading.spelling) is some(:found(place))
+    and place == reading.location
+    and (if reading.question is some(question) {
+      reading.answer == facts.get(question)
+    } else {
+      reading.answer is none
+    })
+}
+
+// The text was refused, or was read without any guess or question.
+pub spec fn is_explicit(outcome: Outcome) -> Bool {
+  outcome is :done(verdict)
+    and (verdict is :refused(_) or (verdict is :decided(winner) and winner.evidence is :explicit))
+}
+
+// The caller has said that nothing has this name in the working folder.
+pub spec fn is_missing(name: [u8], facts: Facts) -> Bool {
+  any question, answer in facts {
+    question is :path_exists(path) and path == "./" + name and answer is :no
+  }
+}
+
+spec fn Classifier.may_be_path(self, text: Str) -> Bool {
+  @is_enabled(:path)
+    and text != ""
+    and text.trim() == text
+    and not text.has(0)
+    and not paths.is_marked(text, @grammar.options.path_style)
+}
+
+spec fn holds_off_search(path: Reading, text: Str, facts: Facts) -> Bool {
+  path.best_rank() > Evidence.any_text.if_yes or is_missing(text, facts)
 }

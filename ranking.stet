@@ -93,6 +93,7 @@ pub type Standing = open(Question) | settled(List<Reading>)
 // Each open question is supposed to be answered yes. No answer can then raise a rank, so only a
 // leader's question matters, and only if another answer to it would change who leads.
 pub fn settle(readings: [Reading]) -> Standing {
+  claim if readings.size == 1 { result is :settled(best) and best == readings }
   claim if result is :open(question) {
     any reading in readings { reading.question == question and reading.answer is none }
   }
@@ -100,7 +101,8 @@ pub fn settle(readings: [Reading]) -> Standing {
   claim if result is :settled(best) {
     best.is_empty() == readings.is_empty() and every winner in best {
       readings.has(winner) and every other in readings {
-        other.best_rank() <= winner.best_rank() and (other.best_rank() < winner.best_rank() or best.has(other))
+        other.best_rank() <= winner.best_rank()
+          and (other.best_rank() < winner.best_rank() or best.has(other))
       }
     }
   }
@@ -115,6 +117,8 @@ pub fn settle(readings: [Reading]) -> Standing {
 }
 
 fn matters(question: Question, readings: [Reading]) -> Bool {
+  claim if readings.size == 1 { not result }
+
   hoped_for = leaders_if(question, :yes, readings)
   leaders_if(question, :unsure, readings) != hoped_for
     or leaders_if(question, :no, readings) != hoped_for

@@ -30,6 +30,8 @@ pub fn read(rest: Str) -> Login fails Flaw {
 
 // Writes scp's user@host:path as a URL. The host has to be a valid one.
 pub fn url_of(user: Str?, host: Str, path: Str?) -> Text {
+  claim result.starts_with("ssh://")
+
   var url = "ssh://"
   if user is some(name) { url.add("{name.percent_encode()}@") }
   url.add(host)

@@ -33,10 +33,17 @@ fn PathStyle.separators(self) -> AsciiSet {
 }
 
 // Whether the text's beginning says that it's a path.
-pub fn is_marked(text: Str, style: PathStyle) -> Bool { split_anchor(text, style) is not none }
+pub fn is_marked(text: Str, style: PathStyle) -> Bool {
+  claim if text.starts_with("./") { result }
+
+  split_anchor(text, style) is not none
+}
 
 // Reads a path. One with no mark is relative, and is given a mark.
 pub fn read(text: Str, style: PathStyle) -> LocalPath fails Flaw {
+  claim fails == text.has(0)
+  claim if succeeds { result.text == with_mark(text, style) }
+
   // A system call would stop at a NUL, and so open another file.
   if text.has(0) { fail :control_character }
 
@@ -74,6 +81,8 @@ pub fn read_url(rest: Str, style: PathStyle) -> LocalPath fails Flaw {
 
 // Returns the same path, written so that its beginning says that it's one.
 pub fn with_mark(text: Str, style: PathStyle) -> Text {
+  claim is_marked(result, style)
+
   if is_marked(text, style) { return text }
   if drive_of(text, style) is not none { return text[..2] + `.\` + text[2..] }
   "./" + text
