@@ -4,6 +4,9 @@
 
 pub module
 
+// The text comes from users, so no index, slice or sum may be able to fail.
+must only panic explicitly
+
 import ./forms/addresses
 import ./forms/flaw
 import ./forms/hosts
@@ -120,6 +123,8 @@ pub fn Classifier.resolve<E>(self, typed: Str, answer: fn(Question) -> Answer fa
 // Returns every reading, best first on the answers so far, for a list of suggestions. The first
 // one isn't the winner until `classify` says so.
 pub fn Classifier.readings(self, typed: Str, facts: Facts = Facts()) -> List<Reading> {
+  claim every reading in result { @is_sound(reading, facts) }
+
   :found(readings) = @candidates(typed, facts) else return []
   readings.sorted_by(reading => -reading.rank())
 }
@@ -181,6 +186,8 @@ fn Classifier.guessed(self, text: Str, facts: Facts) -> List<Reading> {
   readings
 }
 
+// The rest of this file defines the terms that the claims use, and is never compiled.
+
 pub spec fn winners(verdict: Verdict) -> [Reading] {
   match verdict {
     :decided(winner) => [winner]
@@ -189,6 +196,8 @@ pub spec fn winners(verdict: Verdict) -> [Reading] {
   }
 }
 
+// The reading's form is enabled, its parts are those of its spelling, and its answer is the
+// caller's.
 spec fn Classifier.is_sound(self, reading: Reading, facts: Facts) -> Bool {
   @is_enabled(reading.location.form())
     and reading.spelling.trim() == reading.spelling
@@ -222,6 +231,7 @@ spec fn Classifier.may_be_path(self, text: Str) -> Bool {
     and not paths.is_marked(text, @grammar.options.path_style)
 }
 
+// A search can't beat this reading, unless the file is known to be missing.
 spec fn holds_off_search(path: Reading, text: Str, facts: Facts) -> Bool {
   path.best_rank() > Evidence.any_text.if_yes or is_missing(text, facts)
 }

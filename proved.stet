@@ -2,18 +2,19 @@
 
 import ./locator { Classifier, Facts, Form, Reading, is_explicit, is_missing, winners }
 
-// A winner's spelling gives the same parts, with nothing to ask, whatever the facts are by then.
+// A reading's spelling gives the same parts, with nothing to ask, whatever the facts are by then.
 pub proof fn spelling_parses_one_way(
   classifier: Classifier,
   typed: Str,
   facts: Facts,
-  winner: Reading,
+  reading: Reading,
   later: Facts,
 ) {
-  require classifier.classify(typed, facts) is :done(verdict) and winners(verdict).has(winner)
+  require classifier.readings(typed, facts).has(reading)
+    or (classifier.classify(typed, facts) is :done(verdict) and winners(verdict).has(reading))
 
-  claim classifier.classify(winner.spelling, later) is :done(:decided(again))
-    and again.location == winner.location
+  claim classifier.classify(reading.spelling, later) is :done(:decided(again))
+    and again.location == reading.location
 }
 
 // A leading ./ gives that very path. It's refused only if paths aren't enabled or it has a NUL.

@@ -146,3 +146,21 @@ test "a megabyte of one piece is read without a limit or a long wait" {
     :no,
   ])
 }
+
+test "whatever follows a prefix that was accepted is read without a guess" {
+  set_time_limit(120s)
+  path_style: PathStyle = each(:unix, :windows)
+  for first in pieces {
+    for second in pieces {
+      prefixes: List<Prefix> = [Prefix { name: "go", expands_to: "{first}{second}" }]
+      classifier = Classifier.new(Options { forms: copy Form.all, path_style, prefixes }) catch _ {
+        continue
+      }
+
+      for rest in pieces {
+        expect classifier.classify("go:{rest}") is :done(verdict)
+          and winners(verdict).all(winner => winner.evidence is :explicit)
+      }
+    }
+  }
+}
