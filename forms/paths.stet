@@ -76,7 +76,9 @@ pub fn read_url(rest: Str, style: PathStyle) -> LocalPath fails Flaw {
   }
 
   if path.strip_prefix("/") is some(after) and drive_of(after, style) is not none { path = after }
-  read(path, style)
+
+  // In a URL, a drive alone is its root and not its working folder.
+  read(if path.size == 2 and drive_of(path, style) is not none { path + "/" } else { path }, style)
 }
 
 // Returns the same path, written so that its beginning says that it's one.

@@ -43,6 +43,7 @@ test url_path {
   "///C:/a", :unix           => "/C:/a"
   "///C:/a", :windows        => "C:/a"
   "///c%3A/a", :windows      => "c:/a"
+  "///C:", :windows          => "C:/"
   "//C:/a", :windows         => "C:/a"
   "//box/docs", :windows     => "//box/docs"
   "//box/docs", :unix        => "remote_file"
