@@ -1,0 +1,28 @@
+import system { FakeDisk, FakeStdout }
+
+fn disk_with_notes() -> FakeDisk {
+  var disk = FakeDisk.new()
+  disk.files["notes"] = []
+  disk
+}
+
+with Fs, Disk, FileInfo, FileControl = disk_with_notes()
+
+fn explained(typed: Str) -> Text {
+  var stdout = FakeStdout.new()
+  classifier = Classifier.new(Options { forms: [:path, :search] })
+  with Console = edit stdout { explain(classifier, typed) }
+  stdout.out.utf8_lossy()
+}
+
+test "a word is a path if the file is there, and otherwise a search" {
+  expect explained("notes").lines() == [
+    "notes",
+    "  is a local path, since it could name a file",
+    "  exists: yes",
+    "  parts: notes from working_folder",
+    "  spelling: ./notes",
+  ]
+
+  expect explained("otters").ends_with("  spelling: search:otters\n")
+}
