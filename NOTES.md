@@ -13,3 +13,16 @@
 5. The caller is only asked what could change the outcome, and is never asked the same thing twice.
 6. The best evidence wins, and a tie is shown to me and isn't settled in silence.
 7. No host, user, path or project that I type can be taken for an option by the program that it's passed to.
+
+## Other rules
+- ASCII whitespace around the text is dropped. A file whose name ends in a space is written as in `file:notes%20`.
+- Quotes, `$HOME`, globs and `~ann` are ordinary characters in a path. Only `~` alone or before a separator is the home folder, and the caller expands it.
+- A reading that has no rival wins without a question, so a decided path or host may not exist.
+- `me@box:2222` is ambiguous, between a port and a file named 2222.
+- A guessed web address gets https, except that port 80 gets http, as does a loopback host on any port but 443. Text with a space or a `user@` is never guessed to be one.
+- Host names are put in lower case, except in a login, where one may be an ssh alias. One that isn't ASCII isn't converted to Punycode.
+- Addresses such as `127.1` and `010.0.0.1`, IPv6 zones, and IPv6 without brackets aren't hosts.
+- A `?` or `#` in the path of a `file:` or `ssh:` URL is refused, and so is a password in a login.
+- `file://box/docs` is a share on Windows, and is refused on Unix.
+- Schemes and declared names ignore case. A declaration can take over a name such as `data`, but not a built-in one, nor on Windows a single letter.
+- A prefix is an abbreviation and not a fence: typed text can still climb out of its folder with `..`.
