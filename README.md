@@ -83,7 +83,7 @@ The highest rank wins. A reading's rank depends on its evidence, and on your ans
 ## What's proved
 These hold for every text, set of options and set of answers, in each call that returns (proved.stet, and the claims on `classify` and `settle`).
 - A leading `./` gives that very path, and is refused only if paths aren't enabled or it has a NUL. A built-in scheme gives its own form or a refusal. Any scheme before `://` gives an explicit reading or a refusal. None of these asks anything.
-- If paths are enabled, text without a NUL is only guessed to be a search once you've answered `:no` for `./text`.
+- If paths are enabled, a search wins only once you've answered `:no` for `./text`, unless the text has a NUL, or begins with `search:` or one of your prefixes.
 - Given any reading's spelling, the same classifier decides on the same parts, whatever the facts are.
 - A form that you didn't enable never wins, and a question that you've answered isn't asked again.
 - The ranking step returns just the readings that rank highest, counting open questions as yes, and so drops no tie.

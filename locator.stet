@@ -83,7 +83,7 @@ pub fn Classifier.classify(self, typed: Str, facts: Facts = Facts()) -> Outcome 
   claim if @grammar.expand(typed.trim()) is not none { is_explicit(result) }
   claim if result is :done(verdict) and @is_enabled(:path) and not typed.trim().has(0) {
     every winner in winners(verdict) {
-      if winner.location is :search(_) and winner.evidence is not :explicit {
+      if winner.location is :search(_) and not @may_ask_for_search(typed.trim()) {
         is_missing(typed.trim(), facts)
       }
     }
@@ -214,6 +214,11 @@ spec fn Classifier.is_sound(self, reading: Reading, facts: Facts) -> Bool {
 pub spec fn is_explicit(outcome: Outcome) -> Bool {
   outcome is :done(verdict)
     and (verdict is :refused(_) or (verdict is :decided(winner) and winner.evidence is :explicit))
+}
+
+// The text begins with search: or with one of the caller's prefixes.
+pub spec fn Classifier.may_ask_for_search(self, text: Str) -> Bool {
+  grammar.says_search(text) or @grammar.expand(text) is not none
 }
 
 // The caller has said that nothing has this name in the working folder.

@@ -76,7 +76,7 @@ pub proof fn search_waits_for_the_file(
 ) {
   require classifier.is_enabled(:path) and not typed.trim().has(0)
   require classifier.classify(typed, facts) is :done(verdict) and winners(verdict).has(winner)
-  require winner.location is :search(_) and winner.evidence is not :explicit
+  require winner.location is :search(_) and not classifier.may_ask_for_search(typed.trim())
 
   claim is_missing(typed.trim(), facts)
 }
