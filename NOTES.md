@@ -23,6 +23,7 @@
 - Host names are put in lower case, except in a login, where one may be an ssh alias. One that isn't ASCII isn't converted to Punycode.
 - Addresses such as `127.1` and `010.0.0.1`, IPv6 zones, and IPv6 without brackets aren't hosts.
 - A `?` or `#` in the path of a `file:` or `ssh:` URL is refused, and so is a password in a login.
+- A user that begins with `-` is refused, in a web address as in a login, even if it's written `%2D`.
 - `file://box/docs` is a share on Windows, and is refused on Unix.
 - Schemes and declared names ignore case. A declaration can take over a name such as `data`, but not a built-in one, nor on Windows a single letter.
 - A prefix is an abbreviation and not a fence: typed text can still climb out of its folder with `..`.

@@ -29,6 +29,8 @@ pub fn read(scheme: Str, rest: Str) -> WebAddress fails Flaw {
   if authority_text.has('\\') { fail :bad_host }
 
   authority = hosts.read_authority(authority_text)
+  if authority.user is some(user) and could_be_option(user) { fail :bad_user }
+
   (before_fragment, fragment) = tail.cut('#')
   (path, query) = before_fragment.cut('?')
   WebAddress {
@@ -41,5 +43,8 @@ pub fn read(scheme: Str, rest: Str) -> WebAddress fails Flaw {
     fragment: fragment.map(escaped),
   }
 }
+
+// A caller decodes the user before it passes it to a program, so an escaped - counts too.
+fn could_be_option(user: Str) -> Bool { user.percent_decode_lenient().starts_with("-") }
 
 fn escaped(text: Str) -> Text { text.percent_encode(left_as_typed) }

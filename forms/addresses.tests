@@ -23,6 +23,10 @@ test host_and_path {
   "//[::1]:80/a"           => "::1 /a"
   "//bank.com@evil.test/a" => "evil.test /a"
   "//a.test/@b.test"       => "a.test /@b.test"
+  "//a-:-b@a.test"         => "a.test /"
+  "//-x@a.test/"           => "bad_user"
+  "//%2Dx@a.test/"         => "bad_user"
+  "//%2dx:pw@a.test/"      => "bad_user"
   "//a.test#@b.test"       => "a.test /"
   `//a.test\@b.test`       => "bad_host"
   "//a.test/a\nb"          => "control_character"

@@ -104,7 +104,11 @@ fn winners(verdict: Verdict) -> List<Reading> {
 // The parts that a caller might put on a command line.
 fn arguments(location: Location) -> List<Text> {
   match location {
-    :web(address) => ["{address.host}", address.path]
+    :web(address) => [
+      (address.user_info else "").percent_decode_lenient().utf8_lossy(),
+      "{address.host}",
+      address.path,
+    ]
     :path(path) => [path.text]
     :login(login) => [login.user else "", "{login.host}", login.path else ""]
     :endpoint(endpoint) => ["{endpoint.host}"]
@@ -121,6 +125,34 @@ test "the rules hold for every three pieces" {
       for third in pieces {
         check_rules(classifier, Form.all, "{first}{second}{third}", [:no])
       }
+    }
+  }
+}
+
+// Three pieces are too few to fill every part, as in https://-@a.test.
+test "the rules hold for two pieces in each part of each form" {
+  set_time_limit(120s)
+  classifier = classifier_for(Form.all, :unix)
+  shape = each(
+    "https://*@a.test/",
+    "https://me@*/",
+    "https://a.test*",
+    "ssh://*@box",
+    "ssh://me@*",
+    "ssh://box/~/*",
+    "*@box:docs",
+    "me@*:docs",
+    "tcp://*:80",
+    "file://*",
+    "hub:*/repo",
+    "hub:team/*",
+    "hub:team/repo#*",
+    "@*/package",
+  )
+
+  for first in pieces {
+    for second in pieces {
+      check_rules(classifier, Form.all, shape.replace("*", "{first}{second}"), [:no])
     }
   }
 }
