@@ -71,6 +71,8 @@ pub type Grammar {
   pub readonly options: Options,
   schemes: Map<Text, Mark>,
   prefixes: Map<Text, Prefix>,
+  // For each prefix of Windows paths, the machine that they have to stay on, unless it names none.
+  machines: Map<Text, List<Text>>,
   pub readonly optional_schemes: List<Text>,  // The names of the shorthands that need no scheme.
 }
   claim every _, mark in @schemes { mark is :web(_) | :project(_) }
@@ -85,6 +87,7 @@ pub fn Grammar.new(take options: Options) -> Grammar fails BadDeclaration {
     options: copy options,
     schemes: Map(),
     prefixes: Map(),
+    machines: Map(),
     optional_schemes: [],
   }
 
@@ -103,7 +106,13 @@ pub fn Grammar.new(take options: Options) -> Grammar fails BadDeclaration {
     grammar.prefixes[name] = prefix
   }
 
-  for prefix in options.prefixes { grammar.check_expansion(prefix) }
+  for prefix in options.prefixes {
+    grammar.check_expansion(prefix)
+    if grammar.fixed_machine(prefix) is some(machine) {
+      grammar.machines[prefix.name.lower_ascii()] = machine
+    }
+  }
+
   grammar
 }
 
@@ -146,6 +155,28 @@ fn ends_in_host(mark: Mark, rest: Str) -> Bool {
     :web(_) | :ssh | :file => true
     :tcp => hosts.cut_after_host(authority).1 is none
     :path | :search | :project(_) | :unknown(_) => false
+  }
+}
+
+// Returns the machine that a prefix's Windows paths are on. Like a bare scheme, a prefix such as \\
+// or file: names none, and leaves the user to choose.
+fn Grammar.fixed_machine(self, prefix: Prefix) -> List<Text>? fails BadDeclaration {
+  if @options.path_style is :unix or prefix.expands_to.equals_no_case_ascii("file:") { return none }
+
+  machine = @machine_in(prefix.expands_to + "x")
+  if machine == @machine_in(prefix.expands_to + "y") { return machine }
+
+  // The added letter is part of the machine's name, so it has to be all of it.
+  if machine.last() != "x" or machine.has("..") { fail :expansion_ends_in_host(prefix.name) }
+  none
+}
+
+// Text that isn't a valid path counts as local, so that nothing typed after it can reach a server.
+fn Grammar.machine_in(self, text: Str) -> List<Text> {
+  match @split_mark(text) {
+    some((:path, rest)) => paths.read(rest, :windows).machine() catch _ { return [] }
+    some((:file, rest)) => paths.read_url(rest, :windows).machine() catch _ { return [] }
+    else => []
   }
 }
 
@@ -220,6 +251,14 @@ pub fn Grammar.expand(self, text: Str) -> Text? {
   prefix = try @prefixes.get(scheme)
   rest = after_colon.trim()
   prefix.expands_to + if prefix.percent_encodes { rest.percent_encode() } else { rest }
+}
+
+// Whether text with a prefix has led to a path on some other machine than the prefix's. That can't
+// be ruled out when it's declared, since even \ becomes a share if \server is typed after it.
+pub fn Grammar.leaves_machine(self, text: Str, location: Location) -> Bool {
+  :path(path) = location else return false
+  (scheme, _) = split_scheme(text) else return false
+  @machines.get(scheme) is some(machine) and path.machine() != machine
 }
 
 // Returns the name before the first colon in lower case, and the text after that colon.

@@ -141,7 +141,13 @@ fn Classifier.candidates(self, typed: Str, facts: Facts) -> Candidates {
   if @read_explicit(text, :explicit, facts) is some(candidates) { return candidates }
 
   expanded = @grammar.expand(text) else return :found(@guessed(text, facts))
-  @read_explicit(expanded, :explicit, facts) else panic("each expansion was checked to be explicit")
+  candidates = @read_explicit(expanded, :explicit, facts)
+    else panic("each expansion was checked to be explicit")
+  if candidates is :found([reading]) and @grammar.leaves_machine(text, reading.location) {
+    return :refused(:malformed(:path, :remote_file))
+  }
+
+  candidates
 }
 
 // Every reading is made here, from its spelling, whether that was typed, expanded or guessed.

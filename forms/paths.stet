@@ -99,6 +99,30 @@ pub fn drive_of(text: Str, style: PathStyle) -> Char? {
   }
 }
 
+// Returns the first names of a Windows path, which choose the machine that it's on. That's the
+// server of a share, and nothing for a path on this machine.
+pub fn LocalPath.machine(self) -> [Text] {
+  if not @is_device() {
+    return @names.first_items(if @anchor is :share { 1 } else { 0 })
+  }
+
+  // Here a .. can undo the device, as in \\.\pipe\..\UNC\server, so any name may count.
+  if @names.has("..") { return @names }
+
+  device_at = if @names.first() is some("?" | "??") { 1 } else { 0 }
+  has_server = @names.get(device_at) is some(device) and device.equals_no_case_ascii("UNC")
+  @names.first_items(device_at + if has_server { 2 } else { 1 })
+}
+
+// Whether a Windows path begins with \\?\, \\.\ or \??\, and so goes on to name a device.
+fn LocalPath.is_device(self) -> Bool {
+  match @anchor {
+    :share => @names.first() == "?" or (@text.get(2) == '.' and is_separator(@text, 3, :windows))
+    :root => @names.first() == "??"
+    :working_folder | :home | :drive_folder(_) | :drive_root(_) => false
+  }
+}
+
 // Returns where a marked path starts, and the text that holds its names.
 fn split_anchor(text: Str, style: PathStyle) -> (Anchor, Str)? {
   if drive_of(text, style) is some(drive) {

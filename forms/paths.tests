@@ -52,3 +52,19 @@ test url_path {
   "///a%00", :unix           => "control_character"
   "///a%ff", :unix           => "bad_escape"
 }
+
+fn machine(text: Str) -> Text { read(text, :windows).machine().join("|") }
+
+test machine {
+  `C:\notes`            => ""
+  `\box\docs`           => ""
+  `.\??\UNC\box`        => ""
+  `\\box\docs\..\..\a`  => "box"
+  `/\.box/docs`         => ".box"
+  `\\?\C:\notes`        => "?|C:"
+  `\\?\UNC\box\docs`    => "?|UNC|box"
+  `\??\UNC\box\docs`    => "??|UNC|box"
+  "//./unc/box/docs"    => "unc|box"
+  `\\.\pipe\a`          => "pipe"
+  `\\.\pipe\..\UNC\box` => "pipe|..|UNC|box"
+}

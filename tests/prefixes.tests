@@ -1,4 +1,4 @@
-import locator { Classifier, Form, Options, Prefix }
+import locator { Classifier, Form, Location, Options, Prefix }
 import ./helpers { dialog }
 
 const prefixes: List<Prefix> = [
@@ -57,4 +57,159 @@ test declared {
   "go", "ssh://box:"     => "the prefix go lets typed text change its host"
   "go", "tcp://db"       => "the prefix go lets typed text change its host"
   "go", "file://box"     => "the prefix go lets typed text change its host"
+}
+
+fn on_windows(expands_to: Str, rest: Str) -> Text {
+  own: List<Prefix> = [Prefix { name: "Go", expands_to }]
+  options = Options { forms: [:path], path_style: :windows, prefixes: own }
+  classifier = Classifier.new(options) catch problem { return "{problem}" }
+  dialog(classifier, "gO:{rest}")
+}
+
+test "on Windows, a prefix can't end in a server's name, however that's written" {
+  expands_to = each(
+    `\\server`,
+    "//server",
+    `/\server`,
+    `\\x`,
+    `\\?\UNC\server`,
+    `\\.\unc\server`,
+    `\??\UNC\server`,
+    `\\.\UNC\server\share\..\`,
+    "file://server",
+    "file:////server",
+    `file:\\server`,
+    "file:%5C%5Cserver",
+  )
+
+  expect on_windows(expands_to, `.evil.test\share`)
+    == "the prefix Go lets typed text change its host"
+}
+
+test "on Windows, typed text can't lead from a prefix to another machine" {
+  (expands_to, rest) = each(
+    (`\`, `\evil.test\share`),
+    (`\`, `??\UNC\evil.test\share`),
+    ("/", "/evil.test/share"),
+    ("file:/", "/evil.test/share"),
+    ("file:///", "%2Fevil.test/share"),
+    ("file://localhost/", "/evil.test/share"),
+    ("file:///%2", "Fevil.test/share"),
+    ("file:////server%C3", "%BC.evil.test/share"),
+    (`\\.\pipe\`, `..\UNC\evil.test\share`),
+    (`\\.\UNC\server\share\`, `..\..\evil.test\share`),
+  )
+
+  expect on_windows(expands_to, rest)
+    == "refused: that isn't a valid local path: it names a file on another machine"
+}
+
+// These stay on the prefix's machine, or else it names none.
+test on_windows {
+  `\\server\`, `share\a`     => `\\server\share\a`
+  `\\server\share`, `2\..\a` => `\\server\share2\..\a`
+  `\\?\UNC\server\`, "share" => `\\?\UNC\server\share`
+  `\\?\C:\`, "notes"         => `\\?\C:\notes`
+  `\\.\pipe\`, "notes"       => `\\.\pipe\notes`
+  "file://server/", "share"  => "file://server/share"
+  `\`, "notes"               => `\notes`
+  "file:///", "C:/notes"     => "file:///C:/notes"
+  `C:\`, `\evil.test\share`  => `C:\\evil.test\share`
+  `\\`, `box\share`          => `\\box\share`
+  `\\?\UNC\`, `box\share`    => `\\?\UNC\box\share`
+  "file://", "box/share"     => "file://box/share"
+  "FILE:", "//box/share"     => "FILE://box/share"
+}
+
+test "on Unix, two slashes name no server" {
+  own: List<Prefix> = [
+    Prefix { name: "go", expands_to: "//srv" },
+    Prefix { name: "top", expands_to: "/" },
+  ]
+  classifier = Classifier.new(Options { forms: [:path], prefixes: own })
+  expect dialog(classifier, "go:2/a") == "//srv2/a"
+  expect dialog(classifier, "top:/srv/a") == "//srv/a"
+}
+
+// The model: where a program would connect to, found from a path's text alone.
+fn host_reached(location: Location) -> Text {
+  match location {
+    :web(address) => "{address.host}"
+    :login(login) => "{login.host}"
+    :endpoint(endpoint) => "{endpoint.host}"
+    :path(path) => server_reached(path.text.replace(`\`, "/").lower_ascii())
+    :project(_) | :search(_) => ""
+  }
+}
+
+fn server_reached(path: Str) -> Text {
+  is_device = ["//?/", "//./", "/??/"].any(start => path.starts_with(start))
+  var names = List<Text>()
+  for name in path.split('/') {
+    if name == ".." and is_device {
+      names.pop()
+    } else if name is not "" | "." | "?" | "??" {
+      names.push(name)
+    }
+  }
+
+  if is_device {
+    return if names.first() == "unc" { names.get(1) else "" } else { "" }
+  }
+
+  if path.starts_with("//") { names.first() else "" } else { "" }
+}
+
+test "whatever follows a prefix that names a host, or a local path, stays there" {
+  set_time_limit(120s)
+  (start, host) = each(
+    ("https://box", "box"),
+    ("https://me@box:80", "box"),
+    ("ssh://box", "box"),
+    ("tcp://box", "box"),
+    ("file://box", "box"),
+    ("file:////box", "box"),
+    ("file:%5C%5Cbox", "box"),
+    (`\\box`, "box"),
+    (`\\?\UNC\box`, "box"),
+    (`\\.\UNC\box`, "box"),
+    (`\\.\C:`, ""),
+    ("file://localhost", ""),
+    ("C:/", ""),
+  )
+
+  pieces = [
+    "",
+    "/",
+    `\`,
+    ":",
+    "@",
+    "?",
+    "#",
+    "80",
+    ".evil",
+    "/evil/",
+    `..\`,
+    `UNC\evil\`,
+    "%2",
+    "F",
+    " ",
+  ]
+  var readings = 0
+  for ending in ["", "/", `\`, ":", "?", "#", "/a", "/%2", "/a/../"] {
+    own: List<Prefix> = [Prefix { name: "go", expands_to: start + ending }]
+    options = Options { forms: copy Form.all, path_style: :windows, prefixes: own }
+    classifier = Classifier.new(options) catch _ { continue }
+
+    for first in pieces {
+      for second in pieces {
+        for reading in classifier.readings("go:{first}{second}") {
+          expect host_reached(reading.location) == host
+          readings += 1
+        }
+      }
+    }
+  }
+
+  expect readings > 0
 }
