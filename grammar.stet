@@ -198,6 +198,7 @@ fn built_in(scheme: Str) -> Mark? {
 // Returns none if the text isn't explicit, or has a prefix that needs expanding first.
 pub fn Grammar.read(self, text: Str) -> Parsed? {
   claim if result is some(:found(location)) { @options.forms.has(location.form()) }
+  claim if result is some(:found(location)) { location.is_no_option() }
   claim if result is some(:found(:search(_))) { says_search(text) }
   claim if paths.is_marked(text, @options.path_style) {
     if @options.forms.has(:path) and not text.has(0) {

@@ -35,6 +35,18 @@ pub fn Location.form(self) -> Form {
   }
 }
 
+// No part that a caller might put on a command line begins with -, except a search's text.
+pub spec fn Location.is_no_option(self) -> Bool {
+  match self {
+    :web(address) => address.is_no_option()
+    :path(path) => not path.text.starts_with("-")
+    :login(login) => login.is_no_option()
+    :endpoint(endpoint) => endpoint.is_no_option()
+    :project(project) => project.is_no_option()
+    :search(_) => true
+  }
+}
+
 pub type Refusal =
   | empty
   | unrecognized  // No enabled form fits.

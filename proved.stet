@@ -80,3 +80,16 @@ pub proof fn search_waits_for_the_file(
 
   claim is_missing(typed.trim(), facts)
 }
+
+// No host, user, path, project or revision begins with -, in a winner or in a suggestion.
+pub proof fn nothing_looks_like_an_option(
+  classifier: Classifier,
+  typed: Str,
+  facts: Facts,
+  reading: Reading,
+) {
+  require classifier.readings(typed, facts).has(reading)
+    or (classifier.classify(typed, facts) is :done(verdict) and winners(verdict).has(reading))
+
+  claim reading.location.is_no_option()
+}

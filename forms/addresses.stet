@@ -15,11 +15,19 @@ pub data WebAddress {
   fragment: Text?,
 }
 
+pub spec fn WebAddress.is_no_option(self) -> Bool {
+  @host.is_no_option()
+    and @path.starts_with("/")
+    and (if @user_info is some(user) { not user.starts_with("-") })
+}
+
 const left_as_typed = ascii_set_where(byte => byte > ' ' and not "\"<>\\^`\{|}\u{7f}".has(byte))
 
 // Reads what follows "https:" or another web scheme, which has to be in lower case. The url package
 // isn't used, since it refuses a host such as münchen.de.
 pub fn read(scheme: Str, rest: Str) -> WebAddress fails Flaw {
+  claim if succeeds { result.is_no_option() }
+
   // Browsers drop tabs and line breaks, so they'd open some other address than the one we read.
   if rest.has_controls() { fail :control_character }
 

@@ -30,14 +30,23 @@ pub fn Host.is_loopback(self) -> Bool {
   }
 }
 
+// An address is shown as digits, dots and colons, so only a name could begin with -.
+pub spec fn Host.is_no_option(self) -> Bool {
+  if self is :name(name) { not name.starts_with("-") }
+}
+
 pub data Authority { user: Str?, host: Host, port: u16? }
 
 // A host and a port, such as tcp://notes:8080.
 pub data Endpoint { host: Host, port: u16 }
 
+pub spec fn Endpoint.is_no_option(self) -> Bool { @host.is_no_option() }
+
 // Reads a name, an IPv4 address, or an IPv6 address in brackets. Spellings that programs disagree
 // on, such as 127.1 and 010.0.0.1, aren't hosts.
 pub fn read(text: Str) -> Host? {
+  claim if result is some(host) { host.is_no_option() }
+
   // ssh and its like would take this for an option.
   if text.starts_with("-") { return none }
 
@@ -102,6 +111,8 @@ pub fn read_authority(text: Str) -> Authority fails Flaw {
 
 // Reads what follows "tcp:".
 pub fn read_endpoint(rest: Str) -> Endpoint fails Flaw {
+  claim if succeeds { result.is_no_option() }
+
   (authority_text, tail) = split_url(rest)
   authority = read_authority(authority_text)
   if authority.user is not none or (tail != "" and tail != "/") { fail :extra_parts }

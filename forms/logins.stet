@@ -11,12 +11,20 @@ pub data Login {
   path: Text?,  // As scp takes it, so a relative path starts in the remote home folder.
 }
 
+pub spec fn Login.is_no_option(self) -> Bool {
+  @host.is_no_option()
+    and (if @user is some(user) { not user.starts_with("-") })
+    and (if @path is some(path) { not path.starts_with("-") })
+}
+
 // The @ and the backslash are for accounts in a domain, such as ann@corp and CORP\ann.
 const user_punctuation = ascii_set(`._-+@\`)
 const left_as_typed = ascii_set_where(byte => byte > ' ' and not "%?#\u{7f}".has(byte))
 
 // Reads what follows "ssh:". As in git, the path /~/docs is docs in the home folder.
 pub fn read(rest: Str) -> Login fails Flaw {
+  claim if succeeds { result.is_no_option() }
+
   (authority_text, tail) = hosts.split_url(rest)
   authority = hosts.read_authority(authority_text)
 

@@ -35,6 +35,7 @@ fn PathStyle.separators(self) -> AsciiSet {
 // Whether the text's beginning says that it's a path.
 pub fn is_marked(text: Str, style: PathStyle) -> Bool {
   claim if text.starts_with("./") { result }
+  claim if text.starts_with("-") { not result }
 
   split_anchor(text, style) is not none
 }

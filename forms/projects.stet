@@ -26,11 +26,19 @@ pub data Project {
   revision: Text?,
 }
 
+pub spec fn Project.is_no_option(self) -> Bool {
+  not @name.starts_with("-")
+    and (if @owner is some(owner) { not owner.starts_with("-") })
+    and (if @revision is some(revision) { not revision.starts_with("-") })
+}
+
 const name_bytes =
   ascii_set_where(byte => byte.is_letter() or byte.is_digit() or byte is '.' | '_' | '-')
 
 // Reads what follows the shorthand's scheme.
 pub fn Shorthand.read(self, rest: Str) -> Project fails Flaw {
+  claim if succeeds { result.is_no_option() }
+
   after_lead = rest.strip_prefix(@lead) else fail :bad_project
   (full_name, revision) = after_lead.cut(@revision_mark.byte)
   names = full_name.split('/').list()
