@@ -82,6 +82,7 @@ pub type Parsed = found(Location) | refused(Refusal)
 
 pub fn Grammar.new(take options: Options) -> Grammar fails BadDeclaration {
   claim if succeeds { result.options == old options }
+  claim if succeeds { result.has_declarations() }
 
   var grammar = Grammar {
     options: copy options,
@@ -91,8 +92,16 @@ pub fn Grammar.new(take options: Options) -> Grammar fails BadDeclaration {
     optional_schemes: [],
   }
 
-  for name in options.other_web_schemes { grammar.declare(name, :web(name.lower_ascii())) }
-  for shorthand in options.shorthands {
+  for at, name in options.other_web_schemes {
+    invariant grammar.has_web_schemes(options.other_web_schemes[..at])
+
+    grammar.declare(name, :web(name.lower_ascii()))
+  }
+
+  for at, shorthand in options.shorthands {
+    invariant grammar.has_web_schemes(options.other_web_schemes)
+    invariant grammar.has_shorthands(options.shorthands[..at])
+
     if not (1 <= shorthand.min_names <= shorthand.max_names) {
       fail :invalid_name_count(shorthand.name)
     }
@@ -101,7 +110,9 @@ pub fn Grammar.new(take options: Options) -> Grammar fails BadDeclaration {
     if not shorthand.needs_scheme { grammar.optional_schemes.push(shorthand.name) }
   }
 
-  for prefix in options.prefixes {
+  for at, prefix in options.prefixes {
+    invariant grammar.has_prefixes(options.prefixes[..at])
+
     name = grammar.unused_name(prefix.name)
     grammar.prefixes[name] = prefix
   }
@@ -200,6 +211,18 @@ pub fn Grammar.read(self, text: Str) -> Parsed? {
   claim if result is some(:found(location)) { @options.forms.has(location.form()) }
   claim if result is some(:found(location)) { location.is_no_option() }
   claim if result is some(:found(:search(_))) { says_search(text) }
+  claim if @has_declarations() and text.cut(':') is (name, some(rest)) {
+    every shorthand in @options.shorthands {
+      if name.lower_ascii() == shorthand.name.lower_ascii() and @options.forms.has(:project) {
+        if shorthand.read(rest) returns project {
+          result is some(:found(:project(found))) and found == project
+        } else {
+          result is some(:refused(_))
+        }
+      }
+    }
+  }
+
   claim if paths.is_marked(text, @options.path_style) {
     if @options.forms.has(:path) and not text.has(0) {
       result is some(:found(:path(path))) and path.text == text
@@ -233,6 +256,15 @@ fn read_query(rest: Str) -> Text fails Flaw {
 }
 
 fn Grammar.split_mark(self, text: Str) -> (Mark, Str)? {
+  // No path's mark and no built-in scheme hides a name that the caller could declare.
+  claim if text.cut(':') is (name, some(rest)) and @can_declare(name) {
+    if @schemes.get(name.lower_ascii()) is some(mark) {
+      result is some((found, after)) and found == mark and after == rest
+    } else {
+      if @prefixes.has(name.lower_ascii()) { result is none }
+    }
+  }
+
   if paths.is_marked(text, @options.path_style) { return (:path, text) }
 
   (scheme, rest) = try split_scheme(text)
@@ -270,4 +302,41 @@ fn split_scheme(text: Str) -> (Text, Str)? {
 
 pub spec fn says_search(text: [u8]) -> Bool {
   text.size >= 7 and text[6] == ':' and every at in 0..6 { text[at].lower_ascii() == "search"[at] }
+}
+
+// Each of the caller's declarations is found under its name, and nothing hides it.
+pub spec fn Grammar.has_declarations(self) -> Bool {
+  @has_web_schemes(@options.other_web_schemes)
+    and @has_shorthands(@options.shorthands)
+    and @has_prefixes(@options.prefixes)
+}
+
+spec fn Grammar.has_web_schemes(self, names: [Text]) -> Bool {
+  every name in names {
+    @can_declare(name)
+      and @schemes.get(name.lower_ascii()) is some(:web(scheme))
+      and scheme == name.lower_ascii()
+  }
+}
+
+spec fn Grammar.has_shorthands(self, shorthands: [Shorthand]) -> Bool {
+  every shorthand in shorthands {
+    @can_declare(shorthand.name)
+      and @schemes.get(shorthand.name.lower_ascii()) is some(:project(found))
+      and found == shorthand
+  }
+}
+
+spec fn Grammar.has_prefixes(self, prefixes: [Prefix]) -> Bool {
+  every prefix in prefixes {
+    @can_declare(prefix.name)
+      and @prefixes.get(prefix.name.lower_ascii()) == prefix
+      and not @schemes.has(prefix.name.lower_ascii())
+  }
+}
+
+spec fn Grammar.can_declare(self, name: Str) -> Bool {
+  is_scheme(name)
+    and built_in(name.lower_ascii()) is none
+    and not (@options.path_style is :windows and name.size == 1)
 }

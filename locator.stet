@@ -59,6 +59,7 @@ pub type Outcome =
   | ask(Question)  // Put the answer in the facts, and classify the text again.
 
 pub type Classifier { grammar: Grammar }
+  claim @grammar.has_declarations()
 
 pub fn Classifier.new(take options: Options) -> Classifier fails BadDeclaration {
   claim if succeeds {

@@ -1,6 +1,9 @@
 // The package's main rules, as laws about `classify`. Its users can't import this file.
 
-import ./locator { Classifier, Facts, Form, Reading, is_explicit, is_missing, winners }
+import ./forms/addresses
+import ./locator {
+  Classifier, Facts, Form, Options, Shorthand, Reading, is_explicit, is_missing, winners,
+}
 
 // A reading's spelling gives the same parts, with nothing to ask, whatever the facts are by then.
 pub proof fn spelling_parses_one_way(
@@ -51,6 +54,75 @@ spec fn is_scheme_of(name: [u8], form: Form) -> Bool {
     :search => name == "search"
     :project => false
   }
+}
+
+// A shorthand's name, in any case, gives the project that it reads from the rest, or else a
+// refusal.
+pub proof fn own_shorthand_decides(
+  options: Options,
+  shorthand: Shorthand,
+  typed: Str,
+  rest: Str,
+  facts: Facts,
+) {
+  require options.shorthands.has(shorthand) and begins_with(typed, shorthand.name, rest)
+
+  claim if Classifier.new(options) returns classifier
+      and classifier.classify(typed, facts) returns outcome {
+    if options.forms.has(:project) and shorthand.read(rest) returns project {
+      outcome is :done(:decided(winner)) and winner.location == :project(project)
+    } else {
+      outcome is :done(:refused(_))
+    }
+  }
+}
+
+// The same goes for a web scheme that the caller declares.
+pub proof fn own_web_scheme_decides(
+  options: Options,
+  name: Text,
+  typed: Str,
+  rest: Str,
+  facts: Facts,
+) {
+  require options.other_web_schemes.has(name) and begins_with(typed, name, rest)
+
+  claim if Classifier.new(options) returns classifier
+      and classifier.classify(typed, facts) returns outcome {
+    if options.forms.has(:web) and addresses.read(name.lower_ascii(), rest) returns address {
+      outcome is :done(:decided(winner)) and winner.location == :web(address)
+    } else {
+      outcome is :done(:refused(_))
+    }
+  }
+}
+
+// mailto: and the other famous schemes that have no // are never guessed at either.
+pub proof fn famous_scheme_decides(classifier: Classifier, typed: Str, facts: Facts) {
+  require typed.trim().cut(':') is (name, some(_)) and is_famous(name.lower_ascii())
+
+  claim if classifier.classify(typed, facts) returns outcome { is_explicit(outcome) }
+}
+
+spec fn is_famous(name: [u8]) -> Bool {
+  name == "about"
+    or name == "blob"
+    or name == "data"
+    or name == "javascript"
+    or name == "magnet"
+    or name == "mailto"
+    or name == "sms"
+    or name == "tel"
+    or name == "urn"
+    or name == "vbscript"
+    or name == "view-source"
+}
+
+// The text is that name in any case, a colon and the rest.
+spec fn begins_with(typed: Str, name: Str, rest: Str) -> Bool {
+  typed.trim().cut(':') is (before, some(after))
+    and before.lower_ascii() == name.lower_ascii()
+    and after == rest
 }
 
 // Whatever the scheme before a :// is, the text is never guessed at.

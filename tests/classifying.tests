@@ -1,4 +1,4 @@
-import locator { Classifier, Facts, Options }
+import locator { Classifier, Facts, Form, Options, Shorthand }
 import ./helpers { dialog, with_forms }
 
 fn path_or_search(typed: Str, answers: Str) -> Text {
@@ -48,4 +48,24 @@ test "a failure to answer reaches the caller" {
 test "on Windows, a drive letter needs no question" {
   windows = Classifier.new(Options { forms: [:path, :search], path_style: :windows })
   expect dialog(windows, "C:notes") == `C:.\notes`
+}
+
+// Each of these would otherwise be asked about, as a file and as scp's host:path.
+fn with_own_schemes(typed: Str) -> Text {
+  options = Options {
+    forms: copy Form.all,
+    other_web_schemes: ["Ftp"],
+    shorthands: [Shorthand { name: "Gh" }, Shorthand { name: "data", needs_scheme: true }],
+  }
+
+  dialog(Classifier.new(options), typed)
+}
+
+test with_own_schemes {
+  " gH:team/repo"    => "gH:team/repo"
+  "data:team/repo"   => "data:team/repo"
+  "fTP://a.test"     => "fTP://a.test"
+  "gh:8080"          => "refused: that isn't a valid project shorthand: its project name doesn't fit the shorthand"
+  "ftp:21"           => "refused: that isn't a valid web address: its scheme has to be followed by ://"
+  "JavaScript:alert" => "refused: the scheme javascript: isn't supported here"
 }
