@@ -84,7 +84,8 @@ The highest rank wins. A reading's rank depends on its evidence, and on your ans
 These hold for every text, set of options and set of answers, in each call that returns (proved.stet, and the claims on `classify` and `settle`).
 - A leading `./` gives that very path, and is refused only if paths aren't enabled or it has a NUL. A built-in scheme gives its own form or a refusal. Any scheme before `://`, and a famous one such as `mailto:` without it, gives an explicit reading or a refusal. None of these asks anything.
 - Your own shorthand's or web scheme's name, in any case, gives what that form's parser reads from the rest, and asks nothing. It's refused only if the parser refuses it or the form isn't enabled.
-- If paths are enabled, a search wins only once you've answered `:no` for `./text`, unless the text has a NUL, or begins with `search:` or one of your prefixes.
+- A prefix gives what its expansion would if that were typed, and asks nothing. On Windows, its path may be refused instead.
+- If paths are enabled, a search wins only once you've answered `:no` for `./text`, unless the text has a NUL, or begins with `search:` or a prefix that expands to it.
 - Given any reading's spelling, the same classifier decides on the same parts, whatever the facts are.
 - A form that you didn't enable never wins, and a question that you've answered isn't asked again.
 - The ranking step returns just the readings that rank highest, counting open questions as yes, and so drops no tie.
@@ -93,7 +94,7 @@ These hold for every text, set of options and set of answers, in each call that 
 
 ## What's only tested
 - That each form's parts are the right ones, that valid text is accepted, and which readings are guessed. Web addresses are compared with the url package.
-- That your own prefixes decide when no `//` follows, and that typed text can't change the host in a prefix.
+- That typed text can't change the host in a prefix.
 - That a question is asked exactly when its answer could change the winners, against a model that tries every answer, and that the questions come to an end.
 - That an IP address isn't shown with a leading `-`, and that a web address's user has none once you decode it.
 - That two internal checks, which would panic, never fail: a path always gets a mark, and a prefix always expands to explicit text.

@@ -76,6 +76,10 @@ pub type Grammar {
   pub readonly optional_schemes: List<Text>,  // The names of the shorthands that need no scheme.
 }
   claim every _, mark in @schemes { mark is :web(_) | :project(_) }
+  claim every name, prefix in @prefixes {
+    @options.prefixes.has(prefix) and name == prefix.name.lower_ascii()
+  }
+  claim @options.path_style is :windows or @machines.is_empty()
   claim every name in @optional_schemes { is_scheme(name) and name.lower_ascii() != "search" }
 
 pub type Parsed = found(Location) | refused(Refusal)

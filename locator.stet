@@ -82,9 +82,21 @@ pub fn Classifier.classify(self, typed: Str, facts: Facts = Facts()) -> Outcome 
   }
 
   claim if @grammar.expand(typed.trim()) is not none { is_explicit(result) }
+  claim if @grammar.read(typed.trim()) is none and @grammar.expand(typed.trim()) is some(expanded) {
+    match @grammar.read(expanded.trim()) {
+      some(:found(place)) => if @grammar.leaves_machine(typed.trim(), place) {
+        result is :done(:refused(_))
+      } else {
+        result is :done(:decided(winner)) and winner.location == place
+      }
+      some(:refused(refusal)) => result == :done(:refused(refusal))
+      none => false
+    }
+  }
+
   claim if result is :done(verdict) and @is_enabled(:path) and not typed.trim().has(0) {
     every winner in winners(verdict) {
-      if winner.location is :search(_) and not @may_ask_for_search(typed.trim()) {
+      if winner.location is :search(_) and not @asks_for_search(typed.trim()) {
         is_missing(typed.trim(), facts)
       }
     }
@@ -223,9 +235,10 @@ pub spec fn is_explicit(outcome: Outcome) -> Bool {
     and (verdict is :refused(_) or (verdict is :decided(winner) and winner.evidence is :explicit))
 }
 
-// The text begins with search: or with one of the caller's prefixes.
-pub spec fn Classifier.may_ask_for_search(self, text: Str) -> Bool {
-  grammar.says_search(text) or @grammar.expand(text) is not none
+// The text begins with search:, or with a prefix that expands to that.
+pub spec fn Classifier.asks_for_search(self, text: Str) -> Bool {
+  grammar.says_search(text)
+    or (@grammar.expand(text) is some(expanded) and grammar.says_search(expanded.trim()))
 }
 
 // The caller has said that nothing has this name in the working folder.

@@ -2,7 +2,7 @@
 
 import ./forms/addresses
 import ./locator {
-  Classifier, Facts, Form, Options, Shorthand, Reading, is_explicit, is_missing, winners,
+  Classifier, Facts, Form, Options, Prefix, Shorthand, Reading, is_explicit, is_missing, winners,
 }
 
 // A reading's spelling gives the same parts, with nothing to ask, whatever the facts are by then.
@@ -97,6 +97,36 @@ pub proof fn own_web_scheme_decides(
   }
 }
 
+// A prefix gives what its expansion would if that were typed, and nothing is asked. The one
+// exception is a Windows path, which is refused if it's on another machine.
+pub proof fn prefix_decides(
+  options: Options,
+  prefix: Prefix,
+  typed: Str,
+  rest: Str,
+  expanded: Str,
+  facts: Facts,
+) {
+  require options.prefixes.has(prefix) and begins_with(typed, prefix.name, rest)
+  require expanded
+    == prefix.expands_to
+      + if prefix.percent_encodes { rest.trim().bytes.url_coded() } else { rest.trim().bytes }
+
+  claim if Classifier.new(options) returns classifier
+      and classifier.classify(typed, facts) returns outcome
+      and classifier.classify(expanded, facts) returns direct {
+    is_explicit(outcome)
+      and if direct is :done(:decided(meant)) {
+        (outcome is :done(:decided(winner)) and winner.location == meant.location)
+          or (outcome is :done(:refused(_))
+            and options.path_style is :windows
+            and meant.location is :path(_))
+      } else {
+        outcome is :done(:refused(_))
+      }
+  }
+}
+
 // mailto: and the other famous schemes that have no // are never guessed at either.
 pub proof fn famous_scheme_decides(classifier: Classifier, typed: Str, facts: Facts) {
   require typed.trim().cut(':') is (name, some(_)) and is_famous(name.lower_ascii())
@@ -148,7 +178,7 @@ pub proof fn search_waits_for_the_file(
 ) {
   require classifier.is_enabled(:path) and not typed.trim().has(0)
   require classifier.classify(typed, facts) is :done(verdict) and winners(verdict).has(winner)
-  require winner.location is :search(_) and not classifier.may_ask_for_search(typed.trim())
+  require winner.location is :search(_) and not classifier.asks_for_search(typed.trim())
 
   claim is_missing(typed.trim(), facts)
 }
