@@ -90,11 +90,10 @@ These hold for every text, set of options and set of answers, in each call that 
 - A form that you didn't enable never wins, and a question that you've answered isn't asked again.
 - The ranking step returns just the readings that rank highest, counting open questions as yes, and so drops no tie.
 - No host name, user, path, project owner, project name or revision begins with `-`. A search's text may.
-- No index, slice or sum can fail.
+- No text can make the package panic: no index, slice or sum can fail, and a prefix always expands to explicit text.
 
 ## What's only tested
 - That each form's parts are the right ones, that valid text is accepted, and which readings are guessed. Web addresses are compared with the url package.
 - That typed text can't change the host in a prefix.
 - That a question is asked exactly when its answer could change the winners, against a model that tries every answer, and that the questions come to an end.
 - That an IP address isn't shown with a leading `-`, and that a web address's user has none once you decode it.
-- That two internal checks, which would panic, never fail: a path always gets a mark, and a prefix always expands to explicit text.

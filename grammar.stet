@@ -121,7 +121,9 @@ pub fn Grammar.new(take options: Options) -> Grammar fails BadDeclaration {
     grammar.prefixes[name] = prefix
   }
 
-  for prefix in options.prefixes {
+  for at, prefix in options.prefixes {
+    invariant every done in options.prefixes[..at] { grammar.stays_explicit(done.expands_to) }
+
     grammar.check_expansion(prefix)
     if grammar.fixed_machine(prefix) is some(machine) {
       grammar.machines[prefix.name.lower_ascii()] = machine
@@ -152,6 +154,8 @@ fn Grammar.unused_name(self, name: Str) -> Text fails BadDeclaration {
 }
 
 fn Grammar.check_expansion(self, prefix: Prefix) fails BadDeclaration {
+  claim if succeeds { @stays_explicit(prefix.expands_to) }
+
   // It's tried with a letter after it, since "." and "~" are only marks when they stand alone.
   sample = prefix.expands_to + "x"
   (mark, rest) = @split_mark(sample) else fail :expansion_not_explicit(prefix.name)
@@ -214,12 +218,25 @@ fn built_in(scheme: Str) -> Mark? {
 pub fn Grammar.read(self, text: Str) -> Parsed? {
   claim if result is some(:found(location)) { @options.forms.has(location.form()) }
   claim if result is some(:found(location)) { location.is_no_option() }
+  claim if @stays_explicit(text) { result is not none }
   claim if result is some(:found(:search(_))) { says_search(text) }
   claim if @has_declarations() and text.cut(':') is (name, some(rest)) {
     every shorthand in @options.shorthands {
-      if name.lower_ascii() == shorthand.name.lower_ascii() and @options.forms.has(:project) {
-        if shorthand.read(rest) returns project {
+      if name.lower_ascii() == shorthand.name.lower_ascii() {
+        if @options.forms.has(:project) and shorthand.read(rest) returns project {
           result is some(:found(:project(found))) and found == project
+        } else {
+          result is some(:refused(_))
+        }
+      }
+    }
+  }
+
+  claim if @has_declarations() and text.cut(':') is (name, some(rest)) {
+    every scheme in @options.other_web_schemes {
+      if name.lower_ascii() == scheme.lower_ascii() {
+        if @options.forms.has(:web) and addresses.read(scheme.lower_ascii(), rest) returns address {
+          result is some(:found(:web(found))) and found == address
         } else {
           result is some(:refused(_))
         }
@@ -284,6 +301,24 @@ fn Grammar.split_mark(self, text: Str) -> (Mark, Str)? {
 
 // Returns the explicit text that this stands for, if it begins with a declared prefix.
 pub fn Grammar.expand(self, text: Str) -> Text? {
+  claim if @has_declarations() and text.cut(':') is (name, some(rest)) {
+    every prefix in @options.prefixes {
+      if name.lower_ascii() == prefix.name.lower_ascii() {
+        @split_mark(text) is none
+          and result is some(expanded)
+          and expanded
+            == prefix.expands_to
+              + if prefix.percent_encodes {
+                rest.trim().bytes.url_coded()
+              } else {
+                rest.trim().bytes
+              }
+      }
+    }
+  }
+
+  claim if @has_declarations() and result is some(expanded) { @stays_explicit(expanded.trim()) }
+
   (scheme, after_colon) = try split_scheme(text)
   prefix = try @prefixes.get(scheme)
   rest = after_colon.trim()
@@ -313,6 +348,7 @@ pub spec fn Grammar.has_declarations(self) -> Bool {
   @has_web_schemes(@options.other_web_schemes)
     and @has_shorthands(@options.shorthands)
     and @has_prefixes(@options.prefixes)
+    and every prefix in @options.prefixes { @stays_explicit(prefix.expands_to) }
 }
 
 spec fn Grammar.has_web_schemes(self, names: [Text]) -> Bool {
@@ -343,4 +379,14 @@ spec fn Grammar.can_declare(self, name: Str) -> Bool {
   is_scheme(name)
     and built_in(name.lower_ascii()) is none
     and not (@options.path_style is :windows and name.size == 1)
+}
+
+// Whatever follows this, the text is explicit.
+spec fn Grammar.stays_explicit(self, start: [u8]) -> Bool {
+  opaque
+  paths.has_whole_mark(start, @options.path_style)
+    or (start.cut(':') is (name, some(_))
+      and is_utf8(name)
+      and is_scheme(name)
+      and (built_in(name.lower_ascii()) is not none or @schemes.has(name.lower_ascii())))
 }

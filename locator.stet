@@ -4,8 +4,8 @@
 
 pub module
 
-// The text comes from users, so no index, slice or sum may be able to fail.
-must only panic explicitly
+// The text comes from users, so nothing in it may be able to cause a panic.
+must not panic
 
 import ./forms/addresses
 import ./forms/flaw
@@ -154,8 +154,7 @@ fn Classifier.candidates(self, typed: Str, facts: Facts) -> Candidates {
   if @read_explicit(text, :explicit, facts) is some(candidates) { return candidates }
 
   expanded = @grammar.expand(text) else return :found(@guessed(text, facts))
-  candidates = @read_explicit(expanded, :explicit, facts)
-    else panic("each expansion was checked to be explicit")
+  candidates = @read_explicit(expanded, :explicit, facts) else never
   if candidates is :found([reading]) and @grammar.leaves_machine(text, reading.location) {
     return :refused(:malformed(:path, :remote_file))
   }
@@ -165,6 +164,12 @@ fn Classifier.candidates(self, typed: Str, facts: Facts) -> Candidates {
 
 // Every reading is made here, from its spelling, whether that was typed, expanded or guessed.
 fn Classifier.read_explicit(self, text: Str, evidence: Evidence, facts: Facts) -> Candidates? {
+  claim match @grammar.read(text.trim()) {
+    some(:found(place)) => result is some(:found([reading])) and reading.location == place
+    some(:refused(refusal)) => result == :refused(refusal)
+    none => result is none
+  }
+
   claim if result is some(:found(found)) {
     found.size == 1
       and @is_sound(found[0], facts)

@@ -42,6 +42,8 @@ pub proof fn built_in_scheme_decides(classifier: Classifier, typed: Str, facts: 
   claim if classifier.classify(typed, facts) returns outcome {
     is_explicit(outcome)
       and if outcome is :done(:decided(winner)) { winner.location.form() == form }
+  } by {
+    cases form
   }
 }
 

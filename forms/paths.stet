@@ -35,9 +35,28 @@ fn PathStyle.separators(self) -> AsciiSet {
 // Whether the text's beginning says that it's a path.
 pub fn is_marked(text: Str, style: PathStyle) -> Bool {
   claim if text.starts_with("./") { result }
+  claim if has_whole_mark(text, style) { result }
+  claim if result and text.size > 0 and text[text.size - 1].is_letter() {
+    has_whole_mark(text[..text.size - 1], style)
+  }
+
   claim if text.starts_with("-") { not result }
 
   split_anchor(text, style) is not none
+}
+
+// The text begins with a mark that nothing after it can undo, as a letter after "." would.
+pub spec fn has_whole_mark(text: [u8], style: PathStyle) -> Bool {
+  has_drive = style is :windows and text.size >= 2 and text[0].is_letter() and text[1] == ':'
+  at = if has_drive { 2 } else { 0 }
+  separates(text, at, style)
+    or (text.get(at) == '.' and separates(text, at + 1, style))
+    or (text.get(at) == '.' and text.get(at + 1) == '.' and separates(text, at + 2, style))
+    or (text.get(0) == '~' and separates(text, 1, style))
+}
+
+spec fn separates(text: [u8], at: Int, style: PathStyle) -> Bool {
+  text.get(at) == '/' or (style is :windows and text.get(at) == '\\')
 }
 
 // Reads a path. One with no mark is relative, and is given a mark.
@@ -49,7 +68,7 @@ pub fn read(text: Str, style: PathStyle) -> LocalPath fails Flaw {
   if text.has(0) { fail :control_character }
 
   marked = with_mark(text, style)
-  (anchor, rest) = split_anchor(marked, style) else panic("with_mark leaves a mark")
+  (anchor, rest) = split_anchor(marked, style) else never
   var names = List<Text>()
   for name in rest.split_in(style.separators()) {
     if name != "" and name != "." { names.push(name) }
