@@ -81,7 +81,8 @@ The highest rank wins. A reading's rank depends on its evidence, and on your ans
 | any_text | a search | 20 | 20 | 20 |
 
 ## What's proved
-These hold for every text, set of options and set of answers, in each call that returns (proved.stet, and the claims on `classify` and `settle`).
+These hold for every text, set of options and set of answers, in each call that returns (proved.stet, and the claims on `resolve`, `classify` and `settle`).
+- `resolve` returns the verdict that `classify` gives for just the answers that your function gave, so all of these hold for it too. It asks nothing if `classify` wouldn't, never asks the same thing twice, and fails only if your function does.
 - A leading `./` gives that very path, and is refused only if paths aren't enabled or it has a NUL. A built-in scheme gives its own form or a refusal. Any scheme before `://`, and a famous one such as `mailto:` without it, gives an explicit reading or a refusal. None of these asks anything.
 - Your own shorthand's or web scheme's name, in any case, gives what that form's parser reads from the rest, and asks nothing. It's refused only if the parser refuses it or the form isn't enabled.
 - A prefix gives what its expansion would if that were typed, and asks nothing. On Windows, its path may be refused instead.

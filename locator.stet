@@ -124,13 +124,51 @@ pub fn Classifier.classify(self, typed: Str, facts: Facts = Facts()) -> Outcome 
 // this.
 pub fn Classifier.resolve<E>(self, typed: Str, answer: fn(Question) -> Answer fails E) -> Verdict
     fails E {
+  // The verdict is the one that `classify` gives for the answers that were given, and no others.
+  claim if succeeds {
+    any facts: Facts {
+      @classify(typed, facts) == :done(result)
+        and (every question, given in facts { ask(question) returned given })
+        and (every ask(question) returned given { facts.get(question) == given })
+    }
+  } except [answer]
+
+  // A search wins only once the caller has said that there's no such file.
+  claim if succeeds and @is_enabled(:path) and not typed.trim().has(0) {
+    every winner in winners(result) {
+      if winner.location is :search(_) and not @asks_for_search(typed.trim()) {
+        any ask(question) returned :no {
+          question is :path_exists(path) and path == "./" + typed.trim()
+        }
+      }
+    }
+  } except [answer]
+
+  // Nothing is asked twice, and nothing at all about text that needs no question.
+  claim before ask(question) { ask(question) never called } except [answer]
+  claim before ask(_) { @classify(typed, Facts()) is :ask(_) } except [answer]
+
+  claim fails == (ask failed) except [answer]
+
   var facts = Facts()
   loop {
+    invariant every question, given in facts { ask(question) returned given }
+    invariant every ask(question) returned given { facts.get(question) == given }
+
+    invariant ask never failed
+    invariant every question: Question { facts.has(question) or ask(question) never called }
+    invariant identical(facts, Facts()) or @classify(typed, Facts()) is :ask(_)
+
     match @classify(typed, facts) {
       :done(verdict) => return verdict
-      :ask(question) => facts[question] = answer(question)
+      :ask(question) => facts[question] = ask(question, answer)
     }
   }
+}
+
+// Every question goes through here, so that `resolve`'s claims can name them.
+fn ask<E>(question: Question, answer: fn(Question) -> Answer fails E) -> Answer fails E {
+  answer(question)
 }
 
 // Returns every reading, best first on the answers so far, for a list of suggestions. The first

@@ -1,5 +1,5 @@
 import locator { Classifier, Facts, Form, Options, Shorthand }
-import ./helpers { dialog, with_forms }
+import ./helpers { describe, dialog, with_forms }
 
 fn path_or_search(typed: Str, answers: Str) -> Text {
   dialog(with_forms([:path, :search]), typed, answers)
@@ -43,6 +43,16 @@ data DiskFailed {}
 
 test "a failure to answer reaches the caller" {
   expect with_forms([:path, :search]).resolve("notes", _ => fail DiskFailed {}) fails DiskFailed {}
+}
+
+test "an answer may use the classifier itself" {
+  classifier = with_forms([:path, :search])
+  verdict = classifier.resolve("notes", _ => {
+    expect dialog(classifier, "notes", "no") == "path ./notes? no, search:notes"
+    :yes
+  })
+
+  expect describe(verdict) == "./notes"
 }
 
 test "on Windows, a drive letter needs no question" {
