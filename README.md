@@ -89,7 +89,7 @@ These hold for every text, set of options and set of answers, in each call that 
 - If paths are enabled, a search wins only once you've answered `:no` for `./text`, unless the text has a NUL, or begins with `search:` or a prefix that expands to it.
 - Given any reading's spelling, the same classifier decides on the same parts, whatever the facts are.
 - A form that you didn't enable never wins, and a question that you've answered isn't asked again.
-- The ranking step returns just the readings that rank highest, counting open questions as yes, and so drops no tie.
+- A verdict holds just those of `readings` that rank highest, counting open questions as yes, and so drops no tie. Text is refused only if it has no reading, and `readings` is in order of rank.
 - No host name, user, path, project owner, project name or revision begins with `-`. A search's text may.
 - No text can make the package panic: no index, slice or sum can fail, and a prefix always expands to explicit text.
 

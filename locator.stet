@@ -102,6 +102,10 @@ pub fn Classifier.classify(self, typed: Str, facts: Facts = Facts()) -> Outcome 
     }
   }
 
+  claim if result is :done(verdict) {
+    ranking.are_best(winners(verdict), @all_readings(typed, facts))
+  }
+
   claim if result is :ask(question) { not facts.has(question) }
   claim if result is :done(verdict) {
     every winner in winners(verdict) { @is_sound(winner, facts) }
@@ -175,6 +179,8 @@ fn ask<E>(question: Question, answer: fn(Question) -> Answer fails E) -> Answer 
 // one isn't the winner until `classify` says so.
 pub fn Classifier.readings(self, typed: Str, facts: Facts = Facts()) -> List<Reading> {
   claim every reading in result { @is_sound(reading, facts) }
+  claim is_permutation(result, @all_readings(typed, facts))
+  claim every at in 1..result.size { result[at - 1].rank() >= result[at].rank() }
 
   :found(readings) = @candidates(typed, facts) else return []
   readings.sorted_by(reading => -reading.rank())
@@ -256,6 +262,10 @@ pub spec fn winners(verdict: Verdict) -> [Reading] {
     :ambiguous(tied) => tied
     :refused(_) => []
   }
+}
+
+spec fn Classifier.all_readings(self, typed: Str, facts: Facts) -> [Reading] {
+  if @candidates(typed, facts) is :found(readings) { readings } else { [] }
 }
 
 // The reading's form is enabled, its parts are those of its spelling, and its answer is the

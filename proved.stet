@@ -4,6 +4,7 @@ import ./forms/addresses
 import ./locator {
   Classifier, Facts, Form, Options, Prefix, Shorthand, Reading, is_explicit, is_missing, winners,
 }
+import ./ranking { are_best }
 
 // A reading's spelling gives the same parts, with nothing to ask, whatever the facts are by then.
 pub proof fn spelling_parses_one_way(
@@ -196,4 +197,12 @@ pub proof fn nothing_looks_like_an_option(
     or (classifier.classify(typed, facts) is :done(verdict) and winners(verdict).has(reading))
 
   claim reading.location.is_no_option()
+}
+
+// The verdict holds the readings that rank highest, and all of them. Text is refused only if it has
+// no reading.
+pub proof fn best_evidence_wins(classifier: Classifier, typed: Str, facts: Facts) {
+  claim if classifier.classify(typed, facts) is :done(verdict) {
+    are_best(winners(verdict), classifier.readings(typed, facts))
+  }
 }

@@ -74,7 +74,20 @@ fn question_about_host(host: Host) -> Question? {
 pub fn Reading.rank(self) -> Int { @rank_if(@answer else :unsure) }
 
 // The highest rank that the reading could still get.
-pub fn Reading.best_rank(self) -> Int { @rank_if(@answer else :yes) }
+pub fn Reading.best_rank(self) -> Int {
+  claim result
+    == if @question is none or @answer is none | some(:yes) {
+      @evidence.if_yes
+    } else if @answer == :no {
+      @evidence.if_no
+    } else {
+      @evidence.if_unsure
+    }
+
+  claim result >= @rank()
+
+  @rank_if(@answer else :yes)
+}
 
 fn Reading.rank_if(self, answer: Answer) -> Int {
   if @question is none { return @evidence.if_yes }
@@ -98,14 +111,7 @@ pub fn settle(readings: [Reading]) -> Standing {
     any reading in readings { reading.question == question and reading.answer is none }
   }
 
-  claim if result is :settled(best) {
-    best.is_empty() == readings.is_empty() and every winner in best {
-      readings.has(winner) and every other in readings {
-        other.best_rank() <= winner.best_rank()
-          and (other.best_rank() < winner.best_rank() or best.has(other))
-      }
-    }
-  }
+  claim if result is :settled(best) { are_best(best, readings) }
 
   top = readings.map(reading => reading.best_rank()).max() else return :settled([])
   for reading in readings {
@@ -114,6 +120,16 @@ pub fn settle(readings: [Reading]) -> Standing {
   }
 
   :settled(readings.filter(reading => reading.best_rank() == top))
+}
+
+// The winners are just the readings that none could outrank, so no tie is dropped.
+pub spec fn are_best(winners: [Reading], readings: [Reading]) -> Bool {
+  winners.is_empty() == readings.is_empty() and every winner in winners {
+    readings.has(winner) and every other in readings {
+      other.best_rank() <= winner.best_rank()
+        and (other.best_rank() < winner.best_rank() or winners.has(other))
+    }
+  }
 }
 
 fn matters(question: Question, readings: [Reading]) -> Bool {
