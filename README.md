@@ -86,6 +86,7 @@ These hold for every text, set of options and set of answers, in each call that 
 - A leading `./` gives that very path, and is refused only if paths aren't enabled or it has a NUL. A built-in scheme gives its own form or a refusal. Any scheme before `://`, and a famous one such as `mailto:` without it, gives an explicit reading or a refusal. None of these asks anything.
 - Your own shorthand's or web scheme's name, in any case, gives what that form's parser reads from the rest, and asks nothing. It's refused only if the parser refuses it or the form isn't enabled.
 - A prefix gives what its expansion would if that were typed, and asks nothing. On Windows, its path may be refused instead.
+- If a prefix expands to a web address, a login or an endpoint, with anything after the `//`, then whatever is typed after it gives the same host.
 - If paths are enabled, a search wins only once you've answered `:no` for `./text`, unless the text has a NUL, or begins with `search:` or a prefix that expands to it.
 - Given any reading's spelling, the same classifier decides on the same parts, whatever the facts are.
 - A form that you didn't enable never wins, and a question that you've answered isn't asked again.
@@ -95,6 +96,6 @@ These hold for every text, set of options and set of answers, in each call that 
 
 ## What's only tested
 - That each form's parts are the right ones, that valid text is accepted, and which readings are guessed. Web addresses are compared with the url package.
-- That typed text can't change the host in a prefix.
+- Which names of a Windows path choose its machine, and which machine a prefix names. Each path from a prefix is compared with that as it's read, so this rule is checked on every call. It's tested as text, and not on Windows.
 - That a question is asked exactly when its answer could change the winners, against a model that tries every answer, and that the questions come to an end.
 - That an IP address isn't shown with a leading `-`, and that a web address's user has none once you decode it.

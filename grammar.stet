@@ -122,7 +122,9 @@ pub fn Grammar.new(take options: Options) -> Grammar fails BadDeclaration {
   }
 
   for at, prefix in options.prefixes {
-    invariant every done in options.prefixes[..at] { grammar.stays_explicit(done.expands_to) }
+    invariant every done in options.prefixes[..at] {
+      grammar.stays_explicit(done.expands_to) and grammar.closes_host(done.expands_to)
+    }
 
     grammar.check_expansion(prefix)
     if grammar.fixed_machine(prefix) is some(machine) {
@@ -154,7 +156,9 @@ fn Grammar.unused_name(self, name: Str) -> Text fails BadDeclaration {
 }
 
 fn Grammar.check_expansion(self, prefix: Prefix) fails BadDeclaration {
-  claim if succeeds { @stays_explicit(prefix.expands_to) }
+  claim if succeeds {
+    @stays_explicit(prefix.expands_to) and @closes_host(prefix.expands_to)
+  }
 
   // It's tried with a letter after it, since "." and "~" are only marks when they stand alone.
   sample = prefix.expands_to + "x"
@@ -218,6 +222,22 @@ fn built_in(scheme: Str) -> Mark? {
 pub fn Grammar.read(self, text: Str) -> Parsed? {
   claim if result is some(:found(location)) { @options.forms.has(location.form()) }
   claim if result is some(:found(location)) { location.is_no_option() }
+  claim if result is some(:found(location)) and text.cut(':') is (name, some(rest)) {
+    match location {
+      :web(address) => @has_hosts(name)
+        and name.lower_ascii() != "tcp"
+        and name.lower_ascii() != "ssh"
+        and hosts.host_in(rest) is some(host)
+        and address.host == host.lower_ascii()
+      :login(login) => name.lower_ascii() == "ssh" and hosts.host_in(rest) == login.host
+      :endpoint(endpoint) => name.lower_ascii() == "tcp"
+        and hosts.read_endpoint(rest) returns found
+        and found == endpoint
+      :path(_) | :project(_) | :search(_) =>
+        paths.is_marked(text, @options.path_style) or not @has_hosts(name)
+    }
+  }
+
   claim if @stays_explicit(text) { result is not none }
   claim if result is some(:found(:search(_))) { says_search(text) }
   claim if @has_declarations() and text.cut(':') is (name, some(rest)) {
@@ -348,7 +368,9 @@ pub spec fn Grammar.has_declarations(self) -> Bool {
   @has_web_schemes(@options.other_web_schemes)
     and @has_shorthands(@options.shorthands)
     and @has_prefixes(@options.prefixes)
-    and every prefix in @options.prefixes { @stays_explicit(prefix.expands_to) }
+    and every prefix in @options.prefixes {
+      @stays_explicit(prefix.expands_to) and @closes_host(prefix.expands_to)
+    }
 }
 
 spec fn Grammar.has_web_schemes(self, names: [Text]) -> Bool {
@@ -382,11 +404,32 @@ spec fn Grammar.can_declare(self, name: Str) -> Bool {
 }
 
 // Whatever follows this, the text is explicit.
-spec fn Grammar.stays_explicit(self, start: [u8]) -> Bool {
+pub spec fn Grammar.stays_explicit(self, start: [u8]) -> Bool {
   opaque
   paths.has_whole_mark(start, @options.path_style)
     or (start.cut(':') is (name, some(_))
       and is_utf8(name)
       and is_scheme(name)
       and (built_in(name.lower_ascii()) is not none or @schemes.has(name.lower_ascii())))
+}
+
+// If this is a URL that has begun to name a host, it has also ended the name.
+pub spec fn Grammar.closes_host(self, start: Str) -> Bool {
+  opaque
+  if start.cut(':') is (name, some(rest))
+      and @has_hosts(name)
+      and rest.starts_with("//")
+      and rest.size > 2 {
+    any at in 2..rest.size {
+      hosts.ends_authority(rest, at)
+        or (name.lower_ascii() == "tcp" and hosts.starts_port(rest, at))
+    }
+  }
+}
+
+pub spec fn Grammar.has_hosts(self, name: Str) -> Bool {
+  is_scheme(name)
+    and not (@options.path_style is :windows and name.size == 1)
+    and (built_in(name.lower_ascii()) else @schemes.get(name.lower_ascii()))
+      is some(:web(_) | :ssh | :tcp)
 }

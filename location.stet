@@ -2,7 +2,7 @@
 
 import ./forms/addresses { WebAddress }
 import ./forms/flaw { Flaw }
-import ./forms/hosts { Endpoint }
+import ./forms/hosts { Endpoint, Host }
 import ./forms/logins { Login }
 import ./forms/paths { LocalPath }
 import ./forms/projects { Project }
@@ -32,6 +32,16 @@ pub fn Location.form(self) -> Form {
     :endpoint(_) => :endpoint
     :project(_) => :project
     :search(_) => :search
+  }
+}
+
+// The host of a web address, a login or an endpoint.
+pub spec fn Location.host(self) -> Host? {
+  match self {
+    :web(address) => address.host
+    :login(login) => login.host
+    :endpoint(endpoint) => endpoint.host
+    :path(_) | :project(_) | :search(_) => none
   }
 }
 

@@ -58,7 +58,7 @@ pub type Outcome =
   | done(Verdict)
   | ask(Question)  // Put the answer in the facts, and classify the text again.
 
-pub type Classifier { grammar: Grammar }
+pub type Classifier { internal readonly grammar: Grammar }
   claim @grammar.has_declarations()
 
 pub fn Classifier.new(take options: Options) -> Classifier fails BadDeclaration {

@@ -4,6 +4,7 @@ import ./forms/addresses
 import ./locator {
   Classifier, Facts, Form, Options, Prefix, Shorthand, Reading, is_explicit, is_missing, winners,
 }
+import ./proofs/prefix_hosts
 import ./ranking { are_best }
 
 // A reading's spelling gives the same parts, with nothing to ask, whatever the facts are by then.
@@ -127,6 +128,36 @@ pub proof fn prefix_decides(
       } else {
         outcome is :done(:refused(_))
       }
+  }
+}
+
+// If a prefix has anything after its //, all text that's typed after it gives the same host.
+pub proof fn prefix_keeps_its_host(
+  options: Options,
+  prefix: Prefix,
+  typed: Str,
+  rest: Str,
+  other: Str,
+  other_rest: Str,
+  facts: Facts,
+) {
+  require options.prefixes.has(prefix)
+  require prefix.expands_to.cut(':') is (_, some(after))
+    and after.starts_with("//")
+    and after.size > 2
+  require begins_with(typed, prefix.name, rest) and begins_with(other, prefix.name, other_rest)
+
+  claim if Classifier.new(options) returns classifier
+      and classifier.classify(typed, facts) returns :done(:decided(first))
+      and classifier.classify(other, facts) returns :done(:decided(second)) {
+    first.location.host() == second.location.host()
+  }
+
+  if Classifier.new(options) returns classifier
+      and classifier.grammar.expand(typed.trim()) is some(a)
+      and classifier.grammar.expand(other.trim()) is some(b) {
+    prefix_hosts.start_fixes_host(classifier.grammar, prefix.expands_to, a, b)
+    prefix_hosts.start_fixes_host(classifier.grammar, prefix.expands_to, b, a)
   }
 }
 

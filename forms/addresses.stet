@@ -27,6 +27,9 @@ const left_as_typed = ascii_set_where(byte => byte > ' ' and not "\"<>\\^`\{|}\u
 // isn't used, since it refuses a host such as münchen.de.
 pub fn read(scheme: Str, rest: Str) -> WebAddress fails Flaw {
   claim if succeeds { result.is_no_option() }
+  claim if succeeds {
+    hosts.host_in(rest) is some(host) and result.host == host.lower_ascii()
+  }
 
   // Browsers drop tabs and line breaks, so they'd open some other address than the one we read.
   if rest.has_controls() { fail :control_character }

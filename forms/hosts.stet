@@ -70,13 +70,29 @@ pub fn read_port(text: Str) -> u16? { u16.of(try text.bytes.parse_digits(10)) }
 
 // Splits at the colon that follows a host, passing over those of an IPv6 address in brackets.
 pub fn cut_after_host(text: Str) -> (Str, Str?) {
+  claim result.0.size <= text.size and result.0 == text.bytes[..result.0.size]
+  claim if result.1 is none { result.0 == text } else { is_port_colon(text, result.0.size) }
+  claim every at in 0..result.0.size { not is_port_colon(text, at) }
+
   var is_in_brackets = false
   for at, byte in text.bytes {
+    invariant is_in_brackets == ends_in_brackets(text.bytes[..at])
+    invariant every before in 0..at { not is_port_colon(text, before) }
+
     if byte == ':' and not is_in_brackets { return (text[..at], text[at + 1..]) }
     if byte is '[' | ']' { is_in_brackets = byte == '[' }
   }
 
   (text, none)
+}
+
+pub spec fn is_port_colon(text: [u8], at: Int) -> Bool {
+  0 <= at < text.size and text[at] == ':' and not ends_in_brackets(text[..at])
+}
+
+spec fn ends_in_brackets(text: [u8]) -> Bool {
+  last = text.last() else return false
+  last == '[' or (last != ']' and ends_in_brackets(text[..text.size - 1]))
 }
 
 const authority_ends = ascii_set("/?#")
@@ -112,9 +128,30 @@ pub fn read_authority(text: Str) -> Authority fails Flaw {
 // Reads what follows "tcp:".
 pub fn read_endpoint(rest: Str) -> Endpoint fails Flaw {
   claim if succeeds { result.is_no_option() }
+  claim if succeeds {
+    host_in(rest) is some(host) and result.host == host.lower_ascii()
+  }
 
   (authority_text, tail) = split_url(rest)
   authority = read_authority(authority_text)
   if authority.user is not none or (tail != "" and tail != "/") { fail :extra_parts }
   Endpoint { host: authority.host.lower_ascii(), port: authority.port else fail :missing_port }
+}
+
+// The host that follows a URL's "scheme:".
+pub spec fn host_in(rest: Str) -> Host? {
+  authority = split_authority(try rest.strip_prefix("//")).0
+  read(cut_after_host(cut_user(authority).1).0)
+}
+
+// What follows a URL's "scheme:" has a byte at this position that ends the authority.
+pub spec fn ends_authority(rest: [u8], at: Int) -> Bool {
+  2 <= at < rest.size and rest[at] is '/' | '?' | '#'
+}
+
+// An endpoint has no user, so its host can't change once the colon of its port is there.
+pub spec fn starts_port(rest: [u8], at: Int) -> Bool {
+  2 <= at < rest.size
+    and is_port_colon(rest[2..], at - 2)
+    and every before in 2..at { not ends_authority(rest, before) }
 }

@@ -1,0 +1,92 @@
+// Lemmas for the law that typed text can't change the host in a prefix.
+
+import ../forms/hosts {
+  cut_after_host, ends_authority, host_in, is_port_colon, read_endpoint, split_authority,
+  starts_port,
+}
+import ../grammar { Grammar }
+
+// Two URLs that begin with the same closed host are read as having the same host.
+pub proof fn start_fixes_host(grammar: Grammar, start: Str, a: Str, b: Str) {
+  require grammar.closes_host(start)
+    and start.cut(':') is (_, some(rest))
+    and rest.starts_with("//")
+    and rest.size > 2
+  require a.starts_with(start) and b.starts_with(start) and grammar.stays_explicit(start)
+
+  claim if grammar.read(a.trim()) is some(:found(first))
+      and grammar.read(b.trim()) is some(:found(second))
+      and first.host() is some(host) {
+    second.host() == host
+  }
+
+  (name, after) = start.cut(':')
+  if after is some(rest)
+      and grammar.read(a.trim()) is some(:found(first))
+      and first.host() is not none {
+    keeps_scheme(start, a)
+    keeps_scheme(start, b)
+    prove grammar.has_hosts(name)
+    if a.trim().cut(':').1 is some(x) and b.trim().cut(':').1 is some(y) {
+      prove every at in 2..rest.size {
+        if ends_authority(rest, at) { host_in(x) == host_in(y) }
+      } by {
+        prove x.bytes[..at + 1] == rest.bytes[..at + 1]
+          and y.bytes[..at + 1] == rest.bytes[..at + 1]
+        authority_fixes_host(x, y, at)
+      }
+
+      prove every at in 2..rest.size {
+        if starts_port(rest, at) {
+          if read_endpoint(x) returns p and read_endpoint(y) returns q { p.host == q.host }
+        }
+      } by {
+        prove x.bytes[..at + 1] == rest.bytes[..at + 1]
+          and y.bytes[..at + 1] == rest.bytes[..at + 1]
+        prove x.bytes[2..][..at - 2] == rest.bytes[2..][..at - 2]
+        port_fixes_host(x, y, at)
+      }
+    }
+  }
+}
+
+// Trimming an expansion keeps its scheme, and what follows that up to any byte that isn't a space.
+proof fn keeps_scheme(start: Str, text: Str) {
+  require text.starts_with(start) and start.size > 0 and not start[0].is_space()
+
+  claim if start.cut(':') is (name, some(rest)) {
+    text.trim().cut(':') is (same, some(more)) and same == name and every at in 0..rest.size {
+      rest[at].is_space() or (at < more.size and more.bytes[..at + 1] == rest.bytes[..at + 1])
+    }
+  }
+}
+
+proof fn authority_fixes_host(a: Str, b: Str, at: Int) {
+  require ends_authority(a, at) and at < b.size and a.bytes[..at + 1] == b.bytes[..at + 1]
+
+  claim host_in(a) == host_in(b)
+
+  if a.strip_prefix("//") is some(x) and b.strip_prefix("//") is some(y) {
+    prove split_authority(x).0 == split_authority(y).0
+  }
+}
+
+proof fn port_fixes_host(a: Str, b: Str, at: Int) {
+  require starts_port(a, at) and at < b.size and a.bytes[..at + 1] == b.bytes[..at + 1]
+
+  claim if read_endpoint(a) returns first and read_endpoint(b) returns second {
+    first.host == second.host
+  }
+
+  if a.strip_prefix("//") is some(x) and b.strip_prefix("//") is some(y) {
+    one = split_authority(x).0
+    other = split_authority(y).0
+    prove at - 2 < one.size and at - 2 < other.size
+    prove one.bytes[..at - 1] == other.bytes[..at - 1]
+    prove every before in 0..at - 1 { one.bytes[..before] == other.bytes[..before] }
+    prove one.bytes[..at - 2] == a.bytes[2..][..at - 2]
+    prove is_port_colon(one, at - 2) and is_port_colon(other, at - 2)
+    prove every before in 0..at - 1 { is_port_colon(one, before) == is_port_colon(other, before) }
+    prove cut_after_host(one).0 == cut_after_host(other).0
+  }
+}
