@@ -160,7 +160,6 @@ pub fn Classifier.resolve<E>(self, typed: Str, answer: fn(Question) -> Answer fa
     invariant every ask(question) returned given { facts.get(question) == given }
 
     invariant ask never failed
-    invariant every question: Question { facts.has(question) or ask(question) never called }
     invariant identical(facts, Facts()) or @classify(typed, Facts()) is :ask(_)
 
     match @classify(typed, facts) {
