@@ -60,6 +60,7 @@ fn with_shorthand(take shorthand: Shorthand, path_style: PathStyle = :unix) -> T
 
 test "a declaration that couldn't work is refused" {
   expect with_shorthand(Shorthand { name: "g" }) == "accepted"
+  expect with_shorthand(Shorthand { name: "g", min_names: 1, max_names: 1 }) == "accepted"
   expect with_shorthand(Shorthand { name: "g" }, :windows) == `"g" can't be the name of a scheme`
   expect with_shorthand(Shorthand { name: "gh:" }) == `"gh:" can't be the name of a scheme`
   expect with_shorthand(Shorthand { name: "" }) == `"" can't be the name of a scheme`

@@ -74,3 +74,19 @@ test "a question that would lower every reading alike isn't asked" {
   readings = sample([(:host_and_path, :first), (:host_and_port, :first)], Facts())
   expect settle(readings) == :settled([readings[1]])
 }
+
+const readme: Str = embed "README.md"
+
+test "the ranks are the ones that README.md promises" {
+  evidence = each(Evidence.all)
+  ranks = "| {evidence.if_yes} | {evidence.if_unsure} | {evidence.if_no} |"
+  expect readme.lines().any(row => row.starts_with("| {evidence.name} |") and row.ends_with(ranks))
+}
+
+test "a guess loses to a file that exists, and to a search if it doesn't exist itself" {
+  guess = each(Evidence.all)
+  if guess is :explicit | :drive_letter | :user_host_path | :any_text { return }
+
+  expect guess is :file_name or guess.if_yes < Evidence.file_name.if_yes
+  expect guess.if_no < Evidence.any_text.if_no and Evidence.any_text.if_yes < guess.if_yes
+}

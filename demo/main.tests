@@ -26,3 +26,8 @@ test "a word is a path if the file is there, and otherwise a search" {
 
   expect explained("otters").ends_with("  spelling: search:otters\n")
 }
+
+test "a file that the demo may not look for isn't sent to a search" {
+  expect explained("a/../../notes").lines()[1..3]
+    == ["  is a local path, since it could name a file", "  exists: unsure"]
+}

@@ -12,6 +12,12 @@ test "an address is split into its parts" {
   }
 }
 
+test "every part is escaped, so none can break out of a request" {
+  address = read("https", `//a <b>@a.test/"c"?d ü#{e}`)
+  expect address.user_info == "a%20%3Cb%3E" and address.path == "/%22c%22"
+  expect address.query == "d%20%C3%BC" and address.fragment == "%7Be%7D"
+}
+
 fn host_and_path(rest: Str) -> Text {
   address = read("https", rest) catch flaw { return flaw.name }
   "{address.host} {address.path}"

@@ -8,6 +8,8 @@ test parts {
   "//me@box:2222/etc/my%20hosts" => "me box 2222 /etc/my hosts"
   "//ann@corp@[::1]/"            => "ann@corp ::1 - /"
   "//CORP%5Cann@box"             => `CORP\ann box - -`
+  "//Àda@box"                    => "Àda box - -"
+  "//a%ff@box"                   => "bad_user"
   "//box/~/docs"                 => "- box - docs"
   "//box/~bob/docs"              => "- box - ~bob/docs"
   "//box/%7Ebob"                 => "- box - /~bob"

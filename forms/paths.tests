@@ -60,6 +60,8 @@ test machine {
   `\box\docs`           => ""
   `.\??\UNC\box`        => ""
   `\\box\docs\..\..\a`  => "box"
+  `\\b\docs\..\a`       => "b"
+  `\\.box\docs\..\a`    => ".box"
   `/\.box/docs`         => ".box"
   `\\?\C:\notes`        => "?|C:"
   `\\?\UNC\box\docs`    => "?|UNC|box"

@@ -12,6 +12,9 @@ test with_every_form {
   "[::1]:80", "no"           => "path ./[::1]:80? no, tcp://[::1]:80"
   "me@box:docs", ""          => "ssh://me@box/~/docs"
   "me@box:2222", ""          => "ssh://me@box/~/2222 or ssh://me@box:2222"
+  "me@box", "no"             => "path ./me@box? no, host box? unsure, ssh://me@box"
+  "box:docs", "no"           => "path ./box:docs? no, host box? unsure, ssh://box/~/docs"
+  "box:docs", "no no"        => "path ./box:docs? no, host box? no, search:box:docs"
   "logo@2x.png", "yes"       => "path ./logo@2x.png? yes, ./logo@2x.png"
   "team/repo#main", "no yes" => "path ./team/repo#main? no, project repo? yes, project:team/repo#main"
   "tcp/ip", "no no no"       => "path ./tcp/ip? no, project ip? no, host tcp? no, search:tcp/ip"
@@ -26,6 +29,13 @@ test with_every_form {
   "3.14", "no"               => "path ./3.14? no, search:3.14"
 }
 
+test "an IP address counts as existing, so it's suggested above a file that may not" {
+  expect with_forms([:path, :login])
+      .readings("10.0.0.1")
+      .map(reading => (reading.spelling, reading.rank()))
+    == [("ssh://10.0.0.1", 61), ("./10.0.0.1", 30)]
+}
+
 fn in_a_browser(typed: Str) -> Text { dialog(with_forms([:web, :search]), typed) }
 
 test in_a_browser {
@@ -34,6 +44,8 @@ test in_a_browser {
   "10.0.0.1"              => "https://10.0.0.1"
   "10.0.0.1:80"           => "http://10.0.0.1:80"
   "www.a.test"            => "host www.a.test? unsure, https://www.a.test"
+  "WWW.a.test"            => "host www.a.test? unsure, https://WWW.a.test"
+  "docs.a.com"            => "host docs.a.com? unsure, https://docs.a.com"
   "münchen.de."           => "host münchen.de.? unsure, https://münchen.de."
   "com"                   => "host com? unsure, search:com"
   "example.com/a is down" => "search:example.com/a is down"

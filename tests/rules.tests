@@ -77,11 +77,32 @@ fn check_rules(classifier: Classifier, forms: [Form], typed: Str, answers: [Answ
     expect arguments(reading.location).all(argument => not argument.starts_with("-"))
     expect classifier.classify(reading.spelling) is :done(:decided(again))
       and again.location == reading.location
+
+    // Otherwise bank.com@evil.test would be opened as a site.
+    if reading.location is :web(address) and reading.evidence is not :explicit {
+      expect address.user_info is none and not text.has(' ')
+    }
   }
 
   best = winners(verdict)
   expect best == readings[..best.size] and best.is_empty() == readings.is_empty()
   expect readings[best.size..].all(loser => loser.rank() < best[0].rank())
+
+  // No answer to the questions that weren't asked would have changed the winners.
+  for unasked in Answer.all {
+    var every_fact = copy facts
+    for reading in readings {
+      if reading.question is some(question) and not facts.has(question) {
+        every_fact[question] = unasked
+      }
+    }
+
+    expect classifier.classify(typed, every_fact) is :done(informed)
+      and winners(informed).map(winner => winner.spelling) == best.map(winner => winner.spelling)
+  }
+
+  // Each question is about a reading, so there are only so many.
+  expect facts.keys().all(question => readings.any(reading => reading.question == question))
 
   could_be_path = forms.has(:path) and not is_explicit and not text.has(0)
   if could_be_path and best.any(winner => winner.location is :search(_)) {
