@@ -9,6 +9,7 @@ test parts {
   "//ann@corp@[::1]/"            => "ann@corp ::1 - /"
   "//CORP%5Cann@box"             => `CORP\ann box - -`
   "//Àda@box"                    => "Àda box - -"
+  "//a%C2%80@box"                => "bad_user"
   "//a%ff@box"                   => "bad_user"
   "//box/~/docs"                 => "- box - docs"
   "//box/~bob/docs"              => "- box - ~bob/docs"
