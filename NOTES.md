@@ -13,7 +13,7 @@
 5. The caller is only asked what could change the outcome, and is never asked the same thing twice.
 6. The best evidence wins, and a tie is shown to me and isn't settled in silence.
 7. No host, user, path or project that I type can be taken for an option by the program that it's passed to.
-8. Nothing that I type after a prefix takes me to another host than the prefix's.
+8. If a prefix names a host or a local folder, nothing that I type after it takes me to another host.
 
 ## Other rules
 - ASCII whitespace around the text is dropped. A file whose name ends in a space is written as in `file:notes%20`.
@@ -28,5 +28,5 @@
 - `file://box/docs` is a share on Windows, and is refused on Unix.
 - Schemes and declared names ignore case. A declaration can take over a name such as `data`, but not a built-in one, nor on Windows a single letter.
 - A prefix is an abbreviation and not a fence: typed text can still climb out of its folder with `..`.
-- A prefix that ends in a host's name, such as `https://a.test` or on Windows `\\server`, can't be declared. One that stops before the host, such as `https://`, `file:` or `\\`, lets the user choose any.
+- A prefix that stops before any host, such as `https://`, `file:` or `\\`, lets the user choose any.
 - On Windows, text is refused if it would turn a prefix's local path into a share, as `\server` would after `\`, or if it puts a `..` in a prefix's device path, such as `\\.\pipe\`.

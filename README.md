@@ -60,6 +60,7 @@ Options {
   ],
 }
 ```
+Typed text can't change a prefix's host, so `Classifier.new` refuses one that ends in a host's name. Write `https://a.test/` or `\\server\`, and not `https://a.test` or `\\server`.
 
 ## Ranking
 The highest rank wins. A reading's rank depends on its evidence, and on your answer to whether its file, host or project exists. An IP address or localhost counts as existing.
@@ -81,21 +82,24 @@ The highest rank wins. A reading's rank depends on its evidence, and on your ans
 | any_text | a search | 20 | 20 | 20 |
 
 ## What's proved
-These hold for every text, set of options and set of answers, in each call that returns (proved.stet, and the claims on `resolve`, `classify` and `settle`).
-- `resolve` returns the verdict that `classify` gives for just the answers that your function gave, so all of these hold for it too. It asks nothing if `classify` wouldn't, never asks the same thing twice, and fails only if your function does.
+These hold for every text, set of answers and set of options that `Classifier.new` accepts, in each call that returns (proved.stet, and the claims on `resolve` and `classify`).
+- `resolve` returns the verdict that `classify` gives for just the answers that your function gave, so the rules below hold for it too. It asks nothing if `classify` wouldn't, never asks the same thing twice, and fails exactly when your function does.
 - A leading `./` gives that very path, and is refused only if paths aren't enabled or it has a NUL. A built-in scheme gives its own form or a refusal. Any scheme before `://`, and a famous one such as `mailto:` without it, gives an explicit reading or a refusal. None of these asks anything.
-- Your own shorthand's or web scheme's name, in any case, gives what that form's parser reads from the rest, and asks nothing. It's refused only if the parser refuses it or the form isn't enabled.
-- A prefix gives what its expansion would if that were typed, and asks nothing. On Windows, its path may be refused instead.
-- If a prefix expands to a web address, a login or an endpoint, with anything after the `//`, then whatever is typed after it gives the same host.
+- The name of your own shorthand or web scheme, in any case, gives what that form's parser reads from the rest, and asks nothing. It's refused only if the parser refuses it or the form isn't enabled.
+- A prefix gives the parts that its expansion would if that were typed, and asks nothing. On Windows, a path may be refused instead.
+- If a prefix expands to a web address, a login or an endpoint, with anything after the `//`, then all the text that it accepts gives the same host.
 - If paths are enabled, a search wins only once you've answered `:no` for `./text`, unless the text has a NUL, or begins with `search:` or a prefix that expands to it.
 - Given any reading's spelling, the same classifier decides on the same parts, whatever the facts are.
 - A form that you didn't enable never wins, and a question that you've answered isn't asked again.
 - A verdict holds just those of `readings` that rank highest, counting open questions as yes, and so drops no tie. Text is refused only if it has no reading, and `readings` is in order of rank.
 - No host name, user, path, project owner, project name or revision begins with `-`. A search's text may.
-- No text can make the package panic: no index, slice or sum can fail, and a prefix always expands to explicit text.
+- No text can make the package panic, short of using up its memory.
+
+## What's checked on every call
+On Windows, each path that comes from a prefix is compared with the machine that the prefix names, and is refused if they differ. Finding the machine in a path is only tested, and only as text. That covers shares, `file:` URLs, and device paths such as `\\?\UNC\server`. It doesn't see through links, mapped drives or a device's aliases, such as `\\?\GLOBALROOT\`.
 
 ## What's only tested
-- That each form's parts are the right ones, that valid text is accepted, and which readings are guessed. Web addresses are compared with the url package.
-- Which names of a Windows path choose its machine, and which machine a prefix names. Each path from a prefix is compared with that as it's read, so this rule is checked on every call. It's tested as text, and not on Windows.
+- That each form's parts are the right ones, that valid text and declarations are accepted, and which readings are guessed. Web addresses are compared with the url package.
+- That `../`, `/`, `~/` and Windows's marks are recognized, and that the ranks are those in the table above.
 - That a question is asked exactly when its answer could change the winners, against a model that tries every answer, and that the questions come to an end.
 - That an IP address isn't shown with a leading `-`, and that a web address's user has none once you decode it.

@@ -222,6 +222,8 @@ fn built_in(scheme: Str) -> Mark? {
 pub fn Grammar.read(self, text: Str) -> Parsed? {
   claim if result is some(:found(location)) { @options.forms.has(location.form()) }
   claim if result is some(:found(location)) { location.is_no_option() }
+
+  // A URL's scheme chooses its form, and its host is the one that follows the //.
   claim if result is some(:found(location)) and text.cut(':') is (name, some(rest)) {
     match location {
       :web(address) => @has_hosts(name)
@@ -240,6 +242,8 @@ pub fn Grammar.read(self, text: Str) -> Parsed? {
 
   claim if @stays_explicit(text) { result is not none }
   claim if result is some(:found(:search(_))) { says_search(text) }
+
+  // The caller's own names choose their forms too.
   claim if @has_declarations() and text.cut(':') is (name, some(rest)) {
     every shorthand in @options.shorthands {
       if name.lower_ascii() == shorthand.name.lower_ascii() {
@@ -427,6 +431,7 @@ pub spec fn Grammar.closes_host(self, start: Str) -> Bool {
   }
 }
 
+// A URL with this scheme is a web address, a login or an endpoint.
 pub spec fn Grammar.has_hosts(self, name: Str) -> Bool {
   is_scheme(name)
     and not (@options.path_style is :windows and name.size == 1)
