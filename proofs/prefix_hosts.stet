@@ -81,7 +81,6 @@ proof fn port_fixes_host(a: Str, b: Str, at: Int) {
   if a.strip_prefix("//") is some(x) and b.strip_prefix("//") is some(y) {
     one = split_authority(x).0
     other = split_authority(y).0
-    prove one.bytes[..at - 1] == other.bytes[..at - 1]
     prove every before in 0..at - 1 { one.bytes[..before] == other.bytes[..before] }
     prove is_port_colon(one, at - 2) and is_port_colon(other, at - 2)
     prove every before in 0..at - 1 { is_port_colon(one, before) == is_port_colon(other, before) }
