@@ -63,7 +63,7 @@ fn check_rules(classifier: Classifier, forms: [Form], typed: Str, answers: [Answ
 
   text = typed.trim()
   is_explicit = ["./", "a://", "https://", "ssh://", "file:", "search:", "npm:", "go:"].any(
-    mark => text.starts_with(mark)
+    mark => text.lower_ascii().starts_with(mark)
   )
   readings = classifier.readings(typed, facts)
   if is_explicit {
@@ -190,6 +190,11 @@ test "the rules hold for longer texts, any forms and any answers" (
 
 test "the rules hold for any text" (typed: Text, style: PathStyle, answers: List<Answer>) {
   check_rules(classifier_for(Form.all, style), Form.all, typed, answers)
+}
+
+test "the rules hold for a scheme in any case" {
+  typed = each("searCh:a", "HTTPS://a.test", "File:a", "GO:a")
+  check_rules(classifier_for(Form.all, :unix), Form.all, typed, [])
 }
 
 test "a megabyte of one piece is read without a limit or a long wait" {
