@@ -25,6 +25,15 @@ test host {
   "-oProxyCommand"             => "none"
   "bank.com\u{ff0f}.evil.test" => "none"
   "bank\u{200b}.com"           => "none"
+  "bank\u{34f}.com"            => "none"
+  "bank\u{3164}.com"           => "none"
+  "\u{34f}-oProxyCommand"      => "none"
+  "１２７.１"                  => "none"
+  "０１０.０.０.１"            => "none"
+  "１２７.０.０.１"            => "none"
+  "0ｘ7f000001"                => "none"
+  "ｅｘａｍｐｌｅ１.com"       => "name ｅｘａｍｐｌｅ１.com"
+  "น้ำ.th"                      => "name น้ำ.th"
 }
 
 fn endpoint(rest: Str) -> Text {

@@ -10,6 +10,7 @@ test parts {
   "//CORP%5Cann@box"             => `CORP\ann box - -`
   "//Àda@box"                    => "Àda box - -"
   "//a%C2%80@box"                => "bad_user"
+  "//ro\u{34f}ot@box"            => "bad_user"
   "//a%ff@box"                   => "bad_user"
   "//box/~/docs"                 => "- box - docs"
   "//box/~bob/docs"              => "- box - ~bob/docs"
