@@ -63,3 +63,31 @@ test "only this machine's own names and addresses are loopback" {
   expect read(each("localhost.test", "mylocalhost", "128.0.0.1", "[1::1]")) is some(other)
     and not other.is_loopback()
 }
+
+// The model: before it looks a name up, a resolver drops the invisible characters, and replaces
+// those that differ from another only in appearance (UTS 46).
+fn looked_up(name: Str) -> Text {
+  var visible = ""
+  for character in name.chars {
+    if not unicode.is_default_ignorable(character) { visible.push_char(character) }
+  }
+
+  unicode.nfkc(visible)
+}
+
+test "whatever character a name holds, a resolver keeps it and still sees a name" {
+  set_time_limit(120s)
+  var names = 0
+  for code in 0x80..=0x10ffff {
+    character = Char.of(u32(code)) else continue
+    for text in ["{character}-v", "{character}27.1", "0{character}7f.1"] {
+      some(:name(name)) = read(text) else continue
+      expect looked_up("{character}") != ""
+      expect Url.host_kind(looked_up(name)) is some(:name | :ends_in_number | :unicode)
+      expect not looked_up(name).starts_with("-")
+      names += 1
+    }
+  }
+
+  expect names > 100_000
+}
