@@ -52,17 +52,26 @@ pub fn read(text: Str) -> Host? {
 
   match try Url.host_kind(text) {
     :name | :ends_in_number => :name(text)
-    :unicode => if text.chars.all(is_name_character) { :name(text) } else { none }
+    :unicode => if is_unicode_name(text) { :name(text) } else { none }
     :v4(number) => :address(:v4(number))
     :v6(high, low) => if text.starts_with("[") { :address(:v6(high, low)) } else { none }
   }
 }
 
+// A resolver looks up a name's plain form, in which １２７.１ is an address, so that has to be a
+// name too.
+fn is_unicode_name(text: Str) -> Bool {
+  text.chars.all(is_name_character)
+    and Url.host_kind(unicode.nfkc(text)) is some(:name | :ends_in_number | :unicode)
+}
+
 // Beyond ASCII, this leaves out spaces, invisible characters and look-alikes of / and @, any of
 // which could make one host pass for another.
 pub fn is_name_character(character: Char) -> Bool {
-  Int(character) < 128
-    or unicode.is_letter(character)
+  if Int(character) < 128 { return true }
+  if unicode.is_default_ignorable(character) { return false }
+
+  unicode.is_letter(character)
     or unicode.category(character) is :nonspacing_mark | :spacing_mark | :decimal_number
 }
 
