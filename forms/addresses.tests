@@ -26,6 +26,8 @@ fn host_and_path(rest: Str) -> Text {
 test host_and_path {
   "//example.com"          => "example.com /"
   "//example.com:?a/b"     => "example.com /"
+  "//MÜNCHEN.DE"           => "münchen.de /"
+  "//ΟΔΟΣ"                 => "οδοσ /"
   "//[::1]:80/a"           => "::1 /a"
   "//bank.com@evil.test/a" => "evil.test /a"
   "//a.test/@b.test"       => "a.test /@b.test"

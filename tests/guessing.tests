@@ -47,6 +47,7 @@ test in_a_browser {
   "WWW.a.test"            => "host www.a.test? unsure, https://WWW.a.test"
   "docs.a.com"            => "host docs.a.com? unsure, https://docs.a.com"
   "münchen.de."           => "host münchen.de.? unsure, https://münchen.de."
+  "MÜNCHEN.DE"            => "host münchen.de? unsure, https://MÜNCHEN.DE"
   "com"                   => "host com? unsure, search:com"
   "example.com/a is down" => "search:example.com/a is down"
   "bank.com@evil.test"    => "search:bank.com@evil.test"
@@ -110,8 +111,9 @@ test "two shorthands of one shape are told apart by what exists" {
 test "a caller can add its own domain endings" {
   office = Classifier.new(Options {
     forms: [:web, :search],
-    domain_endings: locator.common_domain_endings + ["Corp"],
+    domain_endings: locator.common_domain_endings + ["Corp", "Рф"],
   })
 
   expect dialog(office, "wiki.corp") == "host wiki.corp? unsure, https://wiki.corp"
+  expect dialog(office, "ВИКИ.РФ") == "host вики.рф? unsure, https://ВИКИ.РФ"
 }
