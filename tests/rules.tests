@@ -1,6 +1,7 @@
 // Tries the rules in NOTES.md on every text that a few awkward pieces can make, and on generated
 // ones.
 
+import unicode
 import locator {
   Answer, Classifier, Facts, Form, Location, Options, PathStyle, Prefix, Reading, Shorthand,
   Verdict,
@@ -195,6 +196,31 @@ test "the rules hold for any text" (typed: Text, style: PathStyle, answers: List
 test "the rules hold for a scheme in any case" {
   typed = each("searCh:a", "HTTPS://a.test", "File:a", "GO:a")
   check_rules(classifier_for(Form.all, :unix), Form.all, typed, [])
+}
+
+// Two names with the same key are one host to a resolver.
+fn host_key(name: Str) -> Text { unicode.nfkc(unicode.fold_full(unicode.nfkc(name))) }
+
+test "whatever capital a host has, the caller gets the same host in lower case" {
+  classifier = classifier_for([:web, :login, :endpoint], :unix)
+  var hosts = List<(Text, Text)>()
+  for code in 0..=0x10ffff {
+    capital = Char.of(u32(code)) else continue
+    if unicode.lower_char(capital) == capital { continue }
+
+    typed = "a{capital}"
+    for reading in classifier.readings("{typed}:80") {
+      if reading.question is some(:host_exists(host)) { hosts.push((typed, host)) }
+      if reading.location is :web(address) { hosts.push((typed, "{address.host}")) }
+      if reading.location is :endpoint(endpoint) { hosts.push((typed, "{endpoint.host}")) }
+    }
+  }
+
+  expect hosts.size > 5000
+  for (typed, host) in hosts {
+    expect host == unicode.lower(host)
+    expect host_key(host) == host_key(typed)
+  }
 }
 
 test "a megabyte of one piece is read without a limit or a long wait" {
