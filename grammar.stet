@@ -229,9 +229,8 @@ pub fn Grammar.read(self, text: Str) -> Parsed? {
       :web(address) => @has_hosts(name)
         and name.lower_ascii() != "tcp"
         and name.lower_ascii() != "ssh"
-        and hosts.host_in(rest) is some(host)
-        and address.host == host.lower_ascii()
-      :login(login) => name.lower_ascii() == "ssh" and hosts.host_in(rest) == login.host
+        and hosts.host_in(rest, :lowered) == address.host
+      :login(login) => name.lower_ascii() == "ssh" and hosts.host_in(rest, :kept) == login.host
       :endpoint(endpoint) => name.lower_ascii() == "tcp"
         and hosts.read_endpoint(rest) returns found
         and found == endpoint

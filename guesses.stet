@@ -53,7 +53,7 @@ fn as_web_address(text: Str, domain_endings: [Text]) -> Guess? {
   if has_spaces(text) { return none }
 
   (host_text, port_text) = hosts.cut_after_host(hosts.split_authority(text).0)
-  host = try hosts.read(host_text)
+  host = try hosts.read(hosts.lower(host_text))
   var port: u16? = none
   if port_text is some(digits) { port = try hosts.read_port(digits) }
 
@@ -62,12 +62,13 @@ fn as_web_address(text: Str, domain_endings: [Text]) -> Guess? {
   Guess { spelling: "{scheme}://{text}", evidence: if is_likely { :web_host } else { :site_name } }
 }
 
+// The host has to be in lower case.
 fn looks_like_web_host(host: Host, domain_endings: [Text]) -> Bool {
-  :name(name) = host.lower_ascii() else return true
+  :name(name) = host else return true
   if host.is_loopback() or name.starts_with("www.") { return true }
 
   ending = name.trim_suffix(".").cut_last('.').1 else return false
-  domain_endings.any(known => known.equals_no_case_ascii(ending))
+  domain_endings.any(known => hosts.lower(known) == ending)
 }
 
 fn as_logins(text: Str) -> List<Guess> {

@@ -64,7 +64,7 @@ fn question_about(location: Location) -> Question? {
 
 fn question_about_host(host: Host) -> Question? {
   if host is :name(name) and not host.is_loopback() {
-    :host_exists(name.lower_ascii())
+    :host_exists(hosts.lower(name))
   } else {
     none
   }

@@ -27,9 +27,7 @@ const left_as_typed = ascii_set_where(byte => byte > ' ' and not "\"<>\\^`\{|}\u
 // isn't used, since it refuses a host such as münchen.de.
 pub fn read(scheme: Str, rest: Str) -> WebAddress fails Flaw {
   claim if succeeds { result.is_no_option() }
-  claim if succeeds {
-    hosts.host_in(rest) is some(host) and result.host == host.lower_ascii()
-  }
+  claim if succeeds { hosts.host_in(rest, :lowered) == result.host }
 
   // Browsers drop tabs and line breaks, so they'd open some other address than the one we read.
   if rest.has_controls() { fail :control_character }
@@ -39,7 +37,7 @@ pub fn read(scheme: Str, rest: Str) -> WebAddress fails Flaw {
   // Browsers end the host at a backslash, so https://a.test\@b.test could be either site.
   if authority_text.has('\\') { fail :bad_host }
 
-  authority = hosts.read_authority(authority_text)
+  authority = hosts.read_authority(authority_text, :lowered)
   if authority.user is some(user) and could_be_option(user) { fail :bad_user }
 
   (before_fragment, fragment) = tail.cut('#')
@@ -47,7 +45,7 @@ pub fn read(scheme: Str, rest: Str) -> WebAddress fails Flaw {
   WebAddress {
     scheme,
     user_info: authority.user.map(escaped),
-    host: authority.host.lower_ascii(),
+    host: authority.host,
     port: authority.port,
     path: if path == "" { "/" } else { escaped(path) },
     query: query.map(escaped),

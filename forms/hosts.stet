@@ -4,7 +4,7 @@ import addr
 import unicode
 import ./flaw { Flaw }
 
-// A name that isn't ASCII is kept as it was typed, and isn't converted to Punycode.
+// A name that isn't ASCII isn't converted to Punycode.
 pub type Host = name(Text) | address(addr.Addr)
 
 // An IPv6 address is shown without brackets, as a resolver takes it.
@@ -17,14 +17,14 @@ pub Host is Shown {
   }
 }
 
-pub fn Host.lower_ascii(self) -> Host {
-  if self is :name(name) { :name(name.lower_ascii()) } else { self }
-}
+// Puts a name in lower case as a resolver does, so that it stays the same host. A last Σ doesn't
+// become ς, and İ keeps its dot.
+pub fn lower(name: Str) -> Text { unicode.lower_simple(name.replace("İ", "i\u{307}")) }
 
 // Whether this always means the machine that it's used on (RFC 6761 for the names).
 pub fn Host.is_loopback(self) -> Bool {
-  match @lower_ascii() {
-    :name(name) => name == "localhost" or name.ends_with(".localhost")
+  match self {
+    :name(name) => lower(name).split('.').last() == "localhost"
     :address(:v4(number)) => number >> 24 == 127
     :address(:v6(high, low)) => high == 0 and low == 1
   }
@@ -36,6 +36,9 @@ pub spec fn Host.is_no_option(self) -> Bool {
 }
 
 pub data Authority { user: Str?, host: Host, port: u16? }
+
+// What happens to the capitals in a host's name.
+pub type Capitals = kept | lowered
 
 // A host and a port, such as tcp://notes:8080.
 pub data Endpoint { host: Host, port: u16 }
@@ -123,10 +126,10 @@ pub fn cut_user(text: Str) -> (Str?, Str) {
 }
 
 // Reads [user@]host[:port]. The user isn't checked, since each form has its own rule for that.
-pub fn read_authority(text: Str) -> Authority fails Flaw {
+pub fn read_authority(text: Str, capitals: Capitals) -> Authority fails Flaw {
   (user, host_and_port) = cut_user(text)
   (host_text, port_text) = cut_after_host(host_and_port)
-  host = read(host_text) else fail :bad_host
+  host = read(if capitals is :lowered { lower(host_text) } else { host_text }) else fail :bad_host
 
   var port: u16? = none
   if port_text is some(digits) and digits != "" { port = read_port(digits) else fail :bad_port }
@@ -137,20 +140,20 @@ pub fn read_authority(text: Str) -> Authority fails Flaw {
 // Reads what follows "tcp:".
 pub fn read_endpoint(rest: Str) -> Endpoint fails Flaw {
   claim if succeeds { result.is_no_option() }
-  claim if succeeds {
-    host_in(rest) is some(host) and result.host == host.lower_ascii()
-  }
+  claim if succeeds { host_in(rest, :lowered) == result.host }
 
   (authority_text, tail) = split_url(rest)
-  authority = read_authority(authority_text)
+  authority = read_authority(authority_text, :lowered)
   if authority.user is not none or (tail != "" and tail != "/") { fail :extra_parts }
-  Endpoint { host: authority.host.lower_ascii(), port: authority.port else fail :missing_port }
+  Endpoint { host: authority.host, port: authority.port else fail :missing_port }
 }
 
 // The host that follows a URL's "scheme:".
-pub spec fn host_in(rest: Str) -> Host? {
+pub spec fn host_in(rest: Str, capitals: Capitals) -> Host? {
+  opaque
   authority = split_authority(try rest.strip_prefix("//")).0
-  read(cut_after_host(cut_user(authority).1).0)
+  text = cut_after_host(cut_user(authority).1).0
+  read(if capitals is :lowered { lower(text) } else { text })
 }
 
 // What follows a URL's "scheme:" has a byte at this position that ends the authority.

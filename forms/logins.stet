@@ -24,10 +24,10 @@ const left_as_typed = ascii_set_where(byte => byte > ' ' and not "%?#\u{7f}".has
 // Reads what follows "ssh:". As in git, the path /~/docs is docs in the home folder.
 pub fn read(rest: Str) -> Login fails Flaw {
   claim if succeeds { result.is_no_option() }
-  claim if succeeds { hosts.host_in(rest) == result.host }
+  claim if succeeds { hosts.host_in(rest, :kept) == result.host }
 
   (authority_text, tail) = hosts.split_url(rest)
-  authority = hosts.read_authority(authority_text)
+  authority = hosts.read_authority(authority_text, :kept)
 
   var user: Text? = none
   if authority.user is some(escaped) { user = read_user(escaped) }

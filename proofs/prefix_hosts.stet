@@ -29,7 +29,7 @@ pub proof fn start_fixes_host(grammar: Grammar, start: Str, a: Str, b: Str) {
     prove grammar.has_hosts(name)
     if a.trim().cut(':').1 is some(x) and b.trim().cut(':').1 is some(y) {
       prove every at in 2..rest.size {
-        if ends_authority(rest, at) { host_in(x) == host_in(y) }
+        if ends_authority(rest, at) { have_same_host(x, y) }
       } by {
         prove x.bytes[..at + 1] == rest.bytes[..at + 1]
           and y.bytes[..at + 1] == rest.bytes[..at + 1]
@@ -61,10 +61,14 @@ proof fn keeps_scheme(start: Str, text: Str) {
   }
 }
 
+spec fn have_same_host(a: Str, b: Str) -> Bool {
+  host_in(a, :kept) == host_in(b, :kept) and host_in(a, :lowered) == host_in(b, :lowered)
+}
+
 proof fn authority_fixes_host(a: Str, b: Str, at: Int) {
   require ends_authority(a, at) and at < b.size and a.bytes[..at + 1] == b.bytes[..at + 1]
 
-  claim host_in(a) == host_in(b)
+  claim have_same_host(a, b)
 
   if a.strip_prefix("//") is some(x) and b.strip_prefix("//") is some(y) {
     prove split_authority(x).0 == split_authority(y).0
