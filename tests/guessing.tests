@@ -40,6 +40,8 @@ fn in_a_browser(typed: Str) -> Text { dialog(with_forms([:web, :search]), typed)
 
 test in_a_browser {
   "localhost:3000/a"      => "http://localhost:3000/a"
+  "localhost.:3000"       => "http://localhost.:3000"
+  "[::ffff:127.0.0.1]"    => "http://[::ffff:127.0.0.1]"
   "localhost:443"         => "https://localhost:443"
   "10.0.0.1"              => "https://10.0.0.1"
   "10.0.0.1:80"           => "http://10.0.0.1:80"
