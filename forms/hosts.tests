@@ -91,3 +91,17 @@ test "whatever character a name holds, a resolver keeps it and still sees a name
 
   expect names > 100_000
 }
+
+fn is_loopback(text: Str) -> Bool { (read(text) else panic("not a host")).is_loopback() }
+
+test "every spelling of a name agrees on whether it's loopback" {
+  labels = ["localhost", "mylocalhost", "test"]
+  name = "{each("", "app.", "localhost.")}{each(labels)}"
+  expect is_loopback(each(name + ".", name.upper_ascii())) == is_loopback(name)
+}
+
+test "every spelling of an address agrees on whether it's loopback" {
+  first = each(0..=255)
+  spelling = each("{first}.0.0.1", "[::ffff:{first}.0.0.1]", "[0::FFFF:{first.hex(2)}00:1]")
+  expect is_loopback(spelling) == (first == 127)
+}
