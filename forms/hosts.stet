@@ -24,9 +24,11 @@ pub fn lower(name: Str) -> Text { unicode.lower_simple(name.replace("İ", "i\u{3
 // Whether this always means the machine that it's used on (RFC 6761 for the names).
 pub fn Host.is_loopback(self) -> Bool {
   match self {
-    :name(name) => lower(name).split('.').last() == "localhost"
-    :address(:v4(number)) => number >> 24 == 127
-    :address(:v6(high, low)) => high == 0 and low == 1
+    :name(name) => lower(name).trim_suffix(".").split('.').last() == "localhost"
+    :address(address) => match address.unmapped() {
+      :v4(number) => number >> 24 == 127
+      :v6(high, low) => high == 0 and low == 1
+    }
   }
 }
 
