@@ -25,6 +25,9 @@ test on_windows {
   "C:"           => `drive_folder('C')  C:.\`
   `\notes`       => `root notes \notes`
   `\\box\docs\a` => `share box|docs|a \\box\docs\a`
+  `\\.\pipe\a`   => `device pipe|a \\.\pipe\a`
+  `\\?\C:\notes` => `device C:|notes \\?\C:\notes`
+  `\??\C:\notes` => `device C:|notes \??\C:\notes`
   `~\notes`      => `home notes ~\notes`
 }
 
