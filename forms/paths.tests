@@ -31,6 +31,28 @@ test on_windows {
   `~\notes`      => `home notes ~\notes`
 }
 
+// The model: Windows tells its kinds of path apart by their first few characters.
+fn kind_to_windows(text: Str) -> Text {
+  path = text.replace(`\`, "/") + "/"
+  if ["//./", "//?/", "/??/"].any(start => path.starts_with(start)) { return "device" }
+  if text.size > 1 and path.starts_with("//") { "share" } else { "root" }
+}
+
+test "a path that begins with a separator has the anchor that Windows gives it" {
+  pieces = ["", `\`, "/", ".", "?", "a"]
+  for a in pieces {
+    for b in pieces {
+      for c in pieces {
+        for d in pieces {
+          text = `\` + "{a}{b}{c}{d}"
+          expect "{read(text, :windows).anchor}" == kind_to_windows(text)
+          expect read("/{a}{b}{c}{d}", :unix).anchor is :root
+        }
+      }
+    }
+  }
+}
+
 fn url_path(rest: Str, style: PathStyle) -> Text {
   read_url(rest, style).text catch flaw { flaw.name }
 }
