@@ -43,7 +43,7 @@ demo/main.stet answers from the real disk. Try `stet run demo/main.stet -- READM
 | `:project` | `team/repo#main` | `project:team/repo#main` | shorthand, owner, name, revision |
 | `:search` | `how to cook` | `search:how to cook` | the text |
 
-`../`, `/`, `~/` and `file:` also mark a path, and with `path_style: :windows` so do `.\`, `\` and `C:\`.
+`../`, `/`, `~/` and `file:` also mark a path, and with `path_style: :windows` so do `.\`, `\` and `C:\`. There a path such as `\\.\pipe\a` or `\\?\C:\a` has the anchor `:device`, and its names begin with the device's.
 
 ## Your own prefixes and shorthands
 ```stet

@@ -6,12 +6,13 @@ pub type PathStyle = unix | windows
 
 // Where a path starts. A drive is an upper-case letter.
 pub type Anchor =
-  | working_folder      // ./notes or ../notes
-  | home                // ~/notes
-  | root                // /notes, which on Windows is on the current drive
+  | working_folder  // ./notes or ../notes
+  | home  // ~/notes
+  | root  // /notes, which on Windows is on the current drive
   | drive_folder(Char)  // C:.\notes, in that drive's own working folder
-  | drive_root(Char)    // C:\notes
-  | share               // \\server\share\notes
+  | drive_root(Char)  // C:\notes
+  | share  // \\server\share\notes
+  | device  // \\.\pipe\notes or \\?\C:\notes. In \\?\UNC\server, it's on another machine.
 
 pub data LocalPath {
   anchor: Anchor,
@@ -122,25 +123,17 @@ pub fn drive_of(text: Str, style: PathStyle) -> Char? {
 // Returns the first names of a Windows path, which choose the machine that it's on. That's the
 // server of a share, and nothing for a path on this machine.
 pub fn LocalPath.machine(self) -> [Text] {
-  if not @is_device() {
+  // Once it's tidied, a path such as \.\??\UNC\server is a device's, so any name may count.
+  if @anchor is :root | :share | :device and @names.first() is some("?" | "??") { return @names }
+  if @anchor is not :device {
     return @names.first_items(if @anchor is :share { 1 } else { 0 })
   }
 
   // Here a .. can undo the device, as in \\.\pipe\..\UNC\server, so any name may count.
   if @names.has("..") { return @names }
 
-  device_at = if @names.first() is some("?" | "??") { 1 } else { 0 }
-  has_server = @names.get(device_at) is some(device) and device.equals_no_case_ascii("UNC")
-  @names.first_items(device_at + if has_server { 2 } else { 1 })
-}
-
-// Whether a Windows path begins with \\?\, \\.\ or \??\, and so goes on to name a device.
-fn LocalPath.is_device(self) -> Bool {
-  match @anchor {
-    :share => @names.first() == "?" or (@text.get(2) == '.' and is_separator(@text, 3, :windows))
-    :root => @names.first() == "??"
-    :working_folder | :home | :drive_folder(_) | :drive_root(_) => false
-  }
+  has_server = @names.first() is some(device) and device.equals_no_case_ascii("UNC")
+  @names.first_items(if has_server { 2 } else { 1 })
 }
 
 // Returns where a marked path starts, and the text that holds its names.
@@ -152,11 +145,20 @@ fn split_anchor(text: Str, style: PathStyle) -> (Anchor, Str)? {
   }
 
   if is_separator(text, 0, style) {
-    return (if style is :windows and is_separator(text, 1, style) { :share } else { :root }, text)
+    if style is :unix { return (:root, text) }
+    if has_device_mark(text) { return (:device, text[3..]) }
+    return (if is_separator(text, 1, style) { :share } else { :root }, text)
   }
 
   if starts_with_name(text, "~", style) { return (:home, text[1..]) }
   if starts_with_dots(text, style) { (:working_folder, text) } else { none }
+}
+
+// Whether a Windows path that begins with a separator begins with \\.\, \\?\ or \??\.
+fn has_device_mark(text: Str) -> Bool {
+  has_start = (is_separator(text, 1, :windows) and text.get(2) is some('.' | '?'))
+    or (text.get(1) == '?' and text.get(2) == '?')
+  has_start and (text.size == 3 or is_separator(text, 3, :windows))
 }
 
 fn starts_with_dots(text: Str, style: PathStyle) -> Bool {

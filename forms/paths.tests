@@ -84,13 +84,14 @@ test machine {
   `C:\notes`            => ""
   `\box\docs`           => ""
   `.\??\UNC\box`        => ""
+  `\.\??\UNC\box`       => "??|UNC|box"
   `\\box\docs\..\..\a`  => "box"
   `\\b\docs\..\a`       => "b"
   `\\.box\docs\..\a`    => ".box"
   `/\.box/docs`         => ".box"
-  `\\?\C:\notes`        => "?|C:"
-  `\\?\UNC\box\docs`    => "?|UNC|box"
-  `\??\UNC\box\docs`    => "??|UNC|box"
+  `\\?\C:\notes`        => "C:"
+  `\\?\UNC\box\docs`    => "UNC|box"
+  `\??\UNC\box\docs`    => "UNC|box"
   "//./unc/box/docs"    => "unc|box"
   `\\.\pipe\a`          => "pipe"
   `\\.\pipe\..\UNC\box` => "pipe|..|UNC|box"
