@@ -76,6 +76,9 @@ test "on Windows, a prefix can't end in a server's name, however that's written"
     `\\.\unc\server`,
     `\??\UNC\server`,
     `\\.\UNC\server\share\..\`,
+    `\\?\GLOBALROOT\Device\Mup\server`,
+    `\\?\Global\UNC\server`,
+    `\\;LanmanRedirector\server`,
     "file://server",
     "file:////server",
     `file:\\server`,
@@ -119,6 +122,12 @@ test on_windows {
   `\\?\UNC\`, `box\share`    => `\\?\UNC\box\share`
   "file://", "box/share"     => "file://box/share"
   "FILE:", "//box/share"     => "FILE://box/share"
+}
+
+test "on Windows, a prefix can be in a shadow copy, and text can't leave that" {
+  shadow = `\\?\GLOBALROOT\Device\HarddiskVolumeShadowCopy1\`
+  expect on_windows(shadow, "notes") == shadow + "notes"
+  expect on_windows(shadow, `..\Mup\evil.test\share`).starts_with("refused: ")
 }
 
 test "on Unix, two slashes name no server" {
