@@ -169,6 +169,48 @@ fn server_reached(path: Str) -> Text {
   if path.starts_with("//") { names.first() else "" } else { "" }
 }
 
+// If typed text can change a prefix's last name, then that has to be a name on a disk or in a
+// share.
+test "a prefix that ends inside a name is accepted only where that can't be a server's" {
+  pieces = [
+    "",
+    `GLOBALROOT\`,
+    `global\`,
+    `??\`,
+    `Device\`,
+    `Mup\`,
+    `UNC\`,
+    `;Redirector\`,
+    `..\`,
+    `C:\`,
+    `HarddiskVolume1\`,
+  ]
+  mark = each(`\\?\`, `\\.\`, `\??\`, `\\`)
+  var accepted = 0
+  for first in pieces {
+    for second in pieces {
+      for third in pieces {
+        start = "{mark}{first}{second}{third}".lower_ascii()
+        if on_windows(start + "box", ".evil") != start + "box.evil" { continue }
+
+        expect is_on_disk_or_share(start[mark.size..], is_device: mark != `\\`)
+        accepted += 1
+      }
+    }
+  }
+
+  expect accepted > 0
+}
+
+fn is_on_disk_or_share(folder: Str, is_device: Bool) -> Bool {
+  if not is_device { return folder != "" and not folder.starts_with(";") }
+  if folder.strip_prefix(`unc\`) is some(share) { return is_on_disk_or_share(share, false) }
+
+  // Any other first name is that of one device, and not of a folder of them.
+  folder.starts_with(`globalroot\device\harddisk`)
+    or folder.cut('\\').0 is not "" | "globalroot" | "global" | "??" | ".."
+}
+
 test "whatever follows a prefix that names a host, or a local path, stays there" {
   set_time_limit(120s)
   (start, host) = each(
