@@ -31,3 +31,4 @@
 - A prefix is an abbreviation and not a fence: typed text can still climb out of its folder with `..`.
 - A prefix that stops before any host, such as `https://`, `file:` or `\\`, lets the user choose any.
 - On Windows, text is refused if it would turn a prefix's local path into a share, as `\server` would after `\`, or if it puts a `..` in a prefix's device path, such as `\\.\pipe\`.
+- On Windows, a prefix can't be declared if its text doesn't show which machine it's on, as with `\\?\Global\…`, `\\;…` and `\\?\GLOBALROOT\…`. A disk or a shadow copy, as in `\\?\GLOBALROOT\Device\HarddiskVolume1\`, is allowed.

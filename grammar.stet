@@ -186,16 +186,16 @@ fn ends_in_host(mark: Mark, rest: Str) -> Bool {
 fn Grammar.fixed_machine(self, prefix: Prefix) -> List<Text>? fails BadDeclaration {
   if @options.path_style is :unix or prefix.expands_to.equals_no_case_ascii("file:") { return none }
 
-  machine = @machine_in(prefix.expands_to + "x")
+  machine = @machine_in(prefix.expands_to + "x") else fail :expansion_ends_in_host(prefix.name)
   if machine == @machine_in(prefix.expands_to + "y") { return machine }
 
   // The added letter is part of the machine's name, so it has to be all of it.
-  if machine.last() != "x" or machine.has("..") { fail :expansion_ends_in_host(prefix.name) }
+  if machine.last() != "x" { fail :expansion_ends_in_host(prefix.name) }
   none
 }
 
 // Text that isn't a valid path counts as local, so that nothing typed after it can reach a server.
-fn Grammar.machine_in(self, text: Str) -> List<Text> {
+fn Grammar.machine_in(self, text: Str) -> List<Text>? {
   match @split_mark(text) {
     some((:path, rest)) => paths.read(rest, :windows).machine() catch _ { return [] }
     some((:file, rest)) => paths.read_url(rest, :windows).machine() catch _ { return [] }

@@ -121,19 +121,34 @@ pub fn drive_of(text: Str, style: PathStyle) -> Char? {
 }
 
 // Returns the first names of a Windows path, which choose the machine that it's on. That's the
-// server of a share, and nothing for a path on this machine.
-pub fn LocalPath.machine(self) -> [Text] {
-  // Once it's tidied, a path such as \.\??\UNC\server is a device's, so any name may count.
-  if @anchor is :root | :share | :device and @names.first() is some("?" | "??") { return @names }
-  if @anchor is not :device {
-    return @names.first_items(if @anchor is :share { 1 } else { 0 })
+// server of a share, and nothing for a path on this machine. Returns none if it could be any.
+pub fn LocalPath.machine(self) -> [Text]? {
+  // Once it's tidied, a path such as \.\??\UNC\server is a device's.
+  if @anchor is :root | :share | :device and @names.first() is some("?" | "??") { return none }
+
+  machine = match @anchor {
+    :share => @names.first_items(1)
+    :device => try device_names(@names)
+    :working_folder | :home | :root | :drive_folder(_) | :drive_root(_) => @names[..0]
   }
 
-  // Here a .. can undo the device, as in \\.\pipe\..\UNC\server, so any name may count.
-  if @names.has("..") { return @names }
+  // In \\;LanmanRedirector\server, the server's name comes later.
+  if machine.any(name => name.starts_with(";")) { none } else { machine }
+}
 
-  has_server = @names.first() is some(device) and device.equals_no_case_ascii("UNC")
-  @names.first_items(if has_server { 2 } else { 1 })
+// Returns the names that choose a device, along with its server if it has one.
+fn device_names(names: [Text]) -> [Text]? {
+  // A .. can undo the device, as in \\.\pipe\..\UNC\server.
+  if names.has("..") { return none }
+
+  match names.first_items(3).map(name => name.lower_ascii()) {
+    ["unc", ..] => names.first_items(2)
+    // Shadow copies are reached this way.
+    ["globalroot", "device", disk] if disk.starts_with("harddisk") => names.first_items(3)
+    // These lead to every device, by more names than can be listed.
+    ["globalroot" | "global", ..] => none
+    else => names.first_items(1)
+  }
 }
 
 // Returns where a marked path starts, and the text that holds its names.

@@ -78,21 +78,24 @@ test url_path {
   "///a%ff", :unix           => "bad_escape"
 }
 
-fn machine(text: Str) -> Text { read(text, :windows).machine().join("|") }
+fn machine(text: Str) -> Text { read(text, :windows).machine()?.join("|") else "any" }
 
 test machine {
-  `C:\notes`            => ""
-  `\box\docs`           => ""
-  `.\??\UNC\box`        => ""
-  `\.\??\UNC\box`       => "??|UNC|box"
-  `\\box\docs\..\..\a`  => "box"
-  `\\b\docs\..\a`       => "b"
-  `\\.box\docs\..\a`    => ".box"
-  `/\.box/docs`         => ".box"
-  `\\?\C:\notes`        => "C:"
-  `\\?\UNC\box\docs`    => "UNC|box"
-  `\??\UNC\box\docs`    => "UNC|box"
-  "//./unc/box/docs"    => "unc|box"
-  `\\.\pipe\a`          => "pipe"
-  `\\.\pipe\..\UNC\box` => "pipe|..|UNC|box"
+  `C:\notes`                                => ""
+  `\box\docs`                               => ""
+  `.\??\UNC\box`                            => ""
+  `\.\??\UNC\box`                           => "any"
+  `\\box\docs\..\..\a`                      => "box"
+  `\\b\docs\..\a`                           => "b"
+  `\\.box\docs\..\a`                        => ".box"
+  `/\.box/docs`                             => ".box"
+  `\\?\C:\notes`                            => "C:"
+  `\\?\UNC\box\docs`                        => "UNC|box"
+  `\??\UNC\box\docs`                        => "UNC|box"
+  "//./unc/box/docs"                        => "unc|box"
+  `\\.\pipe\a`                              => "pipe"
+  `\\?\GLOBALROOT\Device\HarddiskVolume1\a` => "GLOBALROOT|Device|HarddiskVolume1"
+  `\\?\GLOBALROOT\Device\Mup\box`           => "any"
+  `\\?\UNC\;Redirector\box`                 => "any"
+  `\\.\pipe\..\UNC\box`                     => "any"
 }
