@@ -18,6 +18,10 @@ test "every part is escaped, so none can break out of a request" {
   expect address.query == "d%20%C3%BC" and address.fragment == "%7Be%7D"
 }
 
+test "an @ in the user is escaped, so that only one comes before the host" {
+  expect read("https", "//ann@corp.test:pw@git.test/").user_info == "ann%40corp.test:pw"
+}
+
 fn host_and_path(rest: Str) -> Text {
   address = read("https", rest) catch flaw { return flaw.name }
   "{address.host} {address.path}"
