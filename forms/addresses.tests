@@ -67,3 +67,23 @@ test "it finds the same parts as the url package, wherever that accepts the addr
     }
   }
 }
+
+// A % is the one exception, since it's left as typed whether or not it begins an escape.
+test "whatever character a part holds, the parts make a URL that the url package reads back" {
+  shape = each("//a*b@a.test/", "//a:*@a.test/", "//a.test/a*b", "//a.test/?a*b", "//a.test/#a*b")
+  for code in 0x20..=0xff {
+    if code == Int('%') { continue }
+    address = read("https", shape.replace("*", "{Char(u8(code))}")) catch _ { continue }
+
+    user = address.user_info.map(text => "{text}@") else ""
+    query = address.query.map(text => "?{text}") else ""
+    fragment = address.fragment.map(text => "#{text}") else ""
+    whole = "https://{user}{address.host}{address.path}{query}{fragment}"
+    expect url.parse(whole) is some(back)
+      and back.userinfo == address.user_info
+      and back.raw_host == "{address.host}"
+      and back.path == address.path
+      and back.query == address.query
+      and back.fragment == address.fragment
+  }
+}
