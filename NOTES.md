@@ -24,6 +24,7 @@
 - Host names are put in lower case, except in a login, where one may be an ssh alias. One that isn't ASCII isn't converted to Punycode.
 - Addresses such as `127.1` and `010.0.0.1`, any address in wide digits, IPv6 zones, and IPv6 without brackets aren't hosts.
 - Beyond ASCII, a host or a login's user can hold only letters, marks and digits, and no invisible ones.
+- In a web address, a `%` is left as typed even where it begins no escape, as browsers leave it.
 - A `?` or `#` in the path of a `file:` or `ssh:` URL is refused, and so is a password in a login.
 - A user that begins with `-` is refused, in a web address as in a login, even if it's written `%2D`.
 - `file://box/docs` is a share on Windows, and is refused on Unix.

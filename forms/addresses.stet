@@ -23,6 +23,10 @@ pub spec fn WebAddress.is_no_option(self) -> Bool {
 
 const left_as_typed = ascii_set_where(byte => byte > ' ' and not "\"<>\\^`\{|}\u{7f}".has(byte))
 
+// Before the host, these would be taken for its start or for part of an IPv6 address.
+const left_in_user =
+  ascii_set_where(byte => left_as_typed.has(byte) and byte is not '@' | '[' | ']')
+
 // Reads what follows "https:" or another web scheme, which has to be in lower case. The url package
 // isn't used, since it refuses a host such as münchen.de.
 pub fn read(scheme: Str, rest: Str) -> WebAddress fails Flaw {
@@ -44,7 +48,7 @@ pub fn read(scheme: Str, rest: Str) -> WebAddress fails Flaw {
   (path, query) = before_fragment.cut('?')
   WebAddress {
     scheme,
-    user_info: authority.user.map(escaped),
+    user_info: authority.user.map(user => user.percent_encode(left_in_user)),
     host: authority.host,
     port: authority.port,
     path: if path == "" { "/" } else { escaped(path) },
