@@ -23,6 +23,7 @@ test parts {
   "//%2Dv@box"                   => "bad_user"
   "//me:secret@box"              => "bad_user"
   "//$(reboot)@box"              => "bad_user"
+  "//ann%5C@box"                 => "bad_user"
   "//@box"                       => "bad_user"
   "//box/a%0Ab"                  => "control_character"
   "//box/a%ff"                   => "bad_escape"
