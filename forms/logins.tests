@@ -1,3 +1,5 @@
+import shlex
+
 fn parts(rest: Str) -> Text {
   login = read(rest) catch flaw { return flaw.name }
   "{login.user else "-"} {login.host} {login.port.map(port => "{port}") else "-"} {login.path else "-"}"
@@ -28,6 +30,16 @@ test parts {
   "//box/a%0Ab"                  => "control_character"
   "//box/a%ff"                   => "bad_escape"
   "//box/a#main"                 => "query_on_path"
+}
+
+test "whatever user is accepted, it's one word in a shell's line" {
+  shape = each("*", "*a", "a*", "a*a", "a**")
+  for code in 0..=0xff {
+    user = shape.replace("*", "{Char(u8(code))}")
+    login = read("//{user.percent_encode()}@box") catch _ { continue }
+    expect shlex.split("connect {login.user else ""} box", skip_comments: true)
+      is some(["connect", _, "box"])
+  }
 }
 
 fn path_through_url(path: Str) -> Text? { read(url_of("me", "box", path)[4..]).path }
