@@ -26,7 +26,7 @@
 - Beyond ASCII, a host or a login's user can hold only letters, marks and digits, and no invisible ones.
 - In a web address, a `%` is left as typed even where it begins no escape, as browsers leave it.
 - A `?` or `#` in the path of a `file:` or `ssh:` URL is refused, and so is a password in a login.
-- A user that begins with `-` is refused, in a web address as in a login, even if it's written `%2D`.
+- A user that begins with `-` is refused, in a web address as in a login, even if it's written `%2D`. So is a login's user that ends in `\`.
 - `file://box/docs` is a share on Windows, and is refused on Unix.
 - Schemes and declared names ignore case. A declaration can take over a name such as `data`, but not a built-in one, nor on Windows a single letter.
 - A prefix is an abbreviation and not a fence: typed text can still climb out of its folder with `..`.

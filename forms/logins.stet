@@ -59,6 +59,7 @@ fn read_user(escaped: Str) -> Text fails Flaw {
   )
   if user == ""
       or user.starts_with("-")
+      or user.ends_with(`\`)
       or not is_plain
       or not user.chars.all(hosts.is_name_character) {
     fail :bad_user
