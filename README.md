@@ -84,7 +84,7 @@ The highest rank wins. A reading's rank depends on its evidence, and on your ans
 ## What's proved
 These hold for every text, set of answers and set of options that `Classifier.new` accepts, in each call that returns (proved.stet, and the claims on `resolve` and `classify`).
 - `resolve` returns the verdict that `classify` gives for just the answers that your function gave, so the rules below hold for it too. It asks nothing if `classify` wouldn't, never asks the same thing twice, and fails exactly when your function does. The proof sees your function through the one-line helper `ask`.
-- A leading `./` gives that very path, and is refused only if paths aren't enabled or it has a NUL. A built-in scheme gives its own form or a refusal. Any scheme before `://`, and a famous one such as `mailto:` without it, gives an explicit reading or a refusal. None of these asks anything.
+- A leading `./` gives that very path, and is refused only if paths aren't enabled or it has a NUL. A built-in scheme gives its own form or a refusal. Any scheme before `://` (a letter, and then letters, digits, `+`, `-` or `.`), and a famous one such as `mailto:` without it, gives an explicit reading or a refusal. None of these asks anything.
 - The name of your own shorthand or web scheme, in any case, gives what that form's parser reads from the rest, and asks nothing. It's refused only if the parser refuses it or the form isn't enabled.
 - A prefix gives the parts that its expansion would if that were typed, and asks nothing. On Windows, a path may be refused instead.
 - If a prefix expands to a web address, a login or an endpoint, with anything after the `//`, then all the text that it accepts gives the same host.
@@ -92,7 +92,7 @@ These hold for every text, set of answers and set of options that `Classifier.ne
 - Given any reading's spelling, the same classifier decides on the same parts, whatever the facts are.
 - A form that you didn't enable never wins, and a question that you've answered isn't asked again.
 - A verdict holds just those of `readings` that rank highest, counting open questions as yes, and so drops no tie. Text is refused only if it has no reading, and `readings` is in order of rank.
-- No host name, user, path, project owner, project name or revision begins with `-`. A search's text may.
+- No host name, user, path, project owner, project name or revision begins with `-`. A search's text may, and so may one of a local path's `names`, such as a share's server.
 - No text can make the package panic, short of using up its memory.
 
 ## What's checked on every call
@@ -100,6 +100,7 @@ On Windows, each path that comes from a prefix is compared with the machine that
 
 ## What's only tested
 - That each form's parts are the right ones, that valid text and declarations are accepted, and which readings are guessed. Web addresses are compared with the url package.
+- That a host is put in lower case and stays the same host, and that no name holds an invisible character or turns into an address when it's looked up.
 - That `../`, `/`, `~/` and Windows's marks are recognized, and that the ranks are those in the table above.
 - That a question is asked exactly when its answer could change the winners, against a model that tries every answer, and that the questions come to an end.
 - That an IP address isn't shown with a leading `-`, and that a web address's user has none once you decode it.

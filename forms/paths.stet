@@ -6,13 +6,13 @@ pub type PathStyle = unix | windows
 
 // Where a path starts. A drive is an upper-case letter.
 pub type Anchor =
-  | working_folder  // ./notes or ../notes
-  | home  // ~/notes
-  | root  // /notes, which on Windows is on the current drive
+  | working_folder      // ./notes or ../notes
+  | home                // ~/notes
+  | root                // /notes, which on Windows is on the current drive
   | drive_folder(Char)  // C:.\notes, in that drive's own working folder
-  | drive_root(Char)  // C:\notes
-  | share  // \\server\share\notes
-  | device  // \\.\pipe\notes or \\?\C:\notes. In \\?\UNC\server, it's on another machine.
+  | drive_root(Char)    // C:\notes
+  | share               // \\server\share\notes
+  | device              // \\.\pipe\notes, \\?\C:\notes or \\?\UNC\server\share
 
 pub data LocalPath {
   anchor: Anchor,
