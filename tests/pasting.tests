@@ -1,0 +1,40 @@
+// Text that's pasted from a file manager, a terminal or a settings file.
+
+import locator { Classifier, Form, Options, PathStyle, Shorthand }
+import ./helpers { dialog }
+
+fn classifier_for(forms: [Form], path_style: PathStyle) -> Classifier {
+  Classifier.new(Options { forms: copy forms, path_style, shorthands: [Shorthand { name: "gh" }] })
+}
+
+// Returns the text of the explicit path that this is, or else what happens when there's no such
+// file.
+fn explicit_path(typed: Str, style: PathStyle) -> Text {
+  classifier = classifier_for(Form.all, style)
+  if classifier.classify(typed) is :done(:decided(winner))
+      and winner.evidence is :explicit
+      and winner.location is :path(path) {
+    expect classifier.classify(winner.spelling) == :done(:decided(winner))
+    return path.text
+  }
+
+  dialog(classifier, typed, "no")
+}
+
+test explicit_path {
+  `"C:\Users\ann\tax 2026.pdf"`, :windows => `C:\Users\ann\tax 2026.pdf`
+  "'/tmp/a b '", :unix                    => "/tmp/a b "
+  ` "~/ann's notes" `, :unix              => "~/ann's notes"
+  `".."`, :unix                           => ".."
+  `"file:///tmp/a%20b"`, :unix            => "/tmp/a b"
+  "'/a\u{0}'", :unix                      => "refused: that isn't a valid local path: it has a control character"
+  `"exact phrase"`, :unix                 => `path ./"exact phrase"? no, search:"exact phrase"`
+  `"notes.txt"`, :unix                    => `path ./"notes.txt"? no, search:"notes.txt"`
+  `"\a"`, :unix                           => `path ./"\a"? no, search:"\a"`
+  `"`, :unix                              => `path ./"? no, search:"`
+}
+
+test "a path in quotes is refused if paths aren't enabled" {
+  expect dialog(classifier_for([:web, :search], :unix), `"./a"`)
+    == "refused: a local path isn't accepted here"
+}
