@@ -1,6 +1,7 @@
 // The package's main rules, as laws about `classify`. Its users can't import this file.
 
 import ./forms/addresses
+import ./forms/paths
 import ./locator {
   Classifier, Facts, Form, Options, Prefix, Shorthand, Reading, is_explicit, is_missing, winners,
 }
@@ -34,6 +35,32 @@ pub proof fn dot_slash_decides(classifier: Classifier, typed: Str, facts: Facts)
     } else {
       outcome is :done(:refused(_))
     }
+  }
+}
+
+// A marked path in quotes gives that very path, with every space kept, and nothing is asked.
+// It's refused only if paths aren't enabled or it has a NUL.
+pub proof fn quoted_path_decides(
+  classifier: Classifier,
+  typed: Str,
+  quote: u8,
+  inside: Str,
+  facts: Facts,
+) {
+  spec style = classifier.grammar.options.path_style
+
+  require quote is '"' | '\'' and typed.trim() == [quote] + inside.bytes + [quote]
+  require not inside.has(quote) and paths.is_marked(inside, style)
+
+  claim if classifier.classify(typed, facts) returns outcome {
+    is_explicit(outcome)
+      and if classifier.is_enabled(:path) and not inside.has(0) {
+        outcome is :done(:decided(winner))
+          and winner.location is :path(path)
+          and path.text == inside
+      } else {
+        outcome is :done(:refused(_))
+      }
   }
 }
 

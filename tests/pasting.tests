@@ -1,6 +1,6 @@
 // Text that's pasted from a file manager, a terminal or a settings file.
 
-import locator { Classifier, Form, Options, PathStyle, Shorthand }
+import locator { Classifier, Form, Location, Options, PathStyle, Refusal, Shorthand }
 import ./helpers { dialog }
 
 fn classifier_for(forms: [Form], path_style: PathStyle) -> Classifier {
@@ -37,4 +37,34 @@ test explicit_path {
 test "a path in quotes is refused if paths aren't enabled" {
   expect dialog(classifier_for([:web, :search], :unix), `"./a"`)
     == "refused: a local path isn't accepted here"
+}
+
+// Returns the parts or the refusal, if the text needs no guess.
+fn explicit_parts(classifier: Classifier, typed: Str) -> (Location?, Refusal?)? {
+  match classifier.classify(typed) {
+    :done(:decided(winner)) if winner.evidence is :explicit => (winner.location, none)
+    :done(:refused(refusal)) if refusal is not :unrecognized => (none, refusal)
+    else => none
+  }
+}
+
+test "quotes around a marked path change nothing, and around other text they mark nothing" {
+  set_time_limit(120s)
+  style: PathStyle = each(:unix, :windows)
+  quote = each(`"`, "'")
+  classifier = classifier_for(Form.all, style)
+  pieces = ["", "/", `\`, ".", "~", "C:", "File:", "ssh:", "a b", "ü", "%20", "#", `"`, "'"]
+  for first in pieces {
+    for second in pieces {
+      for third in pieces {
+        inside = "{first}{second}{third}"
+        bare = explicit_parts(classifier, inside)
+        is_marked = bare is some((some(:path(_)), _) | (_, some(:malformed(:path, _))))
+          and inside[0] is not '"' | '\''
+        expect explicit_parts(classifier, "{quote}{inside}{quote}")
+          == if is_marked and not inside.contains(quote) { bare } else { none }
+        expect explicit_parts(classifier, "{quote}{inside}x") is none
+      }
+    }
+  }
 }

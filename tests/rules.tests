@@ -26,6 +26,7 @@ const pieces = [
   "~",
   "-",
   " ",
+  `"`,
   "%2D",
   "\u{0}",
   "./",
