@@ -1,10 +1,11 @@
 # Notes
 
 ## Open questions about the spec
+- **Is `file:` a path's mark inside quotes?** It's a scheme, but README.md lists it among the marks. We say yes, so `"file:///tmp/a"` is a path. The cost is that the phrase `"file: not found"` needs `search:`, as it does without quotes.
 - **Is `search:notes` a search while `notes` may be a file?** Two rules meet here. We let the explicit scheme decide, since a search would otherwise have no spelling that parses only that way.
 - **Can text be a local path if the caller hasn't enabled paths?** We say no, so a tool without paths is never asked about files. Text such as `./notes` or `/etc/hosts` is refused there, and isn't searched for.
 - **What counts as an explicit scheme?** `notes:8080` has the syntax of one, so syntax isn't enough. We count any name with a scheme's syntax before `://`, and before a lone `:` the built-in names, the caller's own, and a few famous ones such as `mailto`, `data` and `javascript`. So a host named `data` or `ssh` has to be written as in `tcp://data:5432`. And `sip:ann@a.test` and `my_app://open` are guessed at, as scp's host:path among others.
-- **Could `~ann/notes`, `$HOME/notes` or a path in quotes be a local path?** We take them literally, so once there's no file `./~ann/notes`, the text may go to a search. The alternative is to refuse them, which would keep a pasted path private and stop some searches.
+- **Could `~ann/notes` or `$HOME/notes` be a local path?** We take them literally, so once there's no file `./~ann/notes`, the text may go to a search. The alternative is to refuse them, which would keep a pasted path private and stop some searches.
 - **Is `localhost: connection refused` a login?** It is today, unless it names a file, since localhost and IP addresses count as existing and that outranks a search. The alternative is to let a search win whenever a space follows the colon.
 - **May a password reach a search?** `ann:secret@example.com/a` is never guessed to be a web address, so it can end as a search, or as a login to the host `ann`. The alternative is to refuse that shape.
 - **Should `..` be refused after a prefix, or in a revision?** `wiki:../admin` and `team/repo#../../x` are accepted, so a caller that puts them in a URL or a path can be led to another folder on the same host. Refusing them would also stop `work:../other`.
@@ -20,8 +21,8 @@
 8. If a prefix names a host or a local folder, nothing that I type after it takes me to another host.
 
 ## Other rules
-- ASCII whitespace around the text is dropped. A file whose name ends in a space is written as in `file:notes%20`.
-- Quotes, `$HOME`, globs and `~ann` are ordinary characters in a path. Only `~` alone or before a separator is the home folder, and the caller expands it.
+- ASCII whitespace around the text is dropped. A file whose name ends in a space is written as in `'./notes '` or `file:notes%20`.
+- Apart from a pair around a marked path, quotes are ordinary characters in a path, as are `$HOME`, globs and `~ann`. Only `~` alone or before a separator is the home folder, and the caller expands it.
 - A reading that has no rival wins without a question, so a decided path or host may not exist.
 - `me@box:2222` is ambiguous, between a port and a file named 2222.
 - A guessed web address gets https, except that port 80 gets http, as does a loopback host on any port but 443. Text with a space or a `user@` is never guessed to be one.

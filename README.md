@@ -45,6 +45,8 @@ demo/main.stet answers from the real disk. Try `stet run demo/main.stet -- READM
 
 `../`, `/`, `~/` and `file:` also mark a path, and with `path_style: :windows` so do `.\`, `\` and `C:\`. There a path such as `\\.\pipe\a` or `\\?\C:\a` has the anchor `:device`, and its names begin with the device's.
 
+A marked path may be in quotes, as file managers and terminals paste it. `'/tmp/a b '` is the path inside, with every space kept. The quotes have to be a pair of `"` or of `'` around the whole text, with no other of that kind between them.
+
 ## Your own prefixes and shorthands
 ```stet
 Options {
@@ -85,6 +87,7 @@ The highest rank wins. A reading's rank depends on its evidence, and on your ans
 These hold for every text, set of answers and set of options that `Classifier.new` accepts, in each call that returns (proved.stet, and the claims on `resolve` and `classify`).
 - `resolve` returns the verdict that `classify` gives for just the answers that your function gave, so the rules below hold for it too. It asks nothing if `classify` wouldn't, never asks the same thing twice, and fails exactly when your function does. The proof sees your function through the one-line helper `ask`.
 - A leading `./` gives that very path, and is refused only if paths aren't enabled or it has a NUL. A built-in scheme gives its own form or a refusal. Any scheme before `://` (a letter, and then letters, digits, `+`, `-` or `.`), and a famous one such as `mailto:` without it, gives an explicit reading or a refusal. None of these asks anything.
+- A marked path in quotes gives the very path that's inside, and asks nothing. It's refused only if paths aren't enabled or it has a NUL. A `file:` URL in quotes is only tested.
 - The name of your own shorthand or web scheme, in any case, gives what that form's parser reads from the rest, and asks nothing. It's refused only if the parser refuses it or the form isn't enabled.
 - A prefix gives the parts that its expansion would if that were typed, and asks nothing. On Windows, a path may be refused instead.
 - If a prefix expands to a web address, a login or an endpoint, with anything after the `//`, then all the text that it accepts gives the same host.

@@ -1,4 +1,5 @@
-// Reads explicit text, which begins with a scheme or a path's mark and so has only one meaning.
+// Reads explicit text, which has only one meaning. It begins with a scheme or a path's mark, or is
+// a marked path in quotes.
 
 import ./forms/addresses
 import ./forms/flaw { Flaw }
@@ -310,6 +311,7 @@ fn Grammar.split_mark(self, text: Str) -> (Mark, Str)? {
   }
 
   if paths.is_marked(text, @options.path_style) { return (:path, text) }
+  if inside_quotes(text) is some(inside) { return @split_path_mark(inside) }
 
   (scheme, rest) = try split_scheme(text)
   if built_in(scheme) is some(mark) { return (mark, rest) }
@@ -320,6 +322,21 @@ fn Grammar.split_mark(self, text: Str) -> (Mark, Str)? {
   } else {
     none
   }
+}
+
+// In quotes, only a path is explicit. Anything else may be a phrase to search for.
+fn Grammar.split_path_mark(self, text: Str) -> (Mark, Str)? {
+  if paths.is_marked(text, @options.path_style) { return (:path, text) }
+  if split_scheme(text) is some(("file", rest)) { (:file, rest) } else { none }
+}
+
+// Returns what's between a pair of quotes, if the text has nothing outside them.
+pub fn inside_quotes(text: Str) -> Str? {
+  quote = try text.get(0)
+  if quote is not '"' | '\'' { return none }
+
+  (inside, after) = text[1..].cut(quote)
+  if after == "" { inside } else { none }
 }
 
 // Returns the explicit text that this stands for, if it begins with a declared prefix.

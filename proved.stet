@@ -2,6 +2,7 @@
 
 import ./forms/addresses
 import ./forms/paths
+import ./grammar
 import ./locator {
   Classifier, Facts, Form, Options, Prefix, Shorthand, Reading, is_explicit, is_missing, winners,
 }
@@ -62,6 +63,8 @@ pub proof fn quoted_path_decides(
         outcome is :done(:refused(_))
       }
   }
+
+  prove grammar.inside_quotes(typed.trim()) == inside
 }
 
 // A built-in scheme, in any case, gives its own form or a refusal. Nothing is asked.
