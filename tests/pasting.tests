@@ -68,3 +68,35 @@ test "quotes around a marked path change nothing, and around other text they mar
     }
   }
 }
+
+test "a path at a home folder or a variable, or a password, isn't searched for" {
+  (typed, style) = each(
+    ("~ann/notes", PathStyle.unix),
+    (`${HOME}/notes`, :unix),
+    (`"$HOME/my notes"`, :unix),
+    (`"/a" "/b"`, :unix),
+    (`%USERPROFILE%\tax.pdf`, :windows),
+    ("ann:secret@example.com/a", :unix),
+  )
+
+  classifier = classifier_for(Form.all, style)
+  expect classifier.resolve(typed, _ => :no) is :decided(winner)
+    and winner.location is :path(path)
+    and path.text == "./{typed}"
+  expect classifier.readings(typed).all(reading => reading.location is not :search(_))
+  expect dialog(classifier_for([:web, :search], style), typed)
+    == "refused: that isn't in any form that's accepted here"
+  expect classifier.classify("search:{typed}") is :done(:decided(asked_for))
+    and asked_for.location == :search(typed)
+}
+
+test "other text with those characters is still searched for" {
+  typed = each("$5/month", "$PATH not set", "~ann", "$a\u{a0}b/c", "ann@a.test:", "to: ann@a.test")
+  expect classifier_for([:path, :search], :unix).resolve(typed, _ => :no) is :decided(winner)
+    and winner.location == :search(typed)
+}
+
+test "text that has a password's shape can still be a login" {
+  expect dialog(classifier_for(Form.all, :unix), "box:logo@2x.png", "no unsure")
+    == "path ./box:logo@2x.png? no, host box? unsure, ssh://box/~/logo@2x.png"
+}
