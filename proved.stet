@@ -1,7 +1,7 @@
 // The package's main rules, as laws about `classify`. Its users can't import this file.
 
 import ./forms/addresses
-import ./forms/paths
+import ./forms/paths { PathStyle }
 import ./grammar
 import ./locator {
   Classifier, Facts, Form, Options, Prefix, Shorthand, Reading, is_explicit, is_missing, winners,
@@ -246,6 +246,47 @@ pub proof fn search_waits_for_the_file(
 
   claim is_missing(typed.trim(), facts)
 }
+
+// Whatever is enabled and whatever exists, text that looks like a path or holds a password is never
+// a search, in a winner or in a suggestion, unless it asked for one.
+pub proof fn private_text_is_not_searched(
+  classifier: Classifier,
+  typed: Str,
+  facts: Facts,
+  reading: Reading,
+) {
+  spec text = typed.trim()
+  spec style = classifier.grammar.options.path_style
+
+  require classifier.readings(typed, facts).has(reading)
+    or (classifier.classify(typed, facts) is :done(verdict) and winners(verdict).has(reading))
+  require is_variable_path(text, style)
+    or (text.get(0) is some('"' | '\'')
+      and (paths.is_marked(text[1..], style) or is_variable_path(text[1..], style)))
+    or has_password(text)
+
+  claim reading.location is not :search(_) or classifier.asks_for_search(text)
+}
+
+// The text's first name is one word, such as ~ann, $HOME or %USERPROFILE%, and a separator ends it.
+spec fn is_variable_path(text: Str, style: PathStyle) -> Bool {
+  text.size >= 2
+    and text[0] is '~' | '$' | '%'
+    and not text[1].is_digit()
+    and any end in 0..text.size {
+      paths.separates(text, end, style)
+        and (every at in 0..end { not paths.separates(text, at, style) })
+        and is_one_word(text[..end])
+    }
+}
+
+spec fn has_password(text: Str) -> Bool {
+  is_one_word(text) and any colon in 0..text.size {
+    text[colon] == ':' and any at in colon..text.size { text[at] == '@' }
+  }
+}
+
+spec fn is_one_word(text: Str) -> Bool { not text.chars.any(character => character.is_space()) }
 
 // No host, user, path, project or revision begins with -, in a winner or in a suggestion.
 pub proof fn nothing_looks_like_an_option(

@@ -56,7 +56,7 @@ pub spec fn has_whole_mark(text: [u8], style: PathStyle) -> Bool {
     or (text.get(0) == '~' and separates(text, 1, style))
 }
 
-spec fn separates(text: [u8], at: Int, style: PathStyle) -> Bool {
+pub spec fn separates(text: [u8], at: Int, style: PathStyle) -> Bool {
   text.get(at) == '/' or (style is :windows and text.get(at) == '\\')
 }
 

@@ -100,3 +100,77 @@ test "text that has a password's shape can still be a login" {
   expect dialog(classifier_for(Form.all, :unix), "box:logo@2x.png", "no unsure")
     == "path ./box:logo@2x.png? no, host box? unsure, ssh://box/~/logo@2x.png"
 }
+
+// The text's separators have to be written as /.
+fn has_mark(text: Str, style: PathStyle) -> Bool {
+  if style is :windows and text.char_list() is ['a'..='z' | 'A'..='Z', ':', ..] {
+    return text[2..].starts_with("/") or text[2..].cut('/').0 is "." | ".."
+  }
+
+  text.starts_with("/") or text.starts_with("file:") or text.cut('/').0 is "." | ".." | "~"
+}
+
+// The model: the three kinds of text that are kept from a search, a character at a time.
+fn is_private(text: Str, style: PathStyle) -> Bool {
+  has_quote = text.starts_with(`"`) or text.starts_with("'")
+  unquoted = if has_quote { text[1..] } else { text }
+  plain = if style is :windows { unquoted.replace(`\`, "/") } else { unquoted }
+  if has_quote and has_mark(plain, style) { return true }
+
+  characters = plain.char_list()
+  if characters is ['~' | '$' | '%', second, ..] and second is not '0'..='9' {
+    for character in characters {
+      if character.is_space() { break }
+      if character == '/' { return true }
+    }
+  }
+
+  var has_colon = false, has_password = false
+  for character in text.chars {
+    if character.is_space() { return false }
+    if character == ':' { has_colon = true }
+    if character == '@' and has_colon { has_password = true }
+  }
+
+  has_password
+}
+
+test "a search is guessed for just the text that isn't private" {
+  set_time_limit(120s)
+  style: PathStyle = each(:unix, :windows)
+  start = each("", `"`, "'", `'"`)
+  classifier = classifier_for([:search], style)
+  pieces = [
+    "",
+    "~",
+    "$",
+    "%",
+    "a",
+    "5",
+    "٥",
+    ".",
+    "/",
+    `\`,
+    " ",
+    "\u{2003}",
+    ":",
+    "@",
+    `C:\`,
+    "file:",
+  ]
+  for a in pieces {
+    for b in pieces {
+      for c in pieces {
+        for d in pieces {
+          typed = "{start}{a}{b}{c}{d}"
+          if classifier.classify(typed) is :done(:refused(refusal))
+              and refusal is not :unrecognized {
+            continue
+          }
+
+          expect classifier.readings(typed).is_empty() == is_private(typed.trim(), style)
+        }
+      }
+    }
+  }
+}
