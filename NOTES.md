@@ -5,9 +5,7 @@
 - **Is `search:notes` a search while `notes` may be a file?** Two rules meet here. We let the explicit scheme decide, since a search would otherwise have no spelling that parses only that way.
 - **Can text be a local path if the caller hasn't enabled paths?** We say no, so a tool without paths is never asked about files. Text such as `./notes` or `/etc/hosts` is refused there, and isn't searched for.
 - **What counts as an explicit scheme?** `notes:8080` has the syntax of one, so syntax isn't enough. We count any name with a scheme's syntax before `://`, and before a lone `:` the built-in names, the caller's own, and a few famous ones such as `mailto`, `data` and `javascript`. So a host named `data` or `ssh` has to be written as in `tcp://data:5432`. And `sip:ann@a.test` and `my_app://open` are guessed at, as scp's host:path among others.
-- **Could `~ann/notes` or `$HOME/notes` be a local path?** We take them literally, so once there's no file `./~ann/notes`, the text may go to a search. The alternative is to refuse them, which would keep a pasted path private and stop some searches.
 - **Is `localhost: connection refused` a login?** It is today, unless it names a file, since localhost and IP addresses count as existing and that outranks a search. The alternative is to let a search win whenever a space follows the colon.
-- **May a password reach a search?** `ann:secret@example.com/a` is never guessed to be a web address, so it can end as a search, or as a login to the host `ann`. The alternative is to refuse that shape.
 - **Should `..` be refused after a prefix, or in a revision?** `wiki:../admin` and `team/repo#../../x` are accepted, so a caller that puts them in a URL or a path can be led to another folder on the same host. Refusing them would also stop `work:../other`.
 
 ## Rules that must always hold
@@ -19,6 +17,8 @@
 6. The best evidence wins, and a tie is shown to me and isn't settled in silence.
 7. No host, user, path or project that I type can be taken for an option by the program that it's passed to.
 8. If a prefix names a host or a local folder, nothing that I type after it takes me to another host.
+9. A path that I paste in quotes, or that begins at someone's home folder or at a variable, isn't sent to a search unless I ask for one. README.md gives the shapes that count.
+10. Nor is text of the shape name:password@host.
 
 ## Other rules
 - ASCII whitespace around the text is dropped. A file whose name ends in a space is written as in `'./notes '` or `file:notes%20`.

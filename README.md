@@ -47,6 +47,16 @@ demo/main.stet answers from the real disk. Try `stet run demo/main.stet -- READM
 
 A marked path may be in quotes, as file managers and terminals paste it. `'/tmp/a b '` is the path inside, with every space kept. The quotes have to be a pair of `"` or of `'` around the whole text, with no other of that kind between them.
 
+## What's never guessed
+So that a path or a password stays private, text isn't guessed to be a search, whichever forms are enabled, if it:
+- begins with a quote and then a path's mark, as `"/a" "/b"` does;
+- begins, after one quote or none, with `~`, `$` or `%` and then anything but an ASCII digit, and has a path separator before any whitespace, as `~ann/notes` and `$HOME/notes` do;
+- or has no whitespace, and has a `:` with an `@` somewhere after it, as `ann:secret@example.com` does.
+
+Such text gets the best of its other readings, and is refused if it has none. Nothing is expanded, so as a path `$HOME/notes` is `./$HOME/notes`. To search for it, put `search:` in front, as in `search:from:ann@example.com`.
+
+Whitespace here is of any kind, and `\` is a separator only with `path_style: :windows`.
+
 ## Your own prefixes and shorthands
 ```stet
 Options {
@@ -92,6 +102,7 @@ These hold for every text, set of answers and set of options that `Classifier.ne
 - A prefix gives the parts that its expansion would if that were typed, and asks nothing. On Windows, a path may be refused instead.
 - If a prefix expands to a web address, a login or an endpoint, with anything after the `//`, then all the text that it accepts gives the same host.
 - If paths are enabled, a search wins only once you've answered `:no` for `./text`, unless the text has a NUL, or begins with `search:` or a prefix that expands to it.
+- Text of the three private shapes above is never a search, as a winner or in `readings`, unless it begins with `search:` or a prefix that expands to it. For a quote and then `file:`, that's only tested.
 - Given any reading's spelling, the same classifier decides on the same parts, whatever the facts are.
 - A form that you didn't enable never wins, and a question that you've answered isn't asked again.
 - A verdict holds just those of `readings` that rank highest, counting open questions as yes, and so drops no tie. Text is refused only if it has no reading, and `readings` is in order of rank.

@@ -324,6 +324,8 @@ fn Grammar.split_mark(self, text: Str) -> (Mark, Str)? {
   }
 }
 
+pub fn Grammar.has_path_mark(self, text: Str) -> Bool { @split_path_mark(text) is not none }
+
 // In quotes, only a path is explicit. Anything else may be a phrase to search for.
 fn Grammar.split_path_mark(self, text: Str) -> (Mark, Str)? {
   if paths.is_marked(text, @options.path_style) { return (:path, text) }

@@ -15,6 +15,9 @@ pub data Guess { spelling: Text, evidence: Evidence }
 pub fn all(text: Str, grammar: Grammar) -> List<Guess> {
   claim result.size > 0 and result[0] == as_path(text, grammar.options.path_style)
   claim every guess in result { guess.evidence is :any_text or is_no_search(guess.spelling) }
+  claim if is_private(text, grammar) {
+    every guess in result { is_no_search(guess.spelling) }
+  }
 
   var guesses: List<Guess> = [as_path(text, grammar.options.path_style)]
   if as_endpoint(text) is some(guess) { guesses.push(guess) }
@@ -22,8 +25,26 @@ pub fn all(text: Str, grammar: Grammar) -> List<Guess> {
   guesses.append(as_logins(text))
   for scheme in grammar.optional_schemes { guesses.push(as_project(text, scheme)) }
 
-  guesses.push(Guess { spelling: "search:" + text, evidence: :any_text })
+  if not is_private(text, grammar) {
+    guesses.push(Guess { spelling: "search:" + text, evidence: :any_text })
+  }
+
   guesses
+}
+
+// Whether the text is likely a path or has a password, even if it names no file or host as it's
+// written. A search would send it to a stranger.
+pub fn is_private(text: Str, grammar: Grammar) -> Bool {
+  unquoted = if text.get(0) is some('"' | '\'') { text[1..] } else { text }
+  grammar.has_path_mark(unquoted)
+    or starts_at_variable(unquoted, grammar.options.path_style)
+    or (text.cut(':').1 is some(after_colon) and after_colon.has('@') and not has_spaces(text))
+}
+
+// This is true of ~ann/notes, $HOME/notes and %USERPROFILE%\notes, and not of $5/month.
+fn starts_at_variable(text: Str, style: PathStyle) -> Bool {
+  if text.get(0) is not some('~' | '$' | '%') or text.get(1) is some('0'..='9') { return false }
+  text.bytes.find_in(style.separators()) is some(end) and not has_spaces(text[..end])
 }
 
 pub fn as_path(text: Str, style: PathStyle) -> Guess {

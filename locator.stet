@@ -230,7 +230,9 @@ fn Classifier.read_explicit(self, text: Str, evidence: Evidence, facts: Facts) -
 fn Classifier.guessed(self, text: Str, facts: Facts) -> List<Reading> {
   claim every reading in result { @is_sound(reading, facts) }
   claim every reading in result {
-    if reading.location is :search(_) { reading.evidence is :any_text }
+    if reading.location is :search(_) {
+      reading.evidence is :any_text and not guesses.is_private(text, @grammar)
+    }
   }
 
   claim if @may_be_path(text) { result.size > 0 and holds_off_search(result[0], text, facts) }

@@ -3,6 +3,7 @@
 import ./forms/addresses
 import ./forms/paths { PathStyle }
 import ./grammar
+import ./guesses
 import ./locator {
   Classifier, Facts, Form, Options, Prefix, Shorthand, Reading, is_explicit, is_missing, winners,
 }
@@ -266,6 +267,8 @@ pub proof fn private_text_is_not_searched(
     or has_password(text)
 
   claim reading.location is not :search(_) or classifier.asks_for_search(text)
+
+  prove guesses.is_private(text, classifier.grammar)
 }
 
 // The text's first name is one word, such as ~ann, $HOME or %USERPROFILE%, and a separator ends it.

@@ -26,7 +26,7 @@ pub data LocalPath {
 const unix_separators = ascii_set("/")
 const windows_separators = ascii_set(`/\`)
 
-fn PathStyle.separators(self) -> AsciiSet {
+pub fn PathStyle.separators(self) -> AsciiSet {
   match self {
     :unix => unix_separators
     :windows => windows_separators
