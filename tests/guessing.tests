@@ -69,6 +69,29 @@ test as_a_login {
   "-oProxyCommand=x:docs" => "refused: that isn't in any form that's accepted here"
 }
 
+test "an error message isn't a login, even if its host exists" {
+  typed = each(
+    "localhost: connection refused",
+    "127.0.0.1:5432: connection refused",
+    "localhost:8080 refused to connect",
+    "git@github.com: Permission denied",
+  )
+
+  expect with_every_form(typed, "no yes") == "path ./{typed}? no, search:{typed}"
+}
+
+test "a login's path can still have spaces" {
+  (typed, path) = each(
+    ("box:my docs", "my docs"),
+    ("box:./2026 taxes.pdf", "./2026 taxes.pdf"),
+    ("me@box:2026 taxes.pdf", "2026 taxes.pdf"),
+  )
+
+  expect parts(with_forms(Form.all), typed) is :login(login)
+    and login.host == :name("box")
+    and login.path == path
+}
+
 fn parts(classifier: Classifier, typed: Str) -> Location {
   :decided(reading) = classifier.resolve(typed, question => if question is :path_exists(_) {
     :no
