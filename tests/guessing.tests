@@ -80,6 +80,32 @@ test "an error message isn't a login, even if its host exists" {
   expect with_every_form(typed, "no yes") == "path ./{typed}? no, search:{typed}"
 }
 
+// The model: a message has a space after its host, or after the host's port or line number.
+fn is_message(after_colon: Str, has_user: Bool) -> Bool {
+  characters = after_colon.char_list()
+  space = characters.find_where(character => character.is_space()) else return false
+  var word = copy characters[..space]
+  if word.is_empty() { return true }
+  if word.last() == ':' { word.pop() }
+  not has_user and not word.is_empty() and word.all(character => character is '0'..='9')
+}
+
+test "host:path is guessed to be a login just when it isn't a message" {
+  classifier = with_forms([:login])
+  user = each("", "me@")
+  host = each("box", "localhost", "10.0.0.1", "[::1]")
+  pieces = ["", "8", "99999", "٥", ":", "a", "./", " ", "\u{a0}", "\u{3000}"]
+  for first in pieces {
+    for second in pieces {
+      for third in pieces {
+        path = "{first}{second}{third}z"
+        expect classifier.readings("{user}{host}:{path}").is_empty()
+          == (path.starts_with(":") or is_message(path, has_user: user != ""))
+      }
+    }
+  }
+}
+
 test "a login's path can still have spaces" {
   (typed, path) = each(
     ("box:my docs", "my docs"),
