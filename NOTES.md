@@ -5,7 +5,6 @@
 - **Is `search:notes` a search while `notes` may be a file?** Two rules meet here. We let the explicit scheme decide, since a search would otherwise have no spelling that parses only that way.
 - **Can text be a local path if the caller hasn't enabled paths?** We say no, so a tool without paths is never asked about files. Text such as `./notes` or `/etc/hosts` is refused there, and isn't searched for.
 - **What counts as an explicit scheme?** `notes:8080` has the syntax of one, so syntax isn't enough. We count any name with a scheme's syntax before `://`, and before a lone `:` the built-in names, the caller's own, and a few famous ones such as `mailto`, `data` and `javascript`. So a host named `data` or `ssh` has to be written as in `tcp://data:5432`. And `sip:ann@a.test` and `my_app://open` are guessed at, as scp's host:path among others.
-- **Is `localhost: connection refused` a login?** It is today, unless it names a file, since localhost and IP addresses count as existing and that outranks a search. The alternative is to let a search win whenever a space follows the colon.
 - **Should `..` be refused after a prefix, or in a revision?** `wiki:../admin` and `team/repo#../../x` are accepted, so a caller that puts them in a URL or a path can be led to another folder on the same host. Refusing them would also stop `work:../other`.
 
 ## Rules that must always hold

@@ -55,6 +55,12 @@ So that a path or a password stays private, text isn't guessed to be a search, w
 
 Such text gets the best of its other readings, and is refused if it has none. Nothing is expanded, so as a path `$HOME/notes` is `./$HOME/notes`. To search for it, put `search:` in front, as in `search:from:ann@example.com`.
 
+So that an error message can be searched for, text isn't guessed to be a login if:
+- whitespace comes straight after the host's colon, as in `localhost: connection refused`;
+- or it has no `user@`, and that colon is followed by ASCII digits, then one more colon or none, and then whitespace, as in `127.0.0.1:5432: connection refused`.
+
+To reach a remote file whose name begins that way, put `./` before the name, as in `box:./2026 taxes.pdf`.
+
 Whitespace here is of any kind, and `\` is a separator only with `path_style: :windows`.
 
 ## Your own prefixes and shorthands

@@ -105,7 +105,7 @@ fn as_logins(text: Str) -> List<Guess> {
   ]
 
   // std::vector is code, and rsync's box::module isn't a login.
-  if after_colon.starts_with(":") { return [] }
+  if after_colon.starts_with(":") or is_message(user, after_colon) { return [] }
 
   evidence = login_evidence(user, host, after_colon)
   var guesses: List<Guess> = [Guess { spelling, evidence }]
@@ -118,9 +118,20 @@ fn as_logins(text: Str) -> List<Guess> {
   guesses
 }
 
-// The loose shapes are more often prose, such as "error: no disk", or a path from Windows.
+const digit_bytes = ascii_set_where(byte => byte.is_digit())
+
+// Whether what follows a host's colon reads as in "localhost: refused", "localhost:80 refused" or
+// "localhost:80: refused". After a user, a number more likely begins a file's name.
+fn is_message(user: Str?, after_colon: Str) -> Bool {
+  after_number = after_colon.trim_start_chars(digit_bytes)
+  has_port = user is none and after_number.size < after_colon.size
+  rest = if has_port { after_number.trim_prefix(":") } else { after_colon }
+  rest.bytes.decode_char(0) is some((first, _)) and first.is_space()
+}
+
+// The loose shapes are more often prose, such as "note:buy milk", or a path from Windows.
 fn login_evidence(user: Str?, host: Str, path: Str) -> Evidence {
-  if user is not none and not path.starts_with(" ") { return :user_host_path }
+  if user is not none { return :user_host_path }
   if has_spaces(path) or host.size == 1 { :loose_host_and_path } else { :host_and_path }
 }
 

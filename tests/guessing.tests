@@ -23,7 +23,8 @@ test with_every_form {
   "a.com/b", "no"            => "path ./a.com/b? no, host a.com? unsure, project b? unsure, https://a.com/b"
   "node.js", "no"            => "path ./node.js? no, host node.js? unsure, search:node.js"
   "docs.rs", "no yes"        => "path ./docs.rs? no, host docs.rs? yes, https://docs.rs"
-  "error: no disk", "no"     => "path ./error: no disk? no, host error? unsure, search:error: no disk"
+  "error: no disk", "no"     => "path ./error: no disk? no, search:error: no disk"
+  "note:buy milk", "no"      => "path ./note:buy milk? no, host note? unsure, search:note:buy milk"
   "std::vector", "no"        => "path ./std::vector? no, search:std::vector"
   "10:30", "no"              => "path ./10:30? no, search:10:30"
   "3.14", "no"               => "path ./3.14? no, search:3.14"
