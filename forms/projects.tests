@@ -12,6 +12,8 @@ test parts {
   plain, "team/repo#main"            => "project team repo main"
   plain, "team/.github"              => "project team .github -"
   plain, "team/repo#fix/a#2"         => "project team repo fix/a#2"
+  plain, "team/repo#main..dev"       => "project team repo main..dev"
+  plain, "team/repo#release/1.2"     => "project team repo release/1.2"
   nested, "group/sub/repo"           => "lab group/sub repo -"
   scoped, "@scope/pkg@^1.2"          => "npm scope pkg ^1.2"
   image, "nginx:1.25"                => "image - nginx 1.25"
@@ -24,5 +26,8 @@ test parts {
   scoped, "scope/pkg"                => "bad_project"
   plain, "team/repo#"                => "bad_revision"
   plain, "team/repo#--upload-pack=x" => "bad_revision"
+  plain, "team/repo#../../x"         => "bad_revision"
+  plain, "team/repo#a/%2E./b"        => "bad_revision"
+  plain, `team/repo#a\..`            => "bad_revision"
   plain, "team/repo#a b"             => "bad_revision"
 }

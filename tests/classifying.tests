@@ -79,3 +79,11 @@ test with_own_schemes {
   "ftp:21"           => "refused: that isn't a valid web address: its scheme has to be followed by ://"
   "JavaScript:alert" => "refused: the scheme javascript: isn't supported here"
 }
+
+test "a revision that climbs is refused, and isn't guessed at" {
+  expect with_own_schemes("gh:team/repo#../../x")
+    == "refused: that isn't a valid project shorthand: its revision isn't valid"
+  expect with_forms(Form.all)
+    .readings("team/repo#../../x")
+    .all(reading => reading.location is not :project(_))
+}
