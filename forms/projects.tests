@@ -1,3 +1,5 @@
+import url
+
 const plain = Shorthand { name: "project" }
 const nested = Shorthand { name: "lab", max_names: 20 }
 const scoped = Shorthand { name: "npm", lead: "@", revision_mark: :at }
@@ -30,4 +32,30 @@ test parts {
   plain, "team/repo#a/%2E./b"        => "bad_revision"
   plain, `team/repo#a\..`            => "bad_revision"
   plain, "team/repo#a b"             => "bad_revision"
+}
+
+// Whether a browser would leave the project, if this came after it in a URL.
+fn climbs(path: Str) -> Bool {
+  not url.remove_dot_segments("/team/repo/" + path.replace(`\`, "/")).starts_with("/team/repo/")
+}
+
+test "a revision stays in its project's URL, and is refused just if a piece of it wouldn't" {
+  (shorthand, start) = each((plain, "team/repo#"), (scoped, "@team/repo@"), (image, "repo:"))
+  pieces = ["", "a", ".", "..", "%2e", "%2E", "%252e", "/", `\`]
+  for a in pieces {
+    for b in pieces {
+      for c in pieces {
+        for d in pieces {
+          revision = "{a}{b}{c}{d}"
+          is_valid = revision != "" and not revision.split_in(ascii_set(`/\`)).any(climbs)
+          project = shorthand.read(start + revision) catch _ {
+            expect not is_valid
+            continue
+          }
+
+          expect project.revision == revision and not climbs(revision) and is_valid
+        }
+      }
+    }
+  }
 }
