@@ -2,10 +2,10 @@
 
 ## Open questions about the spec
 - **Is `file:` a path's mark inside quotes?** It's a scheme, but README.md lists it among the marks. We say yes, so `"file:///tmp/a"` is a path. The cost is that the phrase `"file: not found"` needs `search:`, as it does without quotes.
+- **Should a revision be refused for `..%2Fx`, `..?x` or `..#x`?** Its pieces are split only at `/` and `\`, so these are accepted. A caller that doesn't escape the revision can be led up one folder by the last two, and by the first if its server decodes `%2F`.
 - **Is `search:notes` a search while `notes` may be a file?** Two rules meet here. We let the explicit scheme decide, since a search would otherwise have no spelling that parses only that way.
 - **Can text be a local path if the caller hasn't enabled paths?** We say no, so a tool without paths is never asked about files. Text such as `./notes` or `/etc/hosts` is refused there, and isn't searched for.
 - **What counts as an explicit scheme?** `notes:8080` has the syntax of one, so syntax isn't enough. We count any name with a scheme's syntax before `://`, and before a lone `:` the built-in names, the caller's own, and a few famous ones such as `mailto`, `data` and `javascript`. So a host named `data` or `ssh` has to be written as in `tcp://data:5432`. And `sip:ann@a.test` and `my_app://open` are guessed at, as scp's host:path among others.
-- **Should `..` be refused after a prefix, or in a revision?** `wiki:../admin` and `team/repo#../../x` are accepted, so a caller that puts them in a URL or a path can be led to another folder on the same host. Refusing them would also stop `work:../other`.
 
 ## Rules that must always hold
 1. If I type a scheme or a leading `./`, I get that reading or a refusal. It's never taken for something else, and nothing is asked.
@@ -33,7 +33,7 @@
 - A user that begins with `-` is refused, in a web address as in a login, even if it's written `%2D`. So is a login's user that ends in `\`.
 - `file://box/docs` is a share on Windows, and is refused on Unix.
 - Schemes and declared names ignore case. A declaration can take over a name such as `data`, but not a built-in one, nor on Windows a single letter.
-- A prefix is an abbreviation and not a fence: typed text can still climb out of its folder with `..`.
+- A prefix is an abbreviation and not a fence: typed text can still climb out of its folder with `..`, as in `wiki:../admin`.
 - A prefix that stops before any host, such as `https://`, `file:` or `\\`, lets the user choose any. One that stops after a user, such as `ssh://me@`, can't be declared.
 - On Windows, text is refused if it would turn a prefix's local path into a share, as `\server` would after `\`, or if it puts a `..` in a prefix's device path, such as `\\.\pipe\`.
 - On Windows, a prefix can't be declared if its text doesn't show which machine it's on, as with `\\?\Global\…`, `\\;…` and `\\?\GLOBALROOT\…`. A disk or a shadow copy, as in `\\?\GLOBALROOT\Device\HarddiskVolume1\`, is allowed.

@@ -47,6 +47,8 @@ demo/main.stet answers from the real disk. Try `stet run demo/main.stet -- READM
 
 A marked path may be in quotes, as file managers and terminals paste it. `'/tmp/a b '` is the path inside, with every space kept. The quotes have to be a pair of `"` or of `'` around the whole text, with no other of that kind between them.
 
+So that it can go in a URL, a revision can't have `..` as one of its pieces between `/` and `\`, even if a dot is written `%2e`. `main..dev` is valid.
+
 ## What's never guessed
 So that a path or a password stays private, text isn't guessed to be a search, whichever forms are enabled, if it:
 - begins with a quote and then a path's mark, as `"/a" "/b"` does;
@@ -120,6 +122,7 @@ On Windows, each path that comes from a prefix is compared with the machine that
 
 ## What's only tested
 - That each form's parts are the right ones, that valid text and declarations are accepted, and which readings are guessed. Web addresses are compared with the url package.
+- That a revision has no `..` piece, against the url package's way of resolving a path.
 - That a host is put in lower case and stays the same host, and that no name holds an invisible character or turns into an address when it's looked up.
 - That `../`, `/`, `~/` and Windows's marks are recognized, and that the ranks are those in the table above.
 - That a question is asked exactly when its answer could change the winners, against a model that tries every answer, and that the questions come to an end.

@@ -66,4 +66,12 @@ fn is_revision(text: Str) -> Bool {
   text != ""
     and not text.starts_with("-")
     and not text.chars.any(character => character.is_space() or character.is_unsafe_to_print())
+    and not has_parent_piece(text)
+}
+
+const url_separators = ascii_set(`/\`)
+
+// In a URL, this could lead to another project. Browsers read \ as / there, and %2e as a dot.
+fn has_parent_piece(revision: Str) -> Bool {
+  revision.split_in(url_separators).any(piece => piece.percent_decode_lenient() == "..")
 }
