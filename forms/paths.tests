@@ -78,6 +78,10 @@ test url_path {
   "///a%ff", :unix           => "bad_escape"
 }
 
+test "on Windows, a share's URL can have five slashes" {
+  expect parts(read_url("/////server/share/a", :windows)) == "share server|share|a //server/share/a"
+}
+
 fn machine(text: Str) -> Text { read(text, :windows).machine()?.join("|") else "any" }
 
 test machine {
