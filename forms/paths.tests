@@ -82,6 +82,26 @@ test "on Windows, a share's URL can have five slashes" {
   expect parts(read_url("/////server/share/a", :windows)) == "share server|share|a //server/share/a"
 }
 
+test "on Windows, each way to write a share's URL gives the path that two slashes would begin" {
+  pieces = ["", "/", `\`, ".", "..", "a", "C:", "%20", "%2F", "%3F", "localhost"]
+  for a in pieces {
+    for b in pieces {
+      for c in pieces {
+        tail = "{a}{b}{c}"
+        path = tail.percent_decode_lenient().utf8_lossy()
+        for slashes in ["//", "////", "/////"] {
+          expect read_url("{slashes}box{tail}", :windows) == read("//box{path}", :windows)
+        }
+
+        // Six slashes mean nothing special, and on Unix five don't.
+        expect read_url("/////{tail}", :windows)
+          == read(if tail.starts_with("/") { "///{path}" } else { "//{path}" }, :windows)
+        expect read_url("/////{tail}", :unix) == read("///{path}", :unix)
+      }
+    }
+  }
+}
+
 fn machine(text: Str) -> Text { read(text, :windows).machine()?.join("|") else "any" }
 
 test machine {

@@ -81,6 +81,7 @@ test "on Windows, a prefix can't end in a server's name, however that's written"
     `\\;LanmanRedirector\server`,
     "file://server",
     "file:////server",
+    "file://///server",
     `file:\\server`,
     "file:%5C%5Cserver",
   )
@@ -96,6 +97,7 @@ test "on Windows, typed text can't lead from a prefix to another machine" {
     ("/", "/evil.test/share"),
     ("file:/", "/evil.test/share"),
     ("file:///", "%2Fevil.test/share"),
+    ("file:///", "//evil.test/share"),
     ("file://localhost/", "/evil.test/share"),
     ("file:///%2", "Fevil.test/share"),
     ("file:////server%C3", "%BC.evil.test/share"),
@@ -220,6 +222,7 @@ test "whatever follows a prefix that names a host, or a local path, stays there"
     ("tcp://box", "box"),
     ("file://box", "box"),
     ("file:////box", "box"),
+    ("file://///box", "box"),
     ("file:%5C%5Cbox", "box"),
     (`\\box`, "box"),
     (`\\?\UNC\box`, "box"),
