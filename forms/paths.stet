@@ -96,7 +96,12 @@ pub fn read_url(rest: Str, style: PathStyle) -> LocalPath fails Flaw {
     }
   }
 
-  if path.strip_prefix("/") is some(after) and drive_of(after, style) is not none { path = after }
+  // Firefox writes a share as file://///server, with one slash more than other programs.
+  has_five_slashes = rest.starts_with("/////") and rest.get(5) != '/'
+  if path.strip_prefix("/") is some(after)
+      and (drive_of(after, style) is not none or (style is :windows and has_five_slashes)) {
+    path = after
+  }
 
   // In a URL, a drive alone is its root and not its working folder.
   read(if path.size == 2 and drive_of(path, style) is not none { path + "/" } else { path }, style)
