@@ -3,9 +3,7 @@
 ## Open questions about the spec
 - **Is `file:` a path's mark inside quotes?** It's a scheme, but README.md lists it among the marks. We say yes, so `"file:///tmp/a"` is a path. The cost is that the phrase `"file: not found"` needs `search:`, as it does without quotes.
 - **Should a revision be refused for `..%2Fx`, `..?x` or `..#x`?** Its pieces are split only at `/` and `\`, so these are accepted. A caller that doesn't escape the revision can be led up one folder by the last two, and by the first if its server decodes `%2F`.
-- **Is `search:notes` a search while `notes` may be a file?** Two rules meet here. We let the explicit scheme decide, since a search would otherwise have no spelling that parses only that way.
-- **Can text be a local path if the caller hasn't enabled paths?** We say no, so a tool without paths is never asked about files. Text such as `./notes` or `/etc/hosts` is refused there, and isn't searched for.
-- **What counts as an explicit scheme?** `notes:8080` has the syntax of one, so syntax isn't enough. We count any name with a scheme's syntax before `://`, and before a lone `:` the built-in names, the caller's own, and a few famous ones such as `mailto`, `data` and `javascript`. So a host named `data` or `ssh` has to be written as in `tcp://data:5432`. And `sip:ann@a.test` and `my_app://open` are guessed at, as scp's host:path among others.
+- **Should rule 9 reach further than README.md's shapes?** `$HOME` and `~ann` with no separator, `"docs/tax.pdf"`, `"C:notes"`, and on Unix `"C:\tax.pdf"` and `%USERPROFILE%\tax.pdf`, can still be searched for once there's no such file. Holding them back would stop searches for a variable's name or an exact phrase.
 
 ## Rules that must always hold
 1. If I type a scheme or a leading `./`, I get that reading or a refusal. It's never taken for something else, and nothing is asked.
@@ -20,6 +18,10 @@
 10. Nor is text of the shape name:password@host.
 
 ## Other rules
+- `search:notes` is a search with no question, even while `notes` may be a file.
+- A tool without paths is never asked about files. Text such as `./notes` or `/etc/hosts` is refused there, and isn't searched for.
+- An explicit scheme is any name with a scheme's syntax before `://`. Before a lone `:`, it's a built-in name, one of the caller's own, or a famous one such as `mailto`, `data` or `javascript`. So `data:5432` is refused, and has to be written `tcp://data:5432`.
+- `sip:ann@a.test` and `my_app://open` aren't explicit, and are guessed at, as scp's host:path among others.
 - ASCII whitespace around the text is dropped. A file whose name ends in a space is written as in `'./notes '` or `file:notes%20`.
 - Apart from a pair around a marked path, quotes are ordinary characters in a path, as are `$HOME`, globs and `~ann`. Only `~` alone or before a separator is the home folder, and the caller expands it.
 - A reading that has no rival wins without a question, so a decided path or host may not exist.

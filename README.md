@@ -121,7 +121,7 @@ These hold for every text, set of answers and set of options that `Classifier.ne
 On Windows, each path that comes from a prefix is compared with the machine that the prefix names, and is refused if they differ. Finding the machine in a path is only tested, and only as text. That covers shares, `file:` URLs, and device paths such as `\\?\UNC\server`. A prefix that goes through one of Windows's aliases, such as `\\?\GLOBALROOT\`, can't be declared unless it names a disk. The check doesn't see through links, mapped drives or a device that another vendor's driver adds.
 
 ## What's only tested
-- That each form's parts are the right ones, that valid text and declarations are accepted, and which readings are guessed. Web addresses are compared with the url package.
+- That each form's parts are the right ones, that valid text and declarations are accepted, and which readings are guessed. That includes keeping an error message from being a login. Web addresses are compared with the url package.
 - That a revision has no `..` piece, against the url package's way of resolving a path.
 - That a host is put in lower case and stays the same host, and that no name holds an invisible character or turns into an address when it's looked up.
 - That `../`, `/`, `~/` and Windows's marks are recognized, and that the ranks are those in the table above.
