@@ -1,21 +1,22 @@
 # Notes
 
 ## Open questions about the spec
-- **Is `file:` a path's mark inside quotes?** It's a scheme, but README.md lists it among the marks. We say yes, so `"file:///tmp/a"` is a path. The cost is that the phrase `"file: not found"` needs `search:`, as it does without quotes.
-- **Should a revision be refused for `..%2Fx`, `..?x` or `..#x`?** Its pieces are split only at `/` and `\`, so these are accepted. A caller that doesn't escape the revision can be led up one folder by the last two, and by the first if its server decodes `%2F`.
-- **Should rule 9 reach further than README.md's shapes?** `$HOME` and `~ann` with no separator, `"docs/tax.pdf"`, `"C:notes"`, and on Unix `"C:\tax.pdf"` and `%USERPROFILE%\tax.pdf`, can still be searched for once there's no such file. Holding them back would stop searches for a variable's name or an exact phrase.
+- **Does `ssh://git@github.com/team/%72epo` name a project?** Only a link's revision is to be decoded, but an `ssh:` URL's path already is, as git decodes it. We go by the login's `path`, so this names `team/repo`. `https://github.com/team/%72epo` and `git@github.com:team/%72epo` name none.
+- **Should a package manager's URL lose its user in its spelling too?** The user is dropped from the parts. The spelling is the text as typed, as for any explicit text, so a token in `git+https://ann:token@github.com/team/repo` stays in it.
 
 ## Rules that must always hold
 1. If I type a scheme or a leading `./`, I get that reading or a refusal. It's never taken for something else, and nothing is asked.
 2. What may be the name of my file isn't sent to a search until the caller has said that there's no such file.
-3. Every reading's spelling gives the same parts when I type it back, whatever exists by then.
+3. Every spelling, including a named project's, gives the same parts when I type it back, whatever exists by then.
 4. I never get a form that the tool didn't enable.
 5. The caller is only asked what could change the outcome, and is never asked the same thing twice.
 6. The best evidence wins, and a tie is shown to me and isn't settled in silence.
 7. No host, user, path or project that I type can be taken for an option by the program that it's passed to.
 8. If a prefix names a host or a local folder, nothing that I type after it takes me to another host.
-9. A path that I paste in quotes, or that begins at someone's home folder or at a variable, isn't sent to a search unless I ask for one. README.md gives the shapes that count.
+9. A path that I paste in quotes, or that begins at someone's home folder or at a variable, isn't sent to a search unless I ask for one. Just the shapes that README.md gives count.
 10. Nor is text of the shape name:password@host.
+11. An address is taken for a project only if it's on that project's own home.
+12. Each address that a project gives is on its home, and names the same shorthand, owner and name when it's read back.
 
 ## Other rules
 - `search:notes` is a search with no question, even while `notes` may be a file.
@@ -23,6 +24,7 @@
 - An explicit scheme is any name with a scheme's syntax before `://`. Before a lone `:`, it's a built-in name, one of the caller's own, or a famous one such as `mailto`, `data` or `javascript`. So `data:5432` is refused, and has to be written `tcp://data:5432`.
 - `sip:ann@a.test` and `my_app://open` aren't explicit, and are guessed at, as scp's host:path among others.
 - ASCII whitespace around the text is dropped. A file whose name ends in a space is written as in `'./notes '` or `file:notes%20`.
+- `file:` is a path's mark in quotes too. So `"file:///tmp/a"` is a path, and the phrase `"file: not found"` needs `search:`.
 - Apart from a pair around a marked path, quotes are ordinary characters in a path, as are `$HOME`, globs and `~ann`. Only `~` alone or before a separator is the home folder, and the caller expands it.
 - A reading that has no rival wins without a question, so a decided path or host may not exist.
 - `me@box:2222` is ambiguous, between a port and a file named 2222.
@@ -34,8 +36,14 @@
 - A `?` or `#` in the path of a `file:` or `ssh:` URL is refused, and so is a password in a login.
 - A user that begins with `-` is refused, in a web address as in a login, even if it's written `%2D`. So is a login's user that ends in `\`.
 - `file://box/docs` is a share on Windows, and is refused on Unix. On Windows, `file:////box/docs` and `file://///box/docs` are that share too.
-- Schemes and declared names ignore case. A declaration can take over a name such as `data`, but not a built-in one, nor on Windows a single letter.
+- Schemes and declared names ignore case. A declaration can take over a name such as `data` or `git+https`, but not a built-in one, nor on Windows a single letter.
 - A prefix is an abbreviation and not a fence: typed text can still climb out of its folder with `..`, as in `wiki:../admin`.
 - A prefix that stops before any host, such as `https://`, `file:` or `\\`, lets the user choose any. One that stops after a user, such as `ssh://me@`, can't be declared.
 - On Windows, text is refused if it would turn a prefix's local path into a share, as `\server` would after `\`, or if it puts a `..` in a prefix's device path, such as `\\.\pipe\`.
 - On Windows, a prefix can't be declared if its text doesn't show which machine it's on, as with `\\?\Global\…`, `\\;…` and `\\?\GLOBALROOT\…`. A disk or a shadow copy, as in `\\?\GLOBALROOT\Device\HarddiskVolume1\`, is allowed.
+- A revision such as `..%2Fx`, `..?x` or `..#x` is valid. A project's page escapes it, and a caller that builds its own URL has to.
+- `github.com.` and `www.github.com` aren't the home `github.com`. A home that's an IP address matches however that address is written.
+- A colon with no digits after it, as in `https://github.com:/team/repo`, is no port. `:443` and `:22` are ports.
+- Only a lower-case `.git` is dropped, and only from the last name. An owner or a folder can end in it.
+- In a link's revision, a `%` that begins no escape stays as typed, and escapes that don't spell UTF-8 name no project. `HEAD` there is the revision `HEAD`.
+- A package manager's URL that's on no home, or has a port, is refused as a scheme that isn't supported. It can't have a folder.
