@@ -82,6 +82,9 @@ Options {
 ```
 Typed text can't change a prefix's host, so `Classifier.new` refuses one that ends in a host's name. Write `https://a.test/` or `\\server\`, and not `https://a.test` or `\\server`.
 
+## Homes
+A shorthand may declare the one host that its projects are on, as in `Shorthand { name: "gh", home: "github.com" }`. `Classifier.new` refuses a home that isn't a host, or that another shorthand has. Hosts match only if they're the same apart from case.
+
 ## Ranking
 The highest rank wins. A reading's rank depends on its evidence, and on your answer to whether its file, host or project exists. An IP address or localhost counts as existing.
 

@@ -3,7 +3,7 @@
 
 import ./forms/addresses
 import ./forms/flaw { Flaw }
-import ./forms/hosts
+import ./forms/hosts { Host }
 import ./forms/logins
 import ./forms/paths { PathStyle }
 import ./forms/projects { Shorthand }
@@ -42,6 +42,8 @@ pub type BadDeclaration =
   | invalid_name_count(Text)
   | expansion_not_explicit(Text)
   | expansion_ends_in_host(Text)
+  | invalid_home(Text)
+  | home_in_use(Text)
 
 pub BadDeclaration is Shown {
   fn text(self) -> Text {
@@ -52,6 +54,8 @@ pub BadDeclaration is Shown {
       :expansion_not_explicit(name) =>
         "the prefix {name} has to expand to a known scheme or a marked path"
       :expansion_ends_in_host(name) => "the prefix {name} lets typed text change its host"
+      :invalid_home(name) => "the home of the shorthand {name} has to be a host and nothing more"
+      :home_in_use(name) => "the shorthand {name} has the same home as another"
     }
   }
 }
@@ -72,6 +76,7 @@ pub type Grammar {
   pub readonly options: Options,
   schemes: Map<Text, Mark>,
   prefixes: Map<Text, Prefix>,
+  homes: Map<Host, Shorthand>,  // The hosts are in lower case.
   // For each prefix of Windows paths, the machine that they have to stay on, unless it names none.
   machines: Map<Text, List<Text>>,
   pub readonly optional_schemes: List<Text>,  // The names of the shorthands that need no scheme.
@@ -93,6 +98,7 @@ pub fn Grammar.new(take options: Options) -> Grammar fails BadDeclaration {
     options: copy options,
     schemes: Map(),
     prefixes: Map(),
+    homes: Map(),
     machines: Map(),
     optional_schemes: [],
   }
@@ -113,6 +119,7 @@ pub fn Grammar.new(take options: Options) -> Grammar fails BadDeclaration {
 
     grammar.declare(shorthand.name, :project(shorthand))
     if not shorthand.needs_scheme { grammar.optional_schemes.push(shorthand.name) }
+    grammar.declare_home(shorthand)
   }
 
   for at, prefix in options.prefixes {
@@ -141,6 +148,13 @@ fn Grammar.declare(edit self, name: Str, take mark: Mark) fails BadDeclaration {
 
   scheme = @unused_name(name)
   @schemes[scheme] = mark
+}
+
+fn Grammar.declare_home(edit self, shorthand: Shorthand) fails BadDeclaration {
+  home = shorthand.home else return
+  host = hosts.read(hosts.lower(home)) else fail :invalid_home(shorthand.name)
+  if @homes.has(host) { fail :home_in_use(shorthand.name) }
+  @homes[host] = shorthand
 }
 
 // Returns the name in lower case, if it's free to be declared.

@@ -17,6 +17,7 @@ pub data Shorthand {
   max_names: Int = 2,
   revision_mark: RevisionMark = :hash,
   needs_scheme: Bool = false,  // If true, text without the scheme is never read this way.
+  home: Text? = none,          // The one host that its projects are on, such as "github.com".
 }
 
 pub data Project {
