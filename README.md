@@ -40,7 +40,7 @@ demo/main.stet answers from the real disk. Try `stet run demo/main.stet -- READM
 | `:path` | `notes`, or on Windows `C:notes` | `./notes`, `C:.\notes` | anchor, names, text |
 | `:login` | `me@box:docs` | `ssh://me@box/~/docs` | user, host, port, path |
 | `:endpoint` | `notes:8080` | `tcp://notes:8080` | host, port |
-| `:project` | `team/repo#main` | `project:team/repo#main` | shorthand, owner, name, revision |
+| `:project` | `team/repo#main` | `project:team/repo#main` | shorthand, owner, name, revision, folder |
 | `:search` | `how to cook` | `search:how to cook` | the text |
 
 `../`, `/`, `~/` and `file:` also mark a path, and with `path_style: :windows` so do `.\`, `\` and `C:\`. There a path such as `\\.\pipe\a` or `\\?\C:\a` has the anchor `:device`, and its names begin with the device's.
@@ -84,6 +84,8 @@ Typed text can't change a prefix's host, so `Classifier.new` refuses one that en
 
 ## Homes
 A shorthand may declare the one host that its projects are on, as in `Shorthand { name: "gh", home: "github.com" }`. `Classifier.new` refuses a home that isn't a host, or that another shorthand has. Hosts match only if they're the same apart from case.
+
+With a home, one final `.git` is dropped from a project's name, which can't then end in another. A folder may follow the names after `//`, as in `team/repo//docs/api#main`. Its pieces have to be valid names, and don't count toward `max_names`.
 
 ## Ranking
 The highest rank wins. A reading's rank depends on its evidence, and on your answer to whether its file, host or project exists. An IP address or localhost counts as existing.

@@ -291,7 +291,7 @@ spec fn has_password(text: Str) -> Bool {
 
 spec fn is_one_word(text: Str) -> Bool { not text.chars.any(character => character.is_space()) }
 
-// No host, user, path, project or revision begins with -, in a winner or in a suggestion.
+// No host, user, path, project, folder or revision begins with -, in a winner or in a suggestion.
 pub proof fn nothing_looks_like_an_option(
   classifier: Classifier,
   typed: Str,

@@ -13,5 +13,6 @@ pub table Flaw      | message: Str {
   extra_parts       | "it has more than a host and a port"
   bad_project       | "its project name doesn't fit the shorthand"
   bad_revision      | "its revision isn't valid"
+  bad_folder        | "its folder isn't valid"
   empty_search      | "it has nothing to search for"
 }

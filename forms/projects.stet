@@ -9,7 +9,8 @@ pub table RevisionMark | byte: Ascii {
 }
 
 // One way to write a project: the lead, then names with slashes between them, and then perhaps the
-// mark and a revision. The defaults describe team/repo#main.
+// mark and a revision. The defaults describe team/repo#main. With a home, the names may end in
+// .git, and be followed by // and a folder.
 pub data Shorthand {
   name: Text,       // This is its scheme, as in gh:team/repo.
   lead: Text = "",  // For @scope/package, this is "@".
@@ -25,12 +26,14 @@ pub data Project {
   owner: Text?,     // All but the last name, such as "group/subgroup".
   name: Text,
   revision: Text?,
+  folder: Text? = none,  // Such as "docs/api". Only a project with a home can have one.
 }
 
 pub spec fn Project.is_no_option(self) -> Bool {
   not @name.starts_with("-")
     and (if @owner is some(owner) { not owner.starts_with("-") })
     and (if @revision is some(revision) { not revision.starts_with("-") })
+    and (if @folder is some(folder) { not folder.starts_with("-") })
 }
 
 const name_bytes =
@@ -41,17 +44,33 @@ pub fn Shorthand.read(self, rest: Str) -> Project fails Flaw {
   claim if succeeds { result.is_no_option() }
 
   after_lead = rest.strip_prefix(@lead) else fail :bad_project
-  (full_name, revision) = after_lead.cut(@revision_mark.byte)
-  names = full_name.split('/').list()
+  (path, revision) = after_lead.cut(@revision_mark.byte)
+  (full_name, folder) = if @home is none { (path, none) } else { path.cut_text("//") }
+  @project(full_name, folder, revision)
+}
+
+// Checks a project's parts, however they were written. Every project is made here.
+internal fn Shorthand.project(self, full_name: Str, folder: Str?, revision: Str?) -> Project
+    fails Flaw {
+  claim if succeeds { result.is_no_option() }
+
+  has_home = @home is not none
+  bare_name = if has_home { full_name.trim_suffix(".git") } else { full_name }
+  names = bare_name.split('/').list()
   if not (@min_names <= names.size <= @max_names and names.all(is_name)) { fail :bad_project }
+
+  // The page of a project named repo.git would be read back as that of repo.
+  if has_home and bare_name.ends_with(".git") { fail :bad_project }
+  if folder is some(text) and not text.split('/').all(is_name) { fail :bad_folder }
   if revision is some(text) and not is_revision(text) { fail :bad_revision }
 
-  (first, last) = full_name.cut_last('/')
+  (first, last) = bare_name.cut_last('/')
   Project {
     shorthand: @name,
     owner: if last is none { none } else { first },
     name: last else first,
     revision,
+    folder,
   }
 }
 

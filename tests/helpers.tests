@@ -1,6 +1,36 @@
-import locator { Answer, Classifier, Form, Options, Question, Verdict }
+import locator { Answer, Classifier, Form, Options, Project, Question, Shorthand, Verdict }
 
 pub fn with_forms(forms: [Form]) -> Classifier { Classifier.new(Options { forms: copy forms }) }
+
+pub const forge_shorthands: List<Shorthand> = [
+  Shorthand { name: "gh", home: "github.com" },
+  Shorthand { name: "lab", max_names: 20, needs_scheme: true, home: "gitlab.com" },
+  Shorthand { name: "npm", lead: "@", revision_mark: :at },
+]
+
+pub fn with_forges(forms: [Form] = Form.all) -> Classifier {
+  Classifier.new(Options { forms: copy forms, shorthands: forge_shorthands })
+}
+
+// Returns the winner when there's no such file, and hosts and projects are unsure.
+pub fn verdict_on(classifier: Classifier, typed: Str) -> Verdict {
+  classifier.resolve(typed, question => if question is :path_exists(_) { :no } else { :unsure })
+}
+
+// Lists the shorthand, owner, name, revision and folder.
+pub fn project_parts(project: Project) -> Text {
+  names = "{project.shorthand} {project.owner else "-"} {project.name}"
+  "{names} {project.revision else "-"} {project.folder else "-"}"
+}
+
+// Returns the parts of the project that wins, or else what became of the text.
+pub fn project_in(classifier: Classifier, typed: Str) -> Text {
+  match verdict_on(classifier, typed) {
+    :decided(reading) if reading.location is :project(project) => project_parts(project)
+    :refused(:malformed(:project, flaw)) => flaw.name
+    other => describe(other)
+  }
+}
 
 pub fn describe(verdict: Verdict) -> Text {
   match verdict {

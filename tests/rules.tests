@@ -48,6 +48,7 @@ fn classifier_for(forms: [Form], path_style: PathStyle) -> Classifier {
     path_style,
     shorthands: [
       Shorthand { name: "hub" },
+      Shorthand { name: "gh", home: "a.com" },
       Shorthand { name: "npm", lead: "@", revision_mark: :at },
     ],
     prefixes: [Prefix { name: "go", expands_to: "https://go.test/" }],
@@ -135,7 +136,12 @@ fn arguments(location: Location) -> List<Text> {
     :path(path) => [path.text]
     :login(login) => [login.user else "", "{login.host}", login.path else ""]
     :endpoint(endpoint) => ["{endpoint.host}"]
-    :project(project) => [project.owner else "", project.name, project.revision else ""]
+    :project(project) => [
+      project.owner else "",
+      project.name,
+      project.revision else "",
+      project.folder else "",
+    ]
     :search(_) => []
   }
 }
@@ -171,6 +177,8 @@ test "the rules hold for two pieces in each part of each form" {
     "hub:team/*",
     "hub:team/repo#*",
     "@*/package",
+    "gh:team/*.git",
+    "gh:team/repo//*",
   )
 
   for first in pieces {
