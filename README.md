@@ -40,7 +40,7 @@ demo/main.stet answers from the real disk. Try `stet run demo/main.stet -- READM
 | `:path` | `notes`, or on Windows `C:notes` | `./notes`, `C:.\notes` | anchor, names, text |
 | `:login` | `me@box:docs` | `ssh://me@box/~/docs` | user, host, port, path |
 | `:endpoint` | `notes:8080` | `tcp://notes:8080` | host, port |
-| `:project` | `team/repo#main` | `project:team/repo#main` | shorthand, owner, name, revision, folder |
+| `:project` | `team/repo#main` | `project:team/repo#main` | shorthand, owner, name, revision, folder, addresses |
 | `:search` | `how to cook` | `search:how to cook` | the text |
 
 `../`, `/`, `~/` and `file:` also mark a path, and with `path_style: :windows` so do `.\`, `\` and `C:\`. There a path such as `\\.\pipe\a` or `\\?\C:\a` has the anchor `:device`, and its names begin with the device's.
@@ -86,6 +86,16 @@ Typed text can't change a prefix's host, so `Classifier.new` refuses one that en
 A shorthand may declare the one host that its projects are on, as in `Shorthand { name: "gh", home: "github.com" }`. `Classifier.new` refuses a home that isn't a host, or that another shorthand has. Hosts match only if they're the same apart from case.
 
 With a home, one final `.git` is dropped from a project's name, which can't then end in another. A folder may follow the names after `//`, as in `team/repo//docs/api#main`. Its pieces have to be valid names, and don't count toward `max_names`.
+
+Such a project has three `addresses`, with the home in lower case and without the shorthand's lead. For `team/repo//docs#release/1.2` they are:
+
+| Field | Address |
+|-|-|
+| `https` | `https://github.com/team/repo.git` |
+| `ssh` | `ssh://git@github.com/team/repo.git` |
+| `page` | `https://github.com/team/repo/tree/release%2F1.2/docs` |
+
+A page has `/tree/` only with a revision or a folder, and `/-/tree/` instead if the shorthand's number of names can vary. `HEAD` stands in for a missing revision.
 
 ## Ranking
 The highest rank wins. A reading's rank depends on its evidence, and on your answer to whether its file, host or project exists. An IP address or localhost counts as existing.

@@ -45,6 +45,7 @@ pub type Login = logins.Login
 pub type Endpoint = hosts.Endpoint
 pub type Host = hosts.Host
 pub type Project = projects.Project
+pub type ProjectAddresses = projects.ProjectAddresses
 pub type Refusal = location.Refusal
 pub type Flaw = flaw.Flaw
 

@@ -1,6 +1,7 @@
 // Project shorthands, such as team/repo#main.
 
 import ./flaw { Flaw }
+import ./hosts
 
 pub table RevisionMark | byte: Ascii {
   hash                 | '#'
@@ -27,6 +28,14 @@ pub data Project {
   name: Text,
   revision: Text?,
   folder: Text? = none,  // Such as "docs/api". Only a project with a home can have one.
+  addresses: ProjectAddresses? = none,  // This is none if the shorthand has no home.
+}
+
+// Where a project is on its home.
+pub data ProjectAddresses {
+  https: Text,  // https://github.com/team/repo.git
+  ssh: Text,    // ssh://git@github.com/team/repo.git
+  page: Text,   // https://github.com/team/repo, and then any revision and folder
 }
 
 pub spec fn Project.is_no_option(self) -> Bool {
@@ -71,8 +80,33 @@ internal fn Shorthand.project(self, full_name: Str, folder: Str?, revision: Str?
     name: last else first,
     revision,
     folder,
+    addresses: @home.map(home => @addresses(hosts.lower(home), bare_name, folder, revision)),
   }
 }
+
+fn Shorthand.addresses(
+  self,
+  host: Str,
+  full_name: Str,
+  folder: Str?,
+  revision: Str?,
+) -> ProjectAddresses {
+  var page = "https://{host}/{full_name}"
+  if revision is not none or folder is not none {
+    // If the number of names can vary, "tree" could be one of them, but "-" never is.
+    page.add(if @has_fixed_count() { "/tree/" } else { "/-/tree/" })
+    page.add((revision else "HEAD").percent_encode())
+    if folder is some(path) { page.add("/{path}") }
+  }
+
+  ProjectAddresses {
+    https: "https://{host}/{full_name}.git",
+    ssh: "ssh://git@{host}/{full_name}.git",
+    page,
+  }
+}
+
+internal fn Shorthand.has_fixed_count(self) -> Bool { @min_names == @max_names }
 
 // Callers put these names in URLs, paths and commands, so none can be "..", or look like an option.
 fn is_name(text: Str) -> Bool {

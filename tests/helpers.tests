@@ -1,4 +1,4 @@
-import locator { Answer, Classifier, Form, Options, Project, Question, Shorthand, Verdict }
+import locator { Answer, Classifier, Form, Options, Project, Question, Reading, Shorthand, Verdict }
 
 pub fn with_forms(forms: [Form]) -> Classifier { Classifier.new(Options { forms: copy forms }) }
 
@@ -15,6 +15,11 @@ pub fn with_forges(forms: [Form] = Form.all) -> Classifier {
 // Returns the winner when there's no such file, and hosts and projects are unsure.
 pub fn verdict_on(classifier: Classifier, typed: Str) -> Verdict {
   classifier.resolve(typed, question => if question is :path_exists(_) { :no } else { :unsure })
+}
+
+pub fn winner(classifier: Classifier, typed: Str) -> Reading {
+  :decided(reading) = verdict_on(classifier, typed) else panic("no winner")
+  reading
 }
 
 // Lists the shorthand, owner, name, revision and folder.

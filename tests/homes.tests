@@ -1,7 +1,7 @@
 // Shorthands that have a home, and the addresses of their projects.
 
-import locator { Classifier, Options, Shorthand }
-import ./helpers { project_in, with_forges }
+import locator { Classifier, Options, ProjectAddresses, Shorthand }
+import ./helpers { project_in, winner, with_forges }
 
 fn with_homes(first: Str, second: Str) -> Text {
   shorthands: List<Shorthand> = [
@@ -63,4 +63,47 @@ test typed_project {
   "gh:team/repo//docs//api"         => "bad_folder"
   "gh:team/repo//-rf"               => "bad_folder"
   "npm:@team/repo//docs"            => "bad_project"
+}
+
+fn addresses_of(classifier: Classifier, typed: Str) -> ProjectAddresses? {
+  :project(project) = winner(classifier, typed).location else panic("not a project")
+  project.addresses
+}
+
+test "a project with a home gives three addresses" {
+  expect addresses_of(with_forges(), "gh:team/repo.git") == ProjectAddresses {
+    https: "https://github.com/team/repo.git",
+    ssh: "ssh://git@github.com/team/repo.git",
+    page: "https://github.com/team/repo",
+  }
+
+  expect addresses_of(with_forges(), "npm:@team/repo.git") is none
+}
+
+test "addresses have the home in lower case, and no lead" {
+  shorthand = Shorthand { name: "hut", lead: "~", min_names: 1, max_names: 1, home: "Hut.TEST" }
+  classifier = Classifier.new(Options { forms: [:project], shorthands: [shorthand] })
+  expect addresses_of(classifier, "~Repo//docs#v1") == ProjectAddresses {
+    https: "https://hut.test/Repo.git",
+    ssh: "ssh://git@hut.test/Repo.git",
+    page: "https://hut.test/Repo/tree/v1/docs",
+  }
+}
+
+fn page(typed: Str) -> Text? { addresses_of(with_forges(), typed)?.page }
+
+test page {
+  "team/repo//docs/api#release/1.2" => "https://github.com/team/repo/tree/release%2F1.2/docs/api"
+  "lab:group/sub/repo//docs"        => "https://gitlab.com/group/sub/repo/-/tree/HEAD/docs"
+  "lab:group/repo#main"             => "https://gitlab.com/group/repo/-/tree/main"
+  "lab:group/sub/repo"              => "https://gitlab.com/group/sub/repo"
+  "gh:team/repo#..%2Fx"             => "https://github.com/team/repo/tree/..%252Fx"
+  "gh:team/repo#..?ü"               => "https://github.com/team/repo/tree/..%3F%C3%BC"
+}
+
+test "a page escapes every byte of a revision but letters, digits and -._~" {
+  byte = u8(each(0x21..=0x7e))
+  is_kept = byte.is_letter() or byte.is_digit() or "-._~".has(byte)
+  written = if is_kept { "{Char(byte)}" } else { "%{byte.hex(2).upper_ascii()}" }
+  expect page("gh:team/repo#v{Char(byte)}") == "https://github.com/team/repo/tree/v{written}"
 }
