@@ -97,6 +97,14 @@ Such a project has three `addresses`, with the home in lower case and without th
 
 A page has `/tree/` only with a revision or a folder, and `/-/tree/` instead if the shorthand's number of names can vary. `HEAD` stands in for a missing revision.
 
+An http or https address, or a login, stays what it is. But if projects are enabled, and it's on a home and has no port, its reading also has a `named_project`, which holds the `project` and a `spelling` for it. So `git@github.com:team/repo.git` and `https://github.com/team/repo/` both name `gh:team/repo`.
+
+The path, less a slash at either end, has to be names that the shorthand allows. In a web address, `/-/tree/REVISION` may follow them, or `/tree/REVISION` if their number is fixed, and then `/FOLDER`. The revision is percent-decoded once, and the rest of the reading's `path` is taken as it is. Users, queries and fragments are ignored, and any other path names no project.
+
+Only the text is looked at, which has two limits:
+- A link's revision is one piece of its path, so `tree/release/1.2` is the revision `release` and the folder `1.2`.
+- A site's own page, such as `/settings/profile`, can pass for a project.
+
 ## Ranking
 The highest rank wins. A reading's rank depends on its evidence, and on your answer to whether its file, host or project exists. An IP address or localhost counts as existing.
 

@@ -3,6 +3,7 @@
 
 import ./forms/addresses
 import ./forms/flaw { Flaw }
+import ./forms/homes { NamedProject }
 import ./forms/hosts { Host }
 import ./forms/logins
 import ./forms/paths { PathStyle }
@@ -306,6 +307,28 @@ pub fn Grammar.read(self, text: Str) -> Parsed? {
 fn Grammar.read_as(self, form: Form, read: fn() -> Location fails Flaw) -> Parsed {
   if not @options.forms.has(form) { return :refused(:disabled(form)) }
   :found(read() catch flaw { return :refused(:malformed(form, flaw)) })
+}
+
+// Returns the project that a web address or a login names.
+pub fn Grammar.named_project(self, location: Location) -> NamedProject? {
+  if not @options.forms.has(:project) { return none }
+
+  match location {
+    :web(address) if address.scheme is "http" | "https" => {
+      shorthand = try @shorthand_at(address.host, address.port)
+      homes.spelled(shorthand, try homes.project_of_page(shorthand, address.path))
+    }
+    :login(login) => {
+      shorthand = try @shorthand_at(hosts.lowered(login.host), login.port)
+      homes.spelled(shorthand, try homes.project_of_login(shorthand, try login.path))
+    }
+    else => none
+  }
+}
+
+// Returns the shorthand whose home this lower-case host is. Another server may be behind a port.
+fn Grammar.shorthand_at(self, host: Host, port: u16?) -> read Shorthand? {
+  if port is none { @homes.get(host) } else { none }
 }
 
 fn read_query(rest: Str) -> Text fails Flaw {

@@ -9,6 +9,7 @@ must not panic
 
 import ./forms/addresses
 import ./forms/flaw
+import ./forms/homes
 import ./forms/hosts
 import ./forms/logins
 import ./forms/paths
@@ -46,6 +47,7 @@ pub type Endpoint = hosts.Endpoint
 pub type Host = hosts.Host
 pub type Project = projects.Project
 pub type ProjectAddresses = projects.ProjectAddresses
+pub type NamedProject = homes.NamedProject
 pub type Refusal = location.Refusal
 pub type Flaw = flaw.Flaw
 
@@ -223,7 +225,10 @@ fn Classifier.read_explicit(self, text: Str, evidence: Evidence, facts: Facts) -
 
   spelling = text.trim()
   match try @grammar.read(spelling) {
-    :found(place) => :found([Reading.new(place, spelling, evidence, facts)])
+    :found(place) => {
+      named_project = @grammar.named_project(place)
+      :found([Reading.new(place, named_project, spelling, evidence, facts)])
+    }
     :refused(refusal) => :refused(refusal)
   }
 }

@@ -1,5 +1,6 @@
 // Weighs the readings of one text, and finds the winner or the question that stands in its way.
 
+import ./forms/homes { NamedProject }
 import ./forms/hosts { Host }
 import ./forms/projects { Project }
 import ./location { Location }
@@ -38,17 +39,20 @@ pub data Reading {
   evidence: Evidence,
   question: Question?,  // This is none if nothing about the reading is in doubt.
   answer: Answer?,      // This is none until the caller has answered the question.
+  // The project that a web address or a login names, if it's on a shorthand's home.
+  named_project: NamedProject? = none,
 }
 
 pub fn Reading.new(
   take location: Location,
+  take named_project: NamedProject?,
   spelling: Str,
   evidence: Evidence,
   facts: Facts,
 ) -> Reading {
   question = if evidence.if_yes == evidence.if_no { none } else { question_about(location) }
   answer = if question is some(asked) { facts.get(asked) } else { none }
-  Reading { location, spelling, evidence, question, answer }
+  Reading { location, spelling, evidence, question, answer, named_project }
 }
 
 fn question_about(location: Location) -> Question? {

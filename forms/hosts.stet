@@ -21,6 +21,11 @@ pub Host is Shown {
 // become ς, and İ keeps its dot.
 pub fn lower(name: Str) -> Text { unicode.lower_simple(name.replace("İ", "i\u{307}")) }
 
+// Hosts match if they're the same in lower case.
+pub fn lowered(host: Host) -> Host {
+  if host is :name(name) { :name(lower(name)) } else { host }
+}
+
 // Whether this always means the machine that it's used on (RFC 6761 for the names).
 pub fn Host.is_loopback(self) -> Bool {
   match self {

@@ -81,6 +81,13 @@ fn check_rules(classifier: Classifier, forms: [Form], typed: Str, answers: [Answ
     expect classifier.classify(reading.spelling) is :done(:decided(again))
       and again.location == reading.location
 
+    if reading.named_project is some(named) {
+      expect forms.has(:project)
+      expect arguments(:project(named.project)).all(argument => not argument.starts_with("-"))
+      expect classifier.classify(named.spelling) is :done(:decided(again))
+        and again.location == :project(named.project)
+    }
+
     // Otherwise bank.com@evil.test would be opened as a site.
     if reading.location is :web(address) and reading.evidence is not :explicit {
       expect address.user_info is none and not text.has(' ')
@@ -179,6 +186,10 @@ test "the rules hold for two pieces in each part of each form" {
     "@*/package",
     "gh:team/*.git",
     "gh:team/repo//*",
+    "https://a.com/team/*",
+    "https://a.com/team/repo/tree/*",
+    "https://a.com/team/repo/tree/main/*",
+    "me@a.com:team/*",
   )
 
   for first in pieces {
