@@ -105,6 +105,8 @@ Only the text is looked at, which has two limits:
 - A link's revision is one piece of its path, so `tree/release/1.2` is the revision `release` and the folder `1.2`.
 - A site's own page, such as `/settings/profile`, can pass for a project.
 
+A package manager's `git://`, `git+https://` or `git+ssh://` URL is an explicit project if it's on a home and has no port, and is refused otherwise. Its user is checked as in an https address, or for `git+ssh` as in a login, and isn't one of the parts. A revision may follow the names after `#` or `@`, and isn't decoded. Both of those after the host, or a `?` or `=` there, as in `#egg=repo`, get it refused. Your own declaration of one of these three names wins, and a prefix can't expand to such a URL.
+
 ## Ranking
 The highest rank wins. A reading's rank depends on its evidence, and on your answer to whether its file, host or project exists. An IP address or localhost counts as existing.
 

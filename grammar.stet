@@ -300,13 +300,27 @@ pub fn Grammar.read(self, text: Str) -> Parsed? {
     :tcp => @read_as(:endpoint, () => :endpoint(hosts.read_endpoint(rest)))
     :search => @read_as(:search, () => :search(read_query(rest)))
     :project(shorthand) => @read_as(:project, () => :project(shorthand.read(rest)))
-    :unknown(scheme) => :refused(:unknown_scheme(scheme))
+    :unknown(scheme) => @read_package_url(scheme, rest) else :refused(:unknown_scheme(scheme))
   }
 }
 
 fn Grammar.read_as(self, form: Form, read: fn() -> Location fails Flaw) -> Parsed {
   if not @options.forms.has(form) { return :refused(:disabled(form)) }
   :found(read() catch flaw { return :refused(:malformed(form, flaw)) })
+}
+
+// Returns none unless this is a package manager's URL on a home. Its scheme isn't a built-in one,
+// so the caller can declare that name, and a prefix can't expand to it.
+fn Grammar.read_package_url(self, scheme: Str, rest: Str) -> Parsed? {
+  if scheme is not "git" | "git+https" | "git+ssh" { return none }
+
+  (authority_text, tail) = hosts.split_url(rest) catch _ { return none }
+  authority = hosts.read_authority(authority_text, :lowered) catch _ { return none }
+  shorthand = try @shorthand_at(authority.host, authority.port)
+  @read_as(
+    :project,
+    () => :project(homes.read_package_url(shorthand, scheme, authority_text, tail)),
+  )
 }
 
 // Returns the project that a web address or a login names.

@@ -14,5 +14,6 @@ pub table Flaw      | message: Str {
   bad_project       | "its project name doesn't fit the shorthand"
   bad_revision      | "its revision isn't valid"
   bad_folder        | "its folder isn't valid"
+  extra_marks       | "it has a ?, an = or both # and @ after its host"
   empty_search      | "it has nothing to search for"
 }

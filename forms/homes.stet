@@ -1,5 +1,8 @@
 // Finds the project that an address names, once its host is known to be a shorthand's home.
 
+import ./addresses
+import ./flaw { Flaw }
+import ./logins
 import ./projects { Project, Shorthand }
 
 // The project that a web address or a login names.
@@ -21,6 +24,24 @@ pub fn project_of_page(shorthand: Shorthand, path: Str) -> Project? {
 // Reads a login's path, which has only the names.
 pub fn project_of_login(shorthand: Shorthand, path: Str) -> Project? {
   project_of(shorthand, without_end_slashes(path), none, none)
+}
+
+// Reads a package manager's URL, such as git+https://github.com/team/repo.git#v1, from its scheme,
+// its authority and what follows that.
+pub fn read_package_url(shorthand: Shorthand, scheme: Str, authority: Str, tail: Str) -> Project
+    fails Flaw {
+  // These are read only to check the user.
+  if scheme == "git+ssh" {
+    _ = logins.read("//" + authority)
+  } else {
+    _ = addresses.read("https", "//" + authority)
+  }
+
+  // Package managers put their own settings there, as in #egg=repo, and those aren't revisions.
+  if tail.has('?') or tail.has('=') or (tail.has('#') and tail.has('@')) { fail :extra_marks }
+
+  (path, revision) = tail.cut(if tail.has('#') { '#' } else { '@' })
+  shorthand.project(without_end_slashes(path), none, revision)
 }
 
 // Splits at the slash that follows the names. If their number can vary, only a - ends them.

@@ -190,6 +190,9 @@ test "the rules hold for two pieces in each part of each form" {
     "https://a.com/team/repo/tree/*",
     "https://a.com/team/repo/tree/main/*",
     "me@a.com:team/*",
+    "git://*/team/repo",
+    "git+ssh://*@a.com/team/repo",
+    "git+https://a.com/team/repo*",
   )
 
   for first in pieces {

@@ -1,0 +1,107 @@
+// Package managers' URLs, such as git+https://github.com/team/repo.git#v1.
+
+import locator { Classifier, Form, Options, Prefix, Shorthand }
+import ./helpers { dialog, forge_shorthands, project_in, winner, with_forges }
+
+test "a package manager's URL is an explicit project, and nothing is asked" {
+  typed = each(
+    "git+https://github.com/team/repo.git#v1",
+    "git+ssh://git@github.com/team/repo.git@v1",
+    "GIT://github.com/team/repo#v1",
+  )
+
+  expect with_forges().classify(typed) is :done(:decided(reading))
+    and reading.evidence is :explicit
+    and reading.location == winner(with_forges(), "gh:team/repo#v1").location
+}
+
+fn package(typed: Str) -> Text { project_in(with_forges(), typed) }
+
+test package {
+  "git+https://ann:a=b@GitHub.com/team/repo/"     => "gh team repo - -"
+  "git+ssh://git@GITLAB.com/a/b/c.git/#fix/a#2"   => "lab a/b c fix/a#2 -"
+  "git://github.com/team/repo@release%2F1@2/"     => "gh team repo release%2F1@2/ -"
+  "git+https://github.com/team/repo.git#egg=repo" => "extra_marks"
+  "git+https://github.com/team/repo@v1#x"         => "extra_marks"
+  "git+https://github.com/team/repo#v1@x"         => "extra_marks"
+  "git+https://github.com/team/repo#v1?x"         => "extra_marks"
+  "git+https://github.com/team/repo#"             => "bad_revision"
+  "git+https://github.com/team/repo@-v"           => "bad_revision"
+  "git+https://github.com/team/repo#../x"         => "bad_revision"
+  "git+https://github.com"                        => "bad_project"
+  "git+https://github.com/team/%72epo"            => "bad_project"
+  "git+https://github.com/team/repo//docs"        => "bad_project"
+  "git+https://github.com/team/repo/tree/main"    => "bad_project"
+  "git+ssh://git@github.com/~/team/repo"          => "bad_project"
+  "git+ssh://ann:secret@github.com/team/repo"     => "bad_user"
+  `git://evil.test\@github.com/team/repo`         => "bad_host"
+}
+
+test "on any other host, or with a port, it's refused as before" {
+  scheme = each("git", "git+https", "git+ssh")
+  authority = each(
+    "other.test",
+    "github.com.evil.test",
+    "github.com@evil.test",
+    "evil.test#@github.com",
+    "github.com.",
+    "github.com:443",
+    "git@github.com:22",
+    "git@github.com:team",
+    "",
+  )
+
+  expect with_forges().classify("{scheme}://{authority}/team/repo")
+    == :done(:refused(:unknown_scheme(scheme)))
+}
+
+test "no other scheme is a package manager's" {
+  scheme = each("git+http", "git+file", "hg+https", "ssh+git")
+  expect with_forges().classify("{scheme}://github.com/team/repo")
+    == :done(:refused(:unknown_scheme(scheme)))
+}
+
+test "without its slashes, git: is still a host" {
+  expect winner(with_forges(), "git:docs").location is :login(login) and login.host == :name("git")
+}
+
+test "a user is accepted just if it would be in an https address, or a login" {
+  classifier = with_forges()
+  (scheme, plain) = each(("git", "https"), ("git+https", "https"), ("git+ssh", "ssh"))
+  pieces = ["", "a", "ü", "-", "%2D", "%", ":", "@", "=", `\`, "$", " ", "\t"]
+  for first in pieces {
+    for second in pieces {
+      rest = "://{first}{second}@github.com/team/repo"
+      expect classifier.readings(scheme + rest).size == classifier.readings(plain + rest).size
+    }
+  }
+}
+
+test "it needs projects to be enabled, and nothing else" {
+  typed = "git+https://github.com/team/repo"
+  expect with_forges([:web]).classify(typed) == :done(:refused(:disabled(:project)))
+  expect project_in(with_forges([:project]), typed) == "gh team repo - -"
+}
+
+test "the caller's own shorthand or prefix takes the name over" {
+  classifier = Classifier.new(Options {
+    forms: copy Form.all,
+    shorthands: forge_shorthands + [Shorthand { name: "Git" }],
+    prefixes: [Prefix { name: "git+ssh", expands_to: "https://a.test/" }],
+  })
+
+  expect project_in(classifier, "git://github.com/team/repo") == "bad_project"
+  expect dialog(classifier, "git+ssh://github.com/a/b") == "https://a.test///github.com/a/b"
+  expect project_in(classifier, "git+https://github.com/team/repo") == "gh team repo - -"
+}
+
+test "a prefix can't expand to one" {
+  expands_to = each("git", "git+https", "git+ssh") + each(":", "://", "://github.com/team/")
+  options = Options {
+    forms: copy Form.all,
+    shorthands: forge_shorthands,
+    prefixes: [Prefix { name: "ours", expands_to }],
+  }
+
+  expect Classifier.new(options) fails :expansion_not_explicit("ours")
+}
