@@ -1,6 +1,8 @@
 // Shorthands that have a home, and the addresses of their projects.
 
-import locator { Classifier, Options, ProjectAddresses, Shorthand }
+import locator { Classifier, Options, Project, ProjectAddresses, Shorthand }
+import unicode
+import url
 import ./helpers { project_in, winner, with_forges }
 
 fn with_homes(first: Str, second: Str) -> Text {
@@ -106,4 +108,92 @@ test "a page escapes every byte of a revision but letters, digits and -._~" {
   is_kept = byte.is_letter() or byte.is_digit() or "-._~".has(byte)
   written = if is_kept { "{Char(byte)}" } else { "%{byte.hex(2).upper_ascii()}" }
   expect page("gh:team/repo#v{Char(byte)}") == "https://github.com/team/repo/tree/v{written}"
+}
+
+// Each address has to name the project again. A page also gives back its revision and folder.
+fn check_read_back(classifier: Classifier, project: Project) {
+  addresses = project.addresses else panic("no addresses")
+  for address in [addresses.https, addresses.ssh, addresses.page] {
+    named = winner(classifier, address).named_project else panic("{address} names no project")
+    back = named.project
+    expect (back.shorthand, back.owner, back.name)
+      == (project.shorthand, project.owner, project.name)
+    expect winner(classifier, named.spelling).location == :project(back)
+
+    if address == addresses.page {
+      expect back.folder == project.folder and back.addresses == addresses
+      expect back.revision == (project.revision else project.folder.map(_ => "HEAD"))
+    } else {
+      expect back.folder is none and back.revision is none
+    }
+  }
+}
+
+fn with_only(take shorthand: Shorthand) -> Classifier {
+  Classifier.new(Options { forms: [:web, :login, :project], shorthands: [shorthand] })
+}
+
+test "whatever a project's parts are, its addresses stay in it and name it again" {
+  set_time_limit(120s)
+  (min_names, max_names) = each((1, 1), (2, 2), (3, 3), (1, 3))
+  (lead, revision_mark) = each(("", locator.RevisionMark.hash), ("@", :at), ("//", :colon))
+  classifier = with_only(Shorthand {
+    name: "Hut",
+    lead,
+    min_names,
+    max_names,
+    revision_mark,
+    home: "Hut.test",
+  })
+
+  mark = Char(revision_mark.byte)
+  revisions = ["", ".", "tree", "a/-/tree/b", "..%2Fx", "..?x", "..#x", "%", "%41", `a\b`, "@:ü"]
+  var projects = 0
+  for owner in ["", "tree/", "a.git/", "a/tree/"] {
+    for name in ["a", "tree", "a.git", "a.git.git", ".git.a", "....git"] {
+      for folder in ["", "//tree", "//a/b.git"] {
+        for revision in revisions {
+          ending = if revision == "" { "" } else { "{mark}{revision}" }
+          reading =
+            classifier.readings("hut:{lead}{owner}{name}{folder}{ending}").first() else continue
+          :project(project) = reading.location else panic("not a project")
+          check_read_back(classifier, project)
+
+          // This is where a browser would go, by another package's reading.
+          page_text = project.addresses?.page else panic("no page")
+          opened = url.parse(page_text) else panic("not a URL")
+          expect opened.raw_host == "hut.test" and opened.query is none and opened.fragment is none
+          expect (url.remove_dot_segments(opened.path) + "/").starts_with("/{owner}{project.name}/")
+          projects += 1
+        }
+      }
+    }
+  }
+
+  expect projects > 100
+}
+
+test "any revision comes back from its page" (revision: Text) {
+  classifier = with_forges()
+  for reading in classifier.readings("{each("gh", "lab")}:team/repo#v{revision}") {
+    if reading.location is :project(project) { check_read_back(classifier, project) }
+  }
+}
+
+test "a project's addresses are read back on any kind of home" {
+  var homes: List<Text> = ["localhost", "a.test.", "10.0.0.1", "[0::A]", "my_box", "web.1"]
+  for code in 0..=0x10ffff {
+    capital = Char.of(u32(code)) else continue
+    if unicode.lower_char(capital) != capital and unicode.is_letter(capital) {
+      homes.push("a{capital}")
+    }
+  }
+
+  for home in homes {
+    classifier = with_only(Shorthand { name: "hut", home })
+    :project(project) = winner(classifier, "hut:team/repo").location else panic("not a project")
+    check_read_back(classifier, project)
+    expect winner(classifier, "git@{home}:team/repo").named_project?.project == project
+    expect winner(classifier, "git://{home}/team/repo").location == :project(project)
+  }
 }

@@ -1,6 +1,6 @@
 // Which project a web address or a login names.
 
-import locator { Classifier, Form, Options, Prefix, Reading, Shorthand }
+import locator { Classifier, Form, NamedProject, Options, Prefix, Reading, Shorthand }
 import ./helpers { dialog, forge_shorthands, project_parts, winner, with_forges }
 
 fn named_by(reading: Reading) -> Text {
@@ -117,4 +117,63 @@ test "naming a project takes both forms" {
   link = "https://github.com/team/repo"
   expect winner(with_forges([:web]), link).named_project is none
   expect with_forges([:project]).classify(link) == :done(:refused(:disabled(:web)))
+}
+
+fn is_name(piece: Str) -> Bool {
+  piece is not "" | "." | ".." and piece[0] != '-' and not piece.has('%')
+}
+
+// The model: it tries each number of names that's allowed, and lists every project that fits.
+fn projects_at(path: Str, min_names: Int, max_names: Int, is_web: Bool) -> List<Text> {
+  var pieces = path.split('/').list()
+  if pieces.last() == "" { pieces.pop() }
+
+  var projects = List<Text>()
+  for count in min_names..=min(max_names, pieces.size) {
+    owners = pieces[..count - 1]
+    name = pieces[count - 1].strip_suffix(".git") else pieces[count - 1]
+    if not owners.all(is_name) or not is_name(name) or name.ends_with(".git") { continue }
+
+    start = "hut {if count == 1 { "-" } else { owners.join("/") }} {name}"
+    rest = pieces[count..]
+    if rest.is_empty() { projects.push("{start} - -") }
+
+    at = match rest {
+      ["-", "tree", _, ..] if is_web => 2
+      ["tree", _, ..] if is_web and min_names == max_names => 1
+      else => continue
+    }
+
+    revision = rest[at].replace("%2F", "/")
+    folder = rest[at + 1..]
+    if revision is not "" | "-" | ".." and folder.all(is_name) {
+      projects.push("{start} {revision} {if folder.is_empty() { "-" } else { folder.join("/") }}")
+    }
+  }
+
+  projects
+}
+
+test "every short path names what the model says" {
+  set_time_limit(120s)
+  (min_names, max_names) = each((1, 1), (2, 2), (1, 2), (2, 4))
+  shorthand = Shorthand { name: "hut", min_names, max_names, home: "hut.test" }
+  classifier = Classifier.new(Options { forms: [:web, :login, :project], shorthands: [shorthand] })
+  pieces = ["", "a.git", "tree", "-", "..", "a%2Fb"]
+  var paths = pieces.map(piece => "{piece}")
+  for _ in 0..6 {
+    for path in paths {
+      web = winner(classifier, "https://hut.test/{path}").named_project
+      expect projects_at(path, min_names, max_names, is_web: true) == listed(web)
+
+      login = winner(classifier, "git@hut.test:/{path}").named_project
+      expect projects_at(path, min_names, max_names, is_web: false) == listed(login)
+    }
+
+    paths = paths.flat_map(path => pieces.map(piece => "{path}/{piece}"))
+  }
+}
+
+fn listed(found: NamedProject?) -> List<Text> {
+  if found is some(one) { [project_parts(one.project)] } else { [] }
 }

@@ -254,6 +254,18 @@ test "a megabyte of one piece is read without a limit or a long wait" {
   ])
 }
 
+test "a megabyte of a folder or a revision is read without a limit or a long wait" {
+  set_time_limit(120s)
+  start = each("gh:a/b//", "https://a.com/a/b/tree/", "git+ssh://me@a.com/a/b#")
+  piece = each("a/", "%", "ü")
+  check_rules(
+    classifier_for(Form.all, :unix),
+    Form.all,
+    start + piece.repeat(1_000_000 / piece.size) + "a",
+    [],
+  )
+}
+
 test "whatever follows a prefix that was accepted is read without a guess" {
   set_time_limit(120s)
   path_style: PathStyle = each(:unix, :windows)
