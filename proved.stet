@@ -185,10 +185,32 @@ pub proof fn prefix_keeps_its_host(
   }
 
   if Classifier.new(options) returns classifier
-      and classifier.grammar.expand(typed.trim()) is some(a)
-      and classifier.grammar.expand(other.trim()) is some(b) {
-    prefix_hosts.start_fixes_host(classifier.grammar, prefix.expands_to, a, b)
-    prefix_hosts.start_fixes_host(classifier.grammar, prefix.expands_to, b, a)
+      and classifier.classify(typed, facts) returns :done(:decided(first))
+      and classifier.classify(other, facts) returns :done(:decided(second)) {
+    winner_is_expanded(classifier, prefix, typed, rest, facts)
+    winner_is_expanded(classifier, prefix, other, other_rest, facts)
+    a = classifier.grammar.expand(typed.trim()) else never
+    b = classifier.grammar.expand(other.trim()) else never
+    prefix_hosts.expansions_share_host(
+      classifier.grammar, prefix, a, b, first.location, second.location,
+    )
+  }
+}
+
+// What wins after a prefix was read from that prefix's expansion.
+proof fn winner_is_expanded(
+  classifier: Classifier,
+  prefix: Prefix,
+  typed: Str,
+  rest: Str,
+  facts: Facts,
+) {
+  require classifier.grammar.options.prefixes.has(prefix) and begins_with(typed, prefix.name, rest)
+
+  claim if classifier.classify(typed, facts) returns :done(:decided(winner)) {
+    classifier.grammar.expand(typed.trim()) is some(expanded)
+      and expanded.starts_with(prefix.expands_to)
+      and classifier.grammar.read(expanded.trim()) == :found(winner.location)
   }
 }
 

@@ -4,7 +4,28 @@ import ../forms/hosts {
   cut_after_host, ends_authority, host_in, is_port_colon, read_endpoint, split_authority,
   starts_port,
 }
-import ../grammar { Grammar }
+import ../grammar { Grammar, Prefix }
+import ../location { Location }
+
+// Two expansions of one prefix are read as having the same host, or as both having none.
+pub proof fn expansions_share_host(
+  grammar: Grammar,
+  prefix: Prefix,
+  a: Str,
+  b: Str,
+  first: Location,
+  second: Location,
+) {
+  require grammar.has_declarations() and grammar.options.prefixes.has(prefix)
+  require prefix.expands_to.cut(':') is (_, some(rest)) and rest.starts_with("//") and rest.size > 2
+  require a.starts_with(prefix.expands_to) and b.starts_with(prefix.expands_to)
+  require grammar.read(a.trim()) == :found(first) and grammar.read(b.trim()) == :found(second)
+
+  claim first.host() == second.host()
+
+  start_fixes_host(grammar, prefix.expands_to, a, b)
+  start_fixes_host(grammar, prefix.expands_to, b, a)
+}
 
 // Two URLs that begin with the same closed host are read as having the same host.
 pub proof fn start_fixes_host(grammar: Grammar, start: Str, a: Str, b: Str) {
