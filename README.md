@@ -139,7 +139,8 @@ These hold for every text, set of answers and set of options that `Classifier.ne
 - Given any reading's spelling, the same classifier decides on the same parts, whatever the facts are.
 - A form that you didn't enable never wins, and a question that you've answered isn't asked again.
 - A verdict holds just those of `readings` that rank highest, counting open questions as yes, and so drops no tie. Text is refused only if it has no reading, and `readings` is in order of rank.
-- No host name, user, path, project owner, project name or revision begins with `-`. A search's text may, and so may one of a local path's `names`, such as a share's server.
+- Only an http or https address or a login has a `named_project`, and only if projects are enabled, it has no port, and its host in lower case is the home of that project's own shorthand. A project whose spelling doesn't begin with a shorthand's name, such as a `git+https://` URL, has that home as its host too.
+- No host name, user, path, project owner, project name, folder or revision begins with `-`, in a named project either. A search's text may, and so may one of a local path's `names`, such as a share's server.
 - No text can make the package panic, short of using up its memory.
 
 ## What's checked on every call

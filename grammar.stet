@@ -7,7 +7,7 @@ import ./forms/homes { NamedProject }
 import ./forms/hosts { Host }
 import ./forms/logins
 import ./forms/paths { PathStyle }
-import ./forms/projects { Shorthand }
+import ./forms/projects { Project, Shorthand }
 import ./location { Form, Location, Refusal }
 
 pub data Options {
@@ -83,8 +83,16 @@ pub type Grammar {
   pub readonly optional_schemes: List<Text>,  // The names of the shorthands that need no scheme.
 }
   claim every _, mark in @schemes { mark is :web(_) | :project(_) }
+  claim every name, mark in @schemes {
+    if mark is :project(shorthand) {
+      @options.shorthands.has(shorthand) and name == shorthand.name.lower_ascii()
+    }
+  }
   claim every name, prefix in @prefixes {
     @options.prefixes.has(prefix) and name == prefix.name.lower_ascii()
+  }
+  claim every host, shorthand in @homes {
+    @options.shorthands.has(shorthand) and shorthand.is_at(host)
   }
   claim @options.path_style is :windows or @machines.is_empty()
   claim every name in @optional_schemes { is_scheme(name) and name.lower_ascii() != "search" }
@@ -146,12 +154,17 @@ pub fn Grammar.new(take options: Options) -> Grammar fails BadDeclaration {
 
 fn Grammar.declare(edit self, name: Str, take mark: Mark) fails BadDeclaration {
   require mark is :web(_) | :project(_)
+  proved require if mark is :project(shorthand) {
+    @options.shorthands.has(shorthand) and name == shorthand.name
+  }
 
   scheme = @unused_name(name)
   @schemes[scheme] = mark
 }
 
 fn Grammar.declare_home(edit self, shorthand: Shorthand) fails BadDeclaration {
+  proved require @options.shorthands.has(shorthand)
+
   home = shorthand.home else return
   host = hosts.read(hosts.lower(home)) else fail :invalid_home(shorthand.name)
   if @homes.has(host) { fail :home_in_use(shorthand.name) }
@@ -255,6 +268,12 @@ pub fn Grammar.read(self, text: Str) -> Parsed? {
     }
   }
 
+  // Without a shorthand's name, only a URL on a project's home gives that project.
+  claim if result is some(:found(:project(project))) {
+    text.cut(':') is (name, some(rest))
+      and (@names_shorthand(name) or @is_package_url_of(project, rest))
+  }
+
   claim if @stays_explicit(text) { result is not none }
   claim if result is some(:found(:search(_))) { says_search(text) }
 
@@ -312,6 +331,13 @@ fn Grammar.read_as(self, form: Form, read: fn() -> Location fails Flaw) -> Parse
 // Returns none unless this is a package manager's URL on a home. Its scheme isn't a built-in one,
 // so the caller can declare that name, and a prefix can't expand to it.
 fn Grammar.read_package_url(self, scheme: Str, rest: Str) -> Parsed? {
+  claim if result is some(:found(location)) {
+    @options.forms.has(:project)
+      and location is :project(project)
+      and project.is_no_option()
+      and @is_package_url_of(project, rest)
+  }
+
   if scheme is not "git" | "git+https" | "git+ssh" { return none }
 
   (authority_text, tail) = hosts.split_url(rest) catch _ { return none }
@@ -325,6 +351,8 @@ fn Grammar.read_package_url(self, scheme: Str, rest: Str) -> Parsed? {
 
 // Returns the project that a web address or a login names.
 pub fn Grammar.named_project(self, location: Location) -> NamedProject? {
+  claim if result is some(named) { @may_name(location, named) }
+
   if not @options.forms.has(:project) { return none }
 
   match location {
@@ -434,6 +462,35 @@ fn split_scheme(text: Str) -> (Text, Str)? {
 
 pub spec fn says_search(text: [u8]) -> Bool {
   text.size >= 7 and text[6] == ':' and every at in 0..6 { text[at].lower_ascii() == "search"[at] }
+}
+
+// The address is on the project's own home, with no port, and projects are enabled.
+pub spec fn Grammar.may_name(self, location: Location, named: NamedProject) -> Bool {
+  opaque
+  @options.forms.has(:project) and named.project.is_no_option() and match location {
+    :web(address) => address.scheme is "http" | "https"
+      and address.port is none
+      and @is_home_of(named.project, address.host)
+    :login(login) => login.port is none and @is_home_of(named.project, hosts.lowered(login.host))
+    else => false
+  }
+}
+
+// What follows a URL's "scheme:" has the project's own home as its host.
+pub spec fn Grammar.is_package_url_of(self, project: Project, rest: Str) -> Bool {
+  opaque
+  hosts.host_in(rest, :lowered) is some(host) and @is_home_of(project, host)
+}
+
+// The caller declared this host as the home of the project's shorthand.
+pub spec fn Grammar.is_home_of(self, project: Project, host: Host) -> Bool {
+  any shorthand in @options.shorthands {
+    shorthand.name == project.shorthand and shorthand.is_at(host)
+  }
+}
+
+pub spec fn Grammar.names_shorthand(self, name: Str) -> Bool {
+  @schemes.get(name.lower_ascii()) is some(:project(_))
 }
 
 // Each of the caller's declarations is found under its name, and nothing hides it.

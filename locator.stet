@@ -195,6 +195,12 @@ fn Classifier.candidates(self, typed: Str, facts: Facts) -> Candidates {
     every reading in readings { @is_sound(reading, facts) }
   }
 
+  claim if result is :found(readings) and guesses.is_private(typed.trim(), @grammar) {
+    every reading in readings {
+      reading.location is not :search(_) or @asks_for_search(typed.trim())
+    }
+  }
+
   text = typed.trim()
   if text == "" { return :refused(:empty) }
   if @read_explicit(text, :explicit, facts) is some(candidates) { return candidates }
@@ -275,13 +281,14 @@ spec fn Classifier.all_readings(self, typed: Str, facts: Facts) -> [Reading] {
   if @candidates(typed, facts) is :found(readings) { readings } else { [] }
 }
 
-// The reading's form is enabled, its parts are those of its spelling, and its answer is the
-// caller's.
+// The reading's form is enabled, its parts are those of its spelling, any project that it names is
+// on its host, and its answer is the caller's.
 spec fn Classifier.is_sound(self, reading: Reading, facts: Facts) -> Bool {
   @is_enabled(reading.location.form())
     and reading.spelling.trim() == reading.spelling
     and @grammar.read(reading.spelling) is some(:found(place))
     and place == reading.location
+    and (if reading.named_project is some(named) { @grammar.may_name(place, named) })
     and (if reading.question is some(question) {
       reading.answer == facts.get(question)
     } else {

@@ -1,11 +1,13 @@
 // The package's main rules, as laws about `classify`. Its users can't import this file.
 
 import ./forms/addresses
+import ./forms/hosts { Host }
 import ./forms/paths { PathStyle }
 import ./grammar
 import ./guesses
 import ./locator {
-  Classifier, Facts, Form, Options, Prefix, Shorthand, Reading, is_explicit, is_missing, winners,
+  Classifier, Facts, Form, Options, Prefix, Project, Shorthand, Reading, is_explicit, is_missing,
+  winners,
 }
 import ./proofs/prefix_hosts
 import ./ranking { are_best }
@@ -189,10 +191,13 @@ pub proof fn prefix_keeps_its_host(
       and classifier.classify(other, facts) returns :done(:decided(second)) {
     winner_is_expanded(classifier, prefix, typed, rest, facts)
     winner_is_expanded(classifier, prefix, other, other_rest, facts)
-    a = classifier.grammar.expand(typed.trim()) else never
-    b = classifier.grammar.expand(other.trim()) else never
     prefix_hosts.expansions_share_host(
-      classifier.grammar, prefix, a, b, first.location, second.location,
+      classifier.grammar,
+      prefix,
+      typed.trim(),
+      other.trim(),
+      first.location,
+      second.location,
     )
   }
 }
@@ -208,9 +213,7 @@ proof fn winner_is_expanded(
   require classifier.grammar.options.prefixes.has(prefix) and begins_with(typed, prefix.name, rest)
 
   claim if classifier.classify(typed, facts) returns :done(:decided(winner)) {
-    classifier.grammar.expand(typed.trim()) is some(expanded)
-      and expanded.starts_with(prefix.expands_to)
-      and classifier.grammar.read(expanded.trim()) == :found(winner.location)
+    prefix_hosts.leads_to(classifier.grammar, prefix, typed.trim(), winner.location)
   }
 }
 
@@ -313,6 +316,88 @@ spec fn has_password(text: Str) -> Bool {
 
 spec fn is_one_word(text: Str) -> Bool { not text.chars.any(character => character.is_space()) }
 
+// Only an http or https address or a login names a project. It has no port, it's on that project's
+// own home, and projects are enabled.
+pub proof fn named_project_is_on_its_home(
+  classifier: Classifier,
+  typed: Str,
+  facts: Facts,
+  reading: Reading,
+) {
+  require classifier.readings(typed, facts).has(reading)
+    or (classifier.classify(typed, facts) is :done(verdict) and winners(verdict).has(reading))
+
+  claim if reading.named_project is some(named) {
+    classifier.is_enabled(:project) and match reading.location {
+      :web(address) => address.scheme is "http" | "https"
+        and address.port is none
+        and is_own_home(classifier, named.project, address.host)
+      :login(login) =>
+        login.port is none and is_own_home(classifier, named.project, hosts.lowered(login.host))
+      else => false
+    }
+  }
+
+  if reading.named_project is some(named) {
+    prove classifier.grammar.may_name(reading.location, named)
+    home_is_unique(classifier, named.project)
+  }
+}
+
+// A project whose spelling doesn't begin with a shorthand's name is a URL on that project's own
+// home.
+pub proof fn package_url_is_on_its_home(
+  classifier: Classifier,
+  typed: Str,
+  facts: Facts,
+  reading: Reading,
+) {
+  require classifier.readings(typed, facts).has(reading)
+    or (classifier.classify(typed, facts) is :done(verdict) and winners(verdict).has(reading))
+
+  claim if reading.location is :project(project) {
+    has_shorthand_or_home(classifier, reading.spelling, project)
+  }
+
+  if reading.location is :project(project) {
+    prove classifier.grammar.read(reading.spelling) == :found(reading.location)
+    project_is_on_its_home(classifier, reading.spelling, project)
+  }
+}
+
+spec fn has_shorthand_or_home(classifier: Classifier, text: Str, project: Project) -> Bool {
+  (name, some(rest)) = text.cut(':') else return false
+  shorthands = classifier.grammar.options.shorthands
+  (any shorthand in shorthands { shorthand.name.lower_ascii() == name.lower_ascii() })
+    or (hosts.host_in(rest, :lowered) is some(host) and is_own_home(classifier, project, host))
+}
+
+proof fn project_is_on_its_home(classifier: Classifier, text: Str, project: Project) {
+  require classifier.grammar.read(text) == :found(:project(project))
+
+  claim has_shorthand_or_home(classifier, text, project)
+
+  home_is_unique(classifier, project)
+}
+
+// No two shorthands have the same name.
+proof fn home_is_unique(classifier: Classifier, project: Project) {
+  claim every host: Host {
+    if classifier.grammar.is_home_of(project, host) { is_own_home(classifier, project, host) }
+  }
+}
+
+// The project's shorthand was declared, and with no other home than this.
+spec fn is_own_home(classifier: Classifier, project: Project, host: Host) -> Bool {
+  shorthands = classifier.grammar.options.shorthands
+  (any shorthand in shorthands { shorthand.name == project.shorthand })
+    and every shorthand in shorthands {
+      if shorthand.name == project.shorthand {
+        shorthand.home is some(home) and hosts.read(hosts.lower(home)) == host
+      }
+    }
+}
+
 // No host, user, path, project, folder or revision begins with -, in a winner or in a suggestion.
 pub proof fn nothing_looks_like_an_option(
   classifier: Classifier,
@@ -324,6 +409,7 @@ pub proof fn nothing_looks_like_an_option(
     or (classifier.classify(typed, facts) is :done(verdict) and winners(verdict).has(reading))
 
   claim reading.location.is_no_option()
+  claim if reading.named_project is some(named) { named.project.is_no_option() }
 }
 
 // The verdict holds the readings that rank highest, and all of them. Text is refused only if it has

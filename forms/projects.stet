@@ -1,7 +1,7 @@
 // Project shorthands, such as team/repo#main.
 
 import ./flaw { Flaw }
-import ./hosts
+import ./hosts { Host }
 
 pub table RevisionMark | byte: Ascii {
   hash                 | '#'
@@ -45,6 +45,11 @@ pub spec fn Project.is_no_option(self) -> Bool {
     and (if @folder is some(folder) { not folder.starts_with("-") })
 }
 
+// This host, which is in lower case, is the shorthand's home.
+pub spec fn Shorthand.is_at(self, host: Host) -> Bool {
+  @home is some(home) and hosts.read(hosts.lower(home)) == host
+}
+
 const name_bytes =
   ascii_set_where(byte => byte.is_letter() or byte.is_digit() or byte is '.' | '_' | '-')
 
@@ -61,7 +66,7 @@ pub fn Shorthand.read(self, rest: Str) -> Project fails Flaw {
 // Checks a project's parts, however they were written. Every project is made here.
 internal fn Shorthand.project(self, full_name: Str, folder: Str?, revision: Str?) -> Project
     fails Flaw {
-  claim if succeeds { result.is_no_option() }
+  claim if succeeds { result.is_no_option() and result.shorthand == @name }
 
   has_home = @home is not none
   bare_name = if has_home { full_name.trim_suffix(".git") } else { full_name }

@@ -11,20 +11,29 @@ import ../location { Location }
 pub proof fn expansions_share_host(
   grammar: Grammar,
   prefix: Prefix,
-  a: Str,
-  b: Str,
+  text: Str,
+  other: Str,
   first: Location,
   second: Location,
 ) {
   require grammar.has_declarations() and grammar.options.prefixes.has(prefix)
   require prefix.expands_to.cut(':') is (_, some(rest)) and rest.starts_with("//") and rest.size > 2
-  require a.starts_with(prefix.expands_to) and b.starts_with(prefix.expands_to)
-  require grammar.read(a.trim()) == :found(first) and grammar.read(b.trim()) == :found(second)
+  require leads_to(grammar, prefix, text, first) and leads_to(grammar, prefix, other, second)
 
   claim first.host() == second.host()
 
+  a = grammar.expand(text) else never
+  b = grammar.expand(other) else never
   start_fixes_host(grammar, prefix.expands_to, a, b)
   start_fixes_host(grammar, prefix.expands_to, b, a)
+}
+
+// The text is expanded by this prefix, and then read as this location.
+pub spec fn leads_to(grammar: Grammar, prefix: Prefix, text: Str, location: Location) -> Bool {
+  opaque
+  grammar.expand(text) is some(expanded)
+    and expanded.starts_with(prefix.expands_to)
+    and grammar.read(expanded.trim()) == :found(location)
 }
 
 // Two URLs that begin with the same closed host are read as having the same host.
