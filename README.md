@@ -136,7 +136,7 @@ These hold for every text, set of answers and set of options that `Classifier.ne
 - If a prefix expands to a web address, a login or an endpoint, with anything after the `//`, then all the text that it accepts gives the same host.
 - If paths are enabled, a search wins only once you've answered `:no` for `./text`, unless the text has a NUL, or begins with `search:` or a prefix that expands to it.
 - Text of the three private shapes above is never a search, as a winner or in `readings`, unless it begins with `search:` or a prefix that expands to it. For a quote and then `file:`, that's only tested.
-- Given any reading's spelling, the same classifier decides on the same parts, whatever the facts are.
+- Given any reading's spelling, the same classifier decides on the same parts, whatever the facts are. That goes for a named project's spelling too.
 - A form that you didn't enable never wins, and a question that you've answered isn't asked again.
 - A verdict holds just those of `readings` that rank highest, counting open questions as yes, and so drops no tie. Text is refused only if it has no reading, and `readings` is in order of rank.
 - Only an http or https address or a login has a `named_project`, and only if projects are enabled, it has no port, and its host in lower case is the home of that project's own shorthand. A project whose spelling doesn't begin with a shorthand's name, such as a `git+https://` URL, has that home as its host too.

@@ -268,6 +268,12 @@ pub fn Grammar.read(self, text: Str) -> Parsed? {
     }
   }
 
+  claim every project: Project {
+    if @has_declarations() and @is_spelling_of(text, project) {
+      result == :found(:project(project))
+    }
+  }
+
   // Without a shorthand's name, only a URL on a project's home gives that project.
   claim if result is some(:found(:project(project))) {
     text.cut(':') is (name, some(rest))
@@ -352,6 +358,7 @@ fn Grammar.read_package_url(self, scheme: Str, rest: Str) -> Parsed? {
 // Returns the project that a web address or a login names.
 pub fn Grammar.named_project(self, location: Location) -> NamedProject? {
   claim if result is some(named) { @may_name(location, named) }
+  claim if result is some(named) { @is_spelling_of(named.spelling, named.project) }
 
   if not @options.forms.has(:project) { return none }
 
@@ -473,6 +480,15 @@ pub spec fn Grammar.may_name(self, location: Location, named: NamedProject) -> B
       and @is_home_of(named.project, address.host)
     :login(login) => login.port is none and @is_home_of(named.project, hosts.lowered(login.host))
     else => false
+  }
+}
+
+// Projects are enabled, and this is how a declared shorthand writes this one.
+pub spec fn Grammar.is_spelling_of(self, text: [u8], project: Project) -> Bool {
+  opaque
+  @options.forms.has(:project) and any shorthand in @options.shorthands {
+    text.starts_with(shorthand.name + ":")
+      and shorthand.spells(text[shorthand.name.size + 1..], project)
   }
 }
 

@@ -282,13 +282,15 @@ spec fn Classifier.all_readings(self, typed: Str, facts: Facts) -> [Reading] {
 }
 
 // The reading's form is enabled, its parts are those of its spelling, any project that it names is
-// on its host, and its answer is the caller's.
+// on its host and is rightly spelled, and its answer is the caller's.
 spec fn Classifier.is_sound(self, reading: Reading, facts: Facts) -> Bool {
   @is_enabled(reading.location.form())
     and reading.spelling.trim() == reading.spelling
     and @grammar.read(reading.spelling) is some(:found(place))
     and place == reading.location
-    and (if reading.named_project is some(named) { @grammar.may_name(place, named) })
+    and (if reading.named_project is some(named) {
+      @grammar.may_name(place, named) and @grammar.is_spelling_of(named.spelling, named.project)
+    })
     and (if reading.question is some(question) {
       reading.answer == facts.get(question)
     } else {

@@ -10,6 +10,7 @@ import ./locator {
   winners,
 }
 import ./proofs/prefix_hosts
+import ./proofs/spellings
 import ./ranking { are_best }
 
 // A reading's spelling gives the same parts, with nothing to ask, whatever the facts are by then.
@@ -25,6 +26,28 @@ pub proof fn spelling_parses_one_way(
 
   claim classifier.classify(reading.spelling, later) is :done(:decided(again))
     and again.location == reading.location
+}
+
+// So does the spelling of the project that it names, which is read as an explicit project.
+pub proof fn named_spelling_parses_one_way(
+  classifier: Classifier,
+  typed: Str,
+  facts: Facts,
+  reading: Reading,
+  later: Facts,
+) {
+  require classifier.readings(typed, facts).has(reading)
+    or (classifier.classify(typed, facts) is :done(verdict) and winners(verdict).has(reading))
+
+  claim if reading.named_project is some(named) {
+    classifier.classify(named.spelling, later) is :done(:decided(again))
+      and again.location == :project(named.project)
+      and again.evidence is :explicit
+  }
+
+  if reading.named_project is some(named) {
+    spellings.spelling_is_trimmed(classifier.grammar, named.spelling, named.project)
+  }
 }
 
 // A leading ./ gives that very path. It's refused only if paths aren't enabled or it has a NUL.

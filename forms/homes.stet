@@ -13,6 +13,8 @@ pub data NamedProject {
 
 // Reads a web address's path, such as /team/repo or /team/repo/tree/main/docs.
 pub fn project_of_page(shorthand: Shorthand, path: Str) -> Project? {
+  claim if result is some(project) { shorthand.gives(project) and project.is_no_option() }
+
   (full_name, after_names) = cut_after_names(shorthand, without_end_slashes(path))
   page = after_names else return project_of(shorthand, full_name, none, none)
 
@@ -72,6 +74,12 @@ fn project_of(shorthand: Shorthand, full_name: Str, folder: Str?, revision: Str?
 
 // Writes a project as the shorthand that made it would read it.
 pub fn spelled(shorthand: Shorthand, take project: Project) -> NamedProject {
+  proved require shorthand.home is not none and shorthand.gives(project)
+
+  claim result.project == old project
+  claim result.spelling.starts_with(shorthand.name + ":")
+    and shorthand.spells(result.spelling.bytes[shorthand.name.size + 1..], result.project)
+
   var spelling = "{shorthand.name}:{shorthand.lead}"
   if project.owner is some(owner) { spelling.add("{owner}/") }
   spelling.add(project.name)

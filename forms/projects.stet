@@ -2,6 +2,7 @@
 
 import ./flaw { Flaw }
 import ./hosts { Host }
+import ../proofs/spellings
 
 pub table RevisionMark | byte: Ascii {
   hash                 | '#'
@@ -55,7 +56,16 @@ const name_bytes =
 
 // Reads what follows the shorthand's scheme.
 pub fn Shorthand.read(self, rest: Str) -> Project fails Flaw {
-  claim if succeeds { result.is_no_option() }
+  claim if succeeds { result.is_no_option() and @gives(result) }
+  claim every project: Project {
+    if @spells(rest, project) { succeeds and result == project }
+  }
+
+  prove every project: Project {
+    if @spells(rest, project) { spellings.splits_into(self, rest, project) }
+  } by {
+    spellings.spelling_splits(self, rest, project)
+  }
 
   after_lead = rest.strip_prefix(@lead) else fail :bad_project
   (path, revision) = after_lead.cut(@revision_mark.byte)
@@ -67,6 +77,15 @@ pub fn Shorthand.read(self, rest: Str) -> Project fails Flaw {
 internal fn Shorthand.project(self, full_name: Str, folder: Str?, revision: Str?) -> Project
     fails Flaw {
   claim if succeeds { result.is_no_option() and result.shorthand == @name }
+  claim if succeeds { @gives(result) }
+  claim every project: Project {
+    if @gives(project)
+        and full_name == project.full_name()
+        and folder == project.folder
+        and revision == project.revision {
+      succeeds and result == project
+    }
+  }
 
   has_home = @home is not none
   bare_name = if has_home { full_name.trim_suffix(".git") } else { full_name }
@@ -96,6 +115,8 @@ fn Shorthand.addresses(
   folder: Str?,
   revision: Str?,
 ) -> ProjectAddresses {
+  claim @are_addresses(result, host, full_name, folder, revision)
+
   var page = "https://{host}/{full_name}"
   if revision is not none or folder is not none {
     // If the number of names can vary, "tree" could be one of them, but "-" never is.
@@ -115,6 +136,8 @@ internal fn Shorthand.has_fixed_count(self) -> Bool { @min_names == @max_names }
 
 // Callers put these names in URLs, paths and commands, so none can be "..", or look like an option.
 fn is_name(text: Str) -> Bool {
+  claim result == is_valid_name(text)
+
   text is not "" | "." | ".."
     and not text.starts_with("-")
     and text.bytes.all(byte => name_bytes.has(byte))
@@ -122,6 +145,9 @@ fn is_name(text: Str) -> Bool {
 
 // This takes branches, tags, hashes and version ranges, without knowing any system's own rules.
 fn is_revision(text: Str) -> Bool {
+  claim if result { text.size > 0 and not text[text.size - 1].is_space() }
+
+  proof spellings.last_space_is_a_character(text)
   text != ""
     and not text.starts_with("-")
     and not text.chars.any(character => character.is_space() or character.is_unsafe_to_print())
@@ -133,4 +159,79 @@ const url_separators = ascii_set(`/\`)
 // In a URL, this could lead to another project. Browsers read \ as / there, and %2e as a dot.
 fn has_parent_piece(revision: Str) -> Bool {
   revision.split_in(url_separators).any(piece => piece.percent_decode_lenient() == "..")
+}
+
+// The rest of this file defines the terms that the claims use, and is never compiled.
+
+pub spec fn Project.full_name(self) -> [u8] {
+  if @owner is some(owner) { owner.bytes + "/" + @name } else { @name }
+}
+
+// This text, after the scheme of a shorthand that has a home, is how the project is written.
+pub spec fn Shorthand.spells(self, rest: [u8], project: Project) -> Bool {
+  opaque
+  @home is not none
+    and @gives(project)
+    and rest == @lead.bytes + project.path() + after_mark([@revision_mark.byte], project.revision)
+}
+
+pub spec fn Project.path(self) -> [u8] { @full_name() + after_mark("//", @folder) }
+
+pub spec fn after_mark(mark: [u8], part: Str?) -> [u8] {
+  if part is some(text) { mark + text } else { [] }
+}
+
+// The project's parts are valid for this shorthand, and its addresses are made of them.
+pub spec fn Shorthand.gives(self, project: Project) -> Bool {
+  opaque
+  project.shorthand == @name
+    and not project.name.has('/')
+    and are_names(project.full_name())
+    and @min_names <= project.full_name().parts('/').size <= @max_names
+    and (if project.folder is some(folder) { are_names(folder) })
+    and (if project.revision is some(revision) { is_revision(revision) })
+    and if @home is some(home) {
+      not project.full_name().ends_with(".git")
+        and project.addresses is some(addresses)
+        and @are_addresses(
+          addresses,
+          hosts.lower(home),
+          project.full_name(),
+          project.folder,
+          project.revision,
+        )
+    } else {
+      project.addresses is none
+    }
+}
+
+spec fn Shorthand.are_addresses(
+  self,
+  addresses: ProjectAddresses,
+  host: [u8],
+  full_name: [u8],
+  folder: Str?,
+  revision: Str?,
+) -> Bool {
+  tree = if @min_names == @max_names { "/tree/" } else { "/-/tree/" }
+  view: [u8] = match (revision, folder) {
+    (none, none) => []
+    (some(text), none) => tree + text.bytes.url_coded()
+    (none, some(path)) => tree + "HEAD/" + path
+    (some(text), some(path)) => tree + text.bytes.url_coded() + "/" + path
+  }
+
+  addresses.https == "https://" + host + "/" + full_name + ".git"
+    and addresses.ssh == "ssh://git@" + host + "/" + full_name + ".git"
+    and addresses.page == "https://" + host + "/" + full_name + view
+}
+
+pub spec fn are_names(path: [u8]) -> Bool {
+  every piece in path.parts('/') { is_valid_name(piece) }
+}
+
+pub spec fn is_valid_name(text: [u8]) -> Bool {
+  text.size > 0 and text != "." and text != ".." and text[0] != '-' and every byte in text {
+    byte.is_letter() or byte.is_digit() or byte is '.' | '_' | '-'
+  }
 }

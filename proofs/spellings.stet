@@ -1,0 +1,102 @@
+// Lemmas for the law that a named project's spelling is read as that project.
+
+import ../forms/projects { Project, Shorthand, after_mark, are_names }
+import ../grammar { Grammar }
+
+// Cutting the text as the shorthand does gives the project's own parts.
+pub spec fn splits_into(shorthand: Shorthand, rest: Str, project: Project) -> Bool {
+  after_lead = rest.strip_prefix(shorthand.lead) else return false
+  (path, revision) = after_lead.cut(shorthand.revision_mark.byte)
+  (full_name, folder) = path.cut_text("//")
+  full_name == project.full_name() and folder == project.folder and revision == project.revision
+}
+
+pub proof fn spelling_splits(shorthand: Shorthand, rest: Str, project: Project) {
+  require shorthand.spells(rest, project)
+
+  claim splits_into(shorthand, rest, project)
+
+  mark = shorthand.revision_mark.byte
+  names_are_plain(project.full_name())
+  if project.folder is some(folder) { names_are_plain(folder) }
+  prove not project.path().has(mark)
+
+  after_lead = rest.strip_prefix(shorthand.lead) else never
+  prove after_lead == project.path() + after_mark([mark], project.revision)
+  (path, revision) = after_lead.cut(mark)
+  prove path == project.path() and revision == project.revision
+  folder_splits(path, project.full_name(), project.folder)
+}
+
+proof fn folder_splits(path: Str, full_name: [u8], folder: Str?) {
+  require is_plain(full_name) and path == full_name + after_mark("//", folder)
+
+  claim path.cut_text("//").0 == full_name and path.cut_text("//").1 == folder
+}
+
+// Names have no mark and no space, and each slash is followed by a name.
+spec fn is_plain(path: [u8]) -> Bool {
+  path.size > 0 and path[0] != '/' and every at in 0..path.size {
+    path[at].is_letter()
+      or path[at].is_digit()
+      or path[at] is '.' | '_' | '-'
+      or (path[at] == '/' and at + 1 < path.size and path[at + 1] != '/')
+  }
+}
+
+proof fn names_are_plain(path: [u8]) {
+  require are_names(path)
+  decreases path.size
+
+  claim is_plain(path)
+
+  end = path.find_or_end('/')
+  prove projects.is_valid_name(path[..end])
+  if end < path.size { names_are_plain(path[end + 1..]) }
+}
+
+// A spelling has no whitespace around it, which `classify` would drop.
+pub proof fn spelling_is_trimmed(grammar: Grammar, text: Str, project: Project) {
+  require grammar.has_declarations() and grammar.is_spelling_of(text, project)
+
+  claim text.trim() == text
+
+  prove every shorthand in grammar.options.shorthands {
+    if text.starts_with(shorthand.name + ":")
+        and shorthand.spells(text.bytes[shorthand.name.size + 1..], project) {
+      not text[0].is_space() and not text[text.size - 1].is_space()
+    }
+  } by {
+    spelling_ends_plainly(shorthand, text.bytes[shorthand.name.size + 1..], project)
+  }
+}
+
+proof fn spelling_ends_plainly(shorthand: Shorthand, rest: [u8], project: Project) {
+  require shorthand.spells(rest, project)
+
+  claim rest.size > 0 and not rest[rest.size - 1].is_space()
+
+  names_are_plain(project.full_name())
+  if project.folder is some(folder) { names_are_plain(folder) }
+}
+
+pub proof fn last_space_is_a_character(text: Str) {
+  decreases text.size
+
+  claim if text.size > 0 and text[text.size - 1].is_space() {
+    text.chars.any(character => character.is_space())
+  }
+
+  if text.size == 0 or not text[text.size - 1].is_space() { return }
+
+  width = utf8_width(text[0])
+  prove text.chars.remaining().size > 0
+  prove text.chars.remaining()[1..] == text[width..].chars.remaining()
+  if width < text.size {
+    last_space_is_a_character(text[width..])
+  } else {
+    prove width == 1
+    prove Int(text.chars.remaining()[0]) == Int(text[0])
+    prove text.chars.remaining()[0].is_space()
+  }
+}
