@@ -140,6 +140,7 @@ These hold for every text, set of answers and set of options that `Classifier.ne
 - A form that you didn't enable never wins, and a question that you've answered isn't asked again.
 - A verdict holds just those of `readings` that rank highest, counting open questions as yes, and so drops no tie. Text is refused only if it has no reading, and `readings` is in order of rank.
 - Only an http or https address or a login has a `named_project`, and only if projects are enabled, it has no port, and its host in lower case is the home of that project's own shorthand. A project whose spelling doesn't begin with a shorthand's name, such as a `git+https://` URL, has that home as its host too.
+- A project has addresses just if its shorthand has a home. Each begins with `https://` or `ssh://git@`, that home in lower case, and a slash.
 - No host name, user, path, project owner, project name, folder or revision begins with `-`, in a named project either. A search's text may, and so may one of a local path's `names`, such as a share's server.
 - No text can make the package panic, short of using up its memory.
 
@@ -148,6 +149,9 @@ On Windows, each path that comes from a prefix is compared with the machine that
 
 ## What's only tested
 - That each form's parts are the right ones, that valid text and declarations are accepted, and which readings are guessed. That includes keeping an error message from being a login. Web addresses are compared with the url package.
+- That each of a project's addresses names the same shorthand, owner and name when it's read back, and that a browser would stay in that project.
+- That an address on a home does name a project, and which one, against a model.
+- That a package manager's URL gives the right parts, and is refused for a port or a bad user.
 - That a revision has no `..` piece, against the url package's way of resolving a path.
 - That a host is put in lower case and stays the same host, and that no name holds an invisible character or turns into an address when it's looked up.
 - That `../`, `/`, `~/` and Windows's marks are recognized, and that the ranks are those in the table above.

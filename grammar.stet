@@ -274,6 +274,8 @@ pub fn Grammar.read(self, text: Str) -> Parsed? {
     }
   }
 
+  claim if result is some(:found(:project(project))) { @gives(project) }
+
   // Without a shorthand's name, only a URL on a project's home gives that project.
   claim if result is some(:found(:project(project))) {
     text.cut(':') is (name, some(rest))
@@ -341,6 +343,7 @@ fn Grammar.read_package_url(self, scheme: Str, rest: Str) -> Parsed? {
     @options.forms.has(:project)
       and location is :project(project)
       and project.is_no_option()
+      and @gives(project)
       and @is_package_url_of(project, rest)
   }
 
@@ -481,6 +484,12 @@ pub spec fn Grammar.may_name(self, location: Location, named: NamedProject) -> B
     :login(login) => login.port is none and @is_home_of(named.project, hosts.lowered(login.host))
     else => false
   }
+}
+
+// One of the caller's shorthands made the project, along with its addresses.
+pub spec fn Grammar.gives(self, project: Project) -> Bool {
+  opaque
+  any shorthand in @options.shorthands { shorthand.gives(project) }
 }
 
 // Projects are enabled, and this is how a declared shorthand writes this one.

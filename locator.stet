@@ -114,6 +114,10 @@ pub fn Classifier.classify(self, typed: Str, facts: Facts = Facts()) -> Outcome 
     every winner in winners(verdict) { @is_sound(winner, facts) }
   }
 
+  claim if result is :done(verdict) {
+    every winner in winners(verdict) { @keeps_private(typed.trim(), winner) }
+  }
+
   readings = match @candidates(typed, facts) {
     :found(found) => found
     :refused(refusal) => return :done(:refused(refusal))
@@ -181,6 +185,7 @@ fn ask<E>(question: Question, answer: fn(Question) -> Answer fails E) -> Answer 
 // one isn't the winner until `classify` says so.
 pub fn Classifier.readings(self, typed: Str, facts: Facts = Facts()) -> List<Reading> {
   claim every reading in result { @is_sound(reading, facts) }
+  claim every reading in result { @keeps_private(typed.trim(), reading) }
   claim is_permutation(result, @all_readings(typed, facts))
   claim every at in 1..result.size { result[at - 1].rank() >= result[at].rank() }
 
@@ -195,10 +200,8 @@ fn Classifier.candidates(self, typed: Str, facts: Facts) -> Candidates {
     every reading in readings { @is_sound(reading, facts) }
   }
 
-  claim if result is :found(readings) and guesses.is_private(typed.trim(), @grammar) {
-    every reading in readings {
-      reading.location is not :search(_) or @asks_for_search(typed.trim())
-    }
+  claim if result is :found(readings) {
+    every reading in readings { @keeps_private(typed.trim(), reading) }
   }
 
   text = typed.trim()
@@ -308,6 +311,14 @@ pub spec fn is_explicit(outcome: Outcome) -> Bool {
 pub spec fn Classifier.asks_for_search(self, text: Str) -> Bool {
   grammar.says_search(text)
     or (@grammar.expand(text) is some(expanded) and grammar.says_search(expanded.trim()))
+}
+
+// Private text is a search only if it asks for one.
+pub spec fn Classifier.keeps_private(self, text: Str, reading: Reading) -> Bool {
+  opaque
+  reading.location is not :search(_)
+    or @asks_for_search(text)
+    or not guesses.is_private(text, @grammar)
 }
 
 // The caller has said that nothing has this name in the working folder.

@@ -316,6 +316,7 @@ pub proof fn private_text_is_not_searched(
 
   claim reading.location is not :search(_) or classifier.asks_for_search(text)
 
+  prove classifier.keeps_private(text, reading)
   prove guesses.is_private(text, classifier.grammar)
 }
 
@@ -419,6 +420,55 @@ spec fn is_own_home(classifier: Classifier, project: Project, host: Host) -> Boo
         shorthand.home is some(home) and hosts.read(hosts.lower(home)) == host
       }
     }
+}
+
+// A project has addresses just if its shorthand has a home, and each one is on that home.
+pub proof fn addresses_are_on_the_home(
+  classifier: Classifier,
+  typed: Str,
+  facts: Facts,
+  reading: Reading,
+  project: Project,
+) {
+  require classifier.readings(typed, facts).has(reading)
+    or (classifier.classify(typed, facts) is :done(verdict) and winners(verdict).has(reading))
+  require reading.location == :project(project)
+    or (reading.named_project is some(named) and named.project == project)
+
+  claim any shorthand in classifier.grammar.options.shorthands {
+    shorthand.name == project.shorthand and stays_home(shorthand, project)
+  }
+
+  if reading.location == :project(project) {
+    prove classifier.grammar.read(reading.spelling) == :found(reading.location)
+  } else if reading.named_project is some(named) {
+    prove classifier.grammar.is_spelling_of(named.spelling, project)
+  }
+
+  prove classifier.grammar.gives(project)
+  given_project_stays_home(classifier, project)
+}
+
+spec fn stays_home(shorthand: Shorthand, project: Project) -> Bool {
+  home = shorthand.home else return project.addresses is none
+  project.addresses is some(given)
+    and given.https.starts_with("https://" + hosts.lower(home).bytes + "/")
+    and given.ssh.starts_with("ssh://git@" + hosts.lower(home).bytes + "/")
+    and given.page.starts_with("https://" + hosts.lower(home).bytes + "/")
+}
+
+proof fn given_project_stays_home(classifier: Classifier, project: Project) {
+  require classifier.grammar.gives(project)
+
+  claim any shorthand in classifier.grammar.options.shorthands {
+    shorthand.name == project.shorthand and stays_home(shorthand, project)
+  }
+
+  prove every shorthand in classifier.grammar.options.shorthands {
+    if shorthand.gives(project) {
+      shorthand.name == project.shorthand and stays_home(shorthand, project)
+    }
+  }
 }
 
 // No host, user, path, project, folder or revision begins with -, in a winner or in a suggestion.

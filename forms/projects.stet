@@ -192,6 +192,7 @@ pub spec fn Shorthand.gives(self, project: Project) -> Bool {
     and (if project.revision is some(revision) { is_revision(revision) })
     and if @home is some(home) {
       not project.full_name().ends_with(".git")
+        and hosts.lower(home) returns _
         and project.addresses is some(addresses)
         and @are_addresses(
           addresses,
