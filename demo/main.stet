@@ -9,7 +9,7 @@ fn main() {
   classifier = Classifier.new(Options {
     forms: copy Form.all,
     shorthands: [
-      Shorthand { name: "gh" },
+      Shorthand { name: "gh", home: "github.com" },
       Shorthand { name: "npm", lead: "@", revision_mark: :at },
     ],
     prefixes: [Prefix { name: "wiki", expands_to: "https://en.wikipedia.org/wiki/" }],
@@ -26,6 +26,10 @@ fn explain(classifier: Classifier, typed: Str) {
       if reading.answer is some(given) { Console.print("  exists: {given.name}") }
       Console.print("  parts: {parts(reading.location)}")
       Console.print("  spelling: {reading.spelling}")
+      if reading.named_project is some(named) { Console.print("  names: {named.spelling}") }
+      if reading.location is :project(project) and project.addresses is some(addresses) {
+        Console.print("  page: {addresses.page}")
+      }
     }
     :ambiguous(readings) =>
       Console.print("  could be {readings.map(reading => reading.spelling).join(" or ")}")
@@ -53,7 +57,7 @@ fn parts(location: Location) -> Text {
     :login(login) =>
       "user {login.user else "(none)"}, host {login.host}, path {login.path else "(none)"}"
     :endpoint(endpoint) => "host {endpoint.host}, port {endpoint.port}"
-    :project(project) => "owner {project.owner else "(none)"}, name {project.name}, revision {project.revision else "(none)"}"
+    :project(project) => "owner {project.owner else "(none)"}, name {project.name}, revision {project.revision else "(none)"}, folder {project.folder else "(none)"}"
     :search(query) => query
   }
 }
