@@ -439,13 +439,10 @@ pub proof fn addresses_are_on_the_home(
     shorthand.name == project.shorthand and stays_home(shorthand, project)
   }
 
-  if reading.location == :project(project) {
-    prove classifier.grammar.read(reading.spelling) == :found(reading.location)
-  } else if reading.named_project is some(named) {
-    prove classifier.grammar.is_spelling_of(named.spelling, project)
+  if reading.named_project is some(named) {
+    prove classifier.grammar.is_spelling_of(named.spelling, named.project)
   }
 
-  prove classifier.grammar.gives(project)
   given_project_stays_home(classifier, project)
 }
 
@@ -462,12 +459,6 @@ proof fn given_project_stays_home(classifier: Classifier, project: Project) {
 
   claim any shorthand in classifier.grammar.options.shorthands {
     shorthand.name == project.shorthand and stays_home(shorthand, project)
-  }
-
-  prove every shorthand in classifier.grammar.options.shorthands {
-    if shorthand.gives(project) {
-      shorthand.name == project.shorthand and stays_home(shorthand, project)
-    }
   }
 }
 

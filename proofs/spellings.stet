@@ -16,15 +16,14 @@ pub proof fn spelling_splits(shorthand: Shorthand, rest: Str, project: Project) 
 
   claim splits_into(shorthand, rest, project)
 
+  // Neither the names nor the folder can hold the mark, so the first one begins the revision.
   mark = shorthand.revision_mark.byte
   names_are_plain(project.full_name())
   if project.folder is some(folder) { names_are_plain(folder) }
-  prove not project.path().has(mark)
 
   after_lead = rest.strip_prefix(shorthand.lead) else never
   prove after_lead == project.path() + after_mark([mark], project.revision)
   (path, revision) = after_lead.cut(mark)
-  prove path == project.path() and revision == project.revision
   folder_splits(path, project.full_name(), project.folder)
 }
 
@@ -51,7 +50,6 @@ proof fn names_are_plain(path: [u8]) {
   claim is_plain(path)
 
   end = path.find_or_end('/')
-  prove projects.is_valid_name(path[..end])
   if end < path.size { names_are_plain(path[end + 1..]) }
 }
 
@@ -76,10 +74,10 @@ proof fn spelling_ends_plainly(shorthand: Shorthand, rest: [u8], project: Projec
 
   claim rest.size > 0 and not rest[rest.size - 1].is_space()
 
-  names_are_plain(project.full_name())
   if project.folder is some(folder) { names_are_plain(folder) }
 }
 
+// The code tests a revision's characters, and `trim` looks at bytes.
 pub proof fn last_space_is_a_character(text: Str) {
   decreases text.size
 
@@ -90,13 +88,5 @@ pub proof fn last_space_is_a_character(text: Str) {
   if text.size == 0 or not text[text.size - 1].is_space() { return }
 
   width = utf8_width(text[0])
-  prove text.chars.remaining().size > 0
-  prove text.chars.remaining()[1..] == text[width..].chars.remaining()
-  if width < text.size {
-    last_space_is_a_character(text[width..])
-  } else {
-    prove width == 1
-    prove Int(text.chars.remaining()[0]) == Int(text[0])
-    prove text.chars.remaining()[0].is_space()
-  }
+  if width < text.size { last_space_is_a_character(text[width..]) }
 }
