@@ -363,7 +363,7 @@ pub fn Grammar.named_project(self, location: Location) -> NamedProject? {
   claim if result is some(named) { @may_name(location, named) }
   claim if result is some(named) { @is_spelling_of(named.spelling, named.project) }
 
-  if not @options.forms.has(:project) { return none }
+  if @homes.is_empty() or not @options.forms.has(:project) { return none }
 
   match location {
     :web(address) if address.scheme is "http" | "https" => {
