@@ -236,7 +236,7 @@ fn Classifier.read_explicit(self, text: Str, evidence: Evidence, facts: Facts) -
   match try @grammar.read(spelling) {
     :found(place) => {
       named_project = @grammar.named_project(place)
-      :found([Reading.new(place, named_project, spelling, evidence, facts)])
+      :found([Reading.new(place, spelling, evidence, facts, named_project)])
     }
     :refused(refusal) => :refused(refusal)
   }

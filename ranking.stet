@@ -45,10 +45,10 @@ pub data Reading {
 
 pub fn Reading.new(
   take location: Location,
-  take named_project: NamedProject?,
   spelling: Str,
   evidence: Evidence,
   facts: Facts,
+  take named_project: NamedProject? = none,
 ) -> Reading {
   question = if evidence.if_yes == evidence.if_no { none } else { question_about(location) }
   answer = if question is some(asked) { facts.get(asked) } else { none }
