@@ -1,8 +1,8 @@
 # Notes
 
 ## Open questions about the spec
-- **Does `ssh://git@github.com/team/%72epo` name a project?** Only a link's revision is to be decoded, but an `ssh:` URL's path already is, as git decodes it. We go by the login's `path`, so this names `team/repo`. `https://github.com/team/%72epo` and `git@github.com:team/%72epo` name none.
-- **Should a package manager's URL lose its user in its spelling too?** The user is dropped from the parts. The spelling is the text as typed, as for any explicit text, so a token in `git+https://ann:token@github.com/team/repo` stays in it.
+- **Is a spelling in brackets right where the bare link wouldn't come back the same?** The ticket wants the bare link, but with `drops_sentence_marks` on, `https://example.com/a.` is read as `/a`, which would break rule 3. So there `<https://example.com/a.>` keeps its brackets in its spelling, and the guess `example.com/a.` and a prefix's link get them.
+- **Is a final `/` right on a page that would otherwise name another project?** The ticket leaves a project's parts alone, but with that option on, the page of `gh:team/repo.` would be read back as `team/repo`, which would break rule 12. So there it's `https://github.com/team/repo./`.
 
 ## Rules that must always hold
 1. If I type a scheme or a leading `./`, I get that reading or a refusal. It's never taken for something else, and nothing is asked.
@@ -17,6 +17,8 @@
 10. Nor is text of the shape name:password@host.
 11. An address is taken for a project only if it's on that project's own home.
 12. Each address that a project gives is on its home, and names the same shorthand, owner and name when it's read back.
+13. A link in angle brackets is never sent to a search, and nothing is asked about it.
+14. Nothing is dropped from the middle of my link.
 
 ## Other rules
 - `search:notes` is a search with no question, even while `notes` may be a file.
@@ -24,6 +26,8 @@
 - An explicit scheme is any name with a scheme's syntax before `://`. Before a lone `:`, it's a built-in name, one of the caller's own, or a famous one such as `mailto`, `data` or `javascript`. So `data:5432` is refused, and has to be written `tcp://data:5432`.
 - `sip:ann@a.test` and `my_app://open` aren't explicit, and are guessed at, as scp's host:path among others.
 - ASCII whitespace around the text is dropped. A file whose name ends in a space is written as in `'./notes '` or `file:notes%20`.
+- Whitespace before a link's closing `>` is dropped, as it is after any text. With whitespace after the `<`, it isn't a link in brackets.
+- A vertical tab isn't ASCII whitespace, and so isn't a sentence mark.
 - `file:` is a path's mark in quotes too. So `"file:///tmp/a"` is a path, and the phrase `"file: not found"` needs `search:`.
 - Apart from a pair around a marked path, quotes are ordinary characters in a path, as are `$HOME`, globs and `~ann`. Only `~` alone or before a separator is the home folder, and the caller expands it.
 - A reading that has no rival wins without a question, so a decided path or host may not exist.
@@ -46,4 +50,5 @@
 - A colon with no digits after it, as in `https://github.com:/team/repo`, is no port. `:443` and `:22` are ports.
 - Only a lower-case `.git` is dropped, and only from the last name. An owner or a folder can end in it.
 - In a link's revision, a `%` that begins no escape stays as typed, and escapes that don't spell UTF-8 name no project. `HEAD` there is the revision `HEAD`.
+- An `ssh:` URL names a project by its decoded path, so `ssh://git@github.com/team/%72epo` names `team/repo`. `https://github.com/team/%72epo` and `git@github.com:team/%72epo` name none.
 - A package manager's URL that's on no home, or has a port, is refused as a scheme that isn't supported. It can't have a folder.

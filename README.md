@@ -31,6 +31,8 @@ fn main() {
 
 A reading has its `location` (the typed parts), its `evidence` (with a `reason` to show), the `answer` that you gave about it, and a `spelling` that parses only that way. A host or project question carries part of the typed text, so answer `:unsure` if looking it up would leak that.
 
+**A spelling can hold a password or a token that was typed,** so take care where you show, log or save one. That's so even if the parts leave it out, as they do for `git+https://ann:token@github.com/team/repo`.
+
 demo/main.stet answers from the real disk. Try `stet run demo/main.stet -- README.md me@box:docs 'team/repo#main'`.
 
 ## Forms
