@@ -51,6 +51,11 @@ A marked path may be in quotes, as file managers and terminals paste it. `'/tmp/
 
 So that it can go in a URL, a revision can't have `..` as one of its pieces between `/` and `\`, even if a dot is written `%2e`. `main..dev` is valid.
 
+## Links that are copied out of a message
+A link is text that begins with `http://` or `https://`, in any case. Sentence marks are `.`, `,`, `;`, `:`, `!`, `?` and ASCII whitespace.
+
+A link may be in angle brackets, with any sentence marks after them, as in `<https://example.com/a>,`. If the text has no other `<` or `>`, it's explicit, and gets the parts or the refusal of the link inside. Its spelling is the bare link.
+
 ## What's never guessed
 So that a path or a password stays private, text isn't guessed to be a search, whichever forms are enabled, if it:
 - begins with a quote and then a path's mark, as `"/a" "/b"` does;

@@ -16,6 +16,7 @@ import ./forms/paths
 import ./forms/projects
 import ./grammar { Grammar }
 import ./guesses
+import ./links
 import ./location
 import ./ranking
 
@@ -206,7 +207,9 @@ fn Classifier.candidates(self, typed: Str, facts: Facts) -> Candidates {
 
   text = typed.trim()
   if text == "" { return :refused(:empty) }
-  if @read_explicit(text, :explicit, facts) is some(candidates) { return candidates }
+
+  bare = links.inside_brackets(text) else text
+  if @read_explicit(bare, :explicit, facts) is some(candidates) { return candidates }
 
   expanded = @grammar.expand(text) else return :found(@guessed(text, facts))
   candidates = @read_explicit(expanded, :explicit, facts) else never

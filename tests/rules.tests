@@ -173,6 +173,8 @@ test "the rules hold for two pieces in each part of each form" {
     "https://*@a.test/",
     "https://me@*/",
     "https://a.test*",
+    "<https://a.test*>",
+    "<https://a.test/>*",
     "ssh://*@box",
     "ssh://me@*",
     "ssh://box/~/*",
