@@ -54,7 +54,13 @@ So that it can go in a URL, a revision can't have `..` as one of its pieces betw
 ## Links that are copied out of a message
 A link is text that begins with `http://` or `https://`, in any case. Sentence marks are `.`, `,`, `;`, `:`, `!`, `?` and ASCII whitespace.
 
-A link may be in angle brackets, with any sentence marks after them, as in `<https://example.com/a>,`. If the text has no other `<` or `>`, it's explicit, and gets the parts or the refusal of the link inside. Its spelling is the bare link.
+A link may be in angle brackets, with any sentence marks after them, as in `<https://example.com/a>,`. If the text has no other `<` or `>`, it's explicit, and gets the parts or the refusal of the link inside. This needs no option.
+
+With `drops_sentence_marks: true` in the options, a link that's typed without brackets loses all the sentence marks at its end, so `https://example.com/a.` is read as `https://example.com/a`. That's off by default, and never applies to a guessed address, another scheme or text with a prefix. It has two limits:
+- A link that really ends in a sentence mark loses it, unless it's in brackets.
+- A final `)` is never dropped, even if it belongs to the sentence.
+
+Either way, the spelling is the bare link, and it names a project as any other link does. But with the option on, a spelling is in brackets if it would give other parts without them. So `<https://example.com/a.>` is the spelling both of itself and of `example.com/a.`. A `<` or `>` inside those brackets is written `%3C` or `%3E`.
 
 ## What's never guessed
 So that a path or a password stays private, text isn't guessed to be a search, whichever forms are enabled, if it:

@@ -8,6 +8,7 @@ import ./forms/hosts { Host }
 import ./forms/logins
 import ./forms/paths { PathStyle }
 import ./forms/projects { Project, Shorthand }
+import ./links
 import ./location { Form, Location, Refusal }
 
 pub data Options {
@@ -17,6 +18,8 @@ pub data Options {
   shorthands: List<Shorthand> = [Shorthand { name: "project" }],
   prefixes: List<Prefix> = [],
   domain_endings: List<Text> = common_domain_endings,  // These make a name look like a web host.
+  // If true, an http or https link loses any . , ; : ! and ? at its end, unless it's in < and >.
+  drops_sentence_marks: Bool = false,
 }
 
 // An abbreviation, so that wiki:Otter can stand for https://example.org/wiki/Otter.
@@ -244,6 +247,26 @@ fn built_in(scheme: Str) -> Mark? {
     "tcp" => :tcp
     "search" => :search
     else => none
+  }
+}
+
+// Returns a link without what was copied along with it, and any other text as it is.
+pub fn Grammar.bare(self, text: Str) -> Str {
+  if @options.drops_sentence_marks and links.is_link(text) {
+    links.without_last_marks(text)
+  } else {
+    links.inside_brackets(text) else text
+  }
+}
+
+// Returns the explicit text that gave this location. It's put in brackets if it would otherwise
+// lose a sentence mark that matters when it's typed back.
+pub fn Grammar.spelling(self, text: Str, location: Location) -> Text {
+  bare = @bare(text)
+  if bare.size == text.size or @read(bare) == :found(location) {
+    text
+  } else {
+    links.in_brackets(text)
   }
 }
 

@@ -15,4 +15,7 @@ pub fn inside_brackets(text: Str) -> Str? {
   if without_last_marks(try after) == "" { link.trim() } else { none }
 }
 
-fn without_last_marks(text: Str) -> Str { text.trim_end_chars(sentence_marks) }
+pub fn without_last_marks(text: Str) -> Str { text.trim_end_chars(sentence_marks) }
+
+// The link's own brackets are escaped, as they are in a web address's parts anyway.
+pub fn in_brackets(link: Str) -> Text { "<" + link.replace("<", "%3C").replace(">", "%3E") + ">" }

@@ -16,7 +16,6 @@ import ./forms/paths
 import ./forms/projects
 import ./grammar { Grammar }
 import ./guesses
-import ./links
 import ./location
 import ./ranking
 
@@ -207,9 +206,7 @@ fn Classifier.candidates(self, typed: Str, facts: Facts) -> Candidates {
 
   text = typed.trim()
   if text == "" { return :refused(:empty) }
-
-  bare = links.inside_brackets(text) else text
-  if @read_explicit(bare, :explicit, facts) is some(candidates) { return candidates }
+  if @read_explicit(@grammar.bare(text), :explicit, facts) is some(candidates) { return candidates }
 
   expanded = @grammar.expand(text) else return :found(@guessed(text, facts))
   candidates = @read_explicit(expanded, :explicit, facts) else never
@@ -220,7 +217,7 @@ fn Classifier.candidates(self, typed: Str, facts: Facts) -> Candidates {
   candidates
 }
 
-// Every reading is made here, from its spelling, whether that was typed, expanded or guessed.
+// Every reading is made here, from explicit text, whether that was typed, expanded or guessed.
 fn Classifier.read_explicit(self, text: Str, evidence: Evidence, facts: Facts) -> Candidates? {
   claim match @grammar.read(text.trim()) {
     some(:found(place)) => result is some(:found([reading])) and reading.location == place
@@ -235,9 +232,10 @@ fn Classifier.read_explicit(self, text: Str, evidence: Evidence, facts: Facts) -
       and not (found[0].location is :search(_) and guesses.is_no_search(text))
   }
 
-  spelling = text.trim()
-  match try @grammar.read(spelling) {
+  trimmed = text.trim()
+  match try @grammar.read(trimmed) {
     :found(place) => {
+      spelling = @grammar.spelling(trimmed, place)
       named_project = @grammar.named_project(place)
       :found([Reading.new(place, spelling, evidence, facts, named_project)])
     }

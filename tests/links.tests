@@ -1,10 +1,16 @@
 // Links that are copied out of mail or chat, along with what surrounds them.
 
-import locator { Classifier, Form, Options }
+import locator { Classifier, Form, Options, Prefix }
 import ./helpers { describe, dialog, forge_shorthands, project_parts, winner }
 
-fn classifier_for(forms: [Form] = Form.all) -> Classifier {
-  Classifier.new(Options { forms: copy forms, shorthands: forge_shorthands })
+fn classifier_for(drops_sentence_marks: Bool, forms: [Form] = Form.all) -> Classifier {
+  Classifier.new(Options {
+    forms: copy forms,
+    other_web_schemes: ["ftp"],
+    shorthands: forge_shorthands,
+    prefixes: [Prefix { name: "wiki", expands_to: "https://wiki.test/" }],
+    drops_sentence_marks,
+  })
 }
 
 // Lists an explicit web address's scheme, host, port, path, query and fragment, and then its
@@ -19,9 +25,15 @@ fn link_parts(classifier: Classifier, typed: Str) -> Text {
   "{start} {address.path} {address.query else "-"} {address.fragment else "-"} as {reading.spelling}"
 }
 
-fn bracketed(typed: Str) -> Text { link_parts(classifier_for(), typed) }
+fn with_option(typed: Str) -> Text { link_parts(classifier_for(true), typed) }
 
-test bracketed {
+fn either_way(typed: Str) -> Text {
+  parts = link_parts(classifier_for(false), typed)
+  expect with_option(typed) == parts
+  parts
+}
+
+test either_way {
   "<https://example.com/a?b=1#c>"             => "https example.com - /a b=1 c as https://example.com/a?b=1#c"
   "<HTTP://example.com:8080>,"                => "http example.com 8080 / - - as HTTP://example.com:8080"
   " <https://a.test/a b >.,;:!? \t\r\n\u{c}." => "https a.test - /a%20b - - as https://a.test/a b"
@@ -31,13 +43,64 @@ test bracketed {
   "<https://a.test/a\nb>"                     => "refused: that isn't a valid web address: it has a control character"
 }
 
-test "a link in brackets names a project" {
-  named = winner(classifier_for(), "<https://github.com/team/repo>.").named_project
-  expect named is some(found) and project_parts(found.project) == "gh team repo - -"
+test with_option {
+  "https://example.com/a."            => "https example.com - /a - - as https://example.com/a"
+  "https://example.com/a?!"           => "https example.com - /a - - as https://example.com/a"
+  "https://example.com/a ..."         => "https example.com - /a - - as https://example.com/a"
+  "https://example.com,"              => "https example.com - / - - as https://example.com"
+  "HTTP://a.test:80:;"                => "http a.test 80 / - - as HTTP://a.test:80"
+  "https://example.com/a.b,c?d=e;f."  => "https example.com - /a.b,c d=e;f - as https://example.com/a.b,c?d=e;f"
+  "https://example.com/Otter_(band)." => "https example.com - /Otter_(band) - - as https://example.com/Otter_(band)"
+  "https://a.test/a.)"                => "https a.test - /a.) - - as https://a.test/a.)"
+  "https://example.com/a%2E"          => "https example.com - /a%2E - - as https://example.com/a%2E"
+  "https://..."                       => "refused: that isn't a valid web address: its host isn't a name or an IP address"
+}
+
+test "without the option, a link keeps its last marks" {
+  classifier = Classifier.new(Options { forms: copy Form.all })
+  expect link_parts(classifier, "https://example.com/a.")
+    == "https example.com - /a. - - as https://example.com/a."
+  expect link_parts(classifier, "<https://example.com/a.>")
+    == "https example.com - /a. - - as https://example.com/a."
+  expect classifier.classify("https://example.com,") == :done(:refused(:malformed(:web, :bad_host)))
+}
+
+test "with the option, other explicit text keeps its last marks" {
+  classifier = classifier_for(true)
+  expect winner(classifier, "./notes.").location is :path(path) and path.text == "./notes."
+  expect winner(classifier, "ssh://box/a.").location is :login(login) and login.path == "/a."
+  expect winner(classifier, "search:why?").location == :search("why?")
+  expect with_option("ftp://a.test/a.") == "ftp a.test - /a. - - as ftp://a.test/a."
+}
+
+test "with the option, a spelling is in brackets if it would lose a mark that matters" {
+  (typed, path, spelling) = each(
+    ("<https://a.test/a.>", "/a.", "<https://a.test/a.>"),
+    ("<https://a.test/a? >.", "/a", "<https://a.test/a?>"),
+    ("<https://a.test.>", "/", "<https://a.test.>"),
+    ("example.com/a.", "/a.", "<https://example.com/a.>"),
+    ("example.com/<a>!", "/%3Ca%3E!", "<https://example.com/%3Ca%3E!>"),
+    ("wiki:Acme_Inc.", "/Acme_Inc.", "<https://wiki.test/Acme_Inc.>"),
+    ("wiki:a > b?", "/a%20%3E%20b", "<https://wiki.test/a %3E b?>"),
+  )
+
+  classifier = classifier_for(true)
+  reading = winner(classifier, typed)
+  expect reading.location is :web(address) and address.path == path
+  expect reading.location == winner(classifier_for(false), typed).location
+  expect reading.spelling == spelling
+  expect winner(classifier, spelling).location == reading.location
+}
+
+test "a copied link names a project" {
+  typed = each("https://github.com/team/repo.git,", "<https://github.com/team/repo>.")
+  reading = winner(classifier_for(true), typed)
+  expect reading.location is :web(_)
+  expect reading.named_project is some(named) and project_parts(named.project) == "gh team repo - -"
 }
 
 test "a link in brackets is refused if web addresses aren't enabled" {
-  classifier = classifier_for([:path, :login, :endpoint, :project, :search])
+  classifier = classifier_for(each(false, true), [:path, :login, :endpoint, :project, :search])
   expect classifier.classify("<https://example.com>") == :done(:refused(:disabled(:web)))
   expect classifier.classify("https://example.com") == :done(:refused(:disabled(:web)))
 }
@@ -60,5 +123,6 @@ test "other text with brackets may be a file, and is then searched for" {
     "<example.com>",
   )
 
-  expect dialog(classifier_for(), typed, "no") == "path ./{typed}? no, search:{typed}"
+  expect dialog(classifier_for(each(false, true)), typed, "no")
+    == "path ./{typed}? no, search:{typed}"
 }

@@ -42,7 +42,11 @@ const pieces = [
 
 type Piece = Int where 0 <= it < pieces.size
 
-fn classifier_for(forms: [Form], path_style: PathStyle) -> Classifier {
+fn classifier_for(
+  forms: [Form],
+  path_style: PathStyle,
+  drops_sentence_marks: Bool = false,
+) -> Classifier {
   Classifier.new(Options {
     forms: copy forms,
     path_style,
@@ -52,6 +56,7 @@ fn classifier_for(forms: [Form], path_style: PathStyle) -> Classifier {
       Shorthand { name: "npm", lead: "@", revision_mark: :at },
     ],
     prefixes: [Prefix { name: "go", expands_to: "https://go.test/" }],
+    drops_sentence_marks,
   })
 }
 
@@ -168,13 +173,15 @@ test "the rules hold for every three pieces" {
 // Three pieces are too few to fill every part, as in https://-@a.test.
 test "the rules hold for two pieces in each part of each form" {
   set_time_limit(120s)
-  classifier = classifier_for(Form.all, :unix)
+  classifier = classifier_for(Form.all, :unix, each(false, true))
   shape = each(
     "https://*@a.test/",
     "https://me@*/",
     "https://a.test*",
     "<https://a.test*>",
     "<https://a.test/>*",
+    "a.com/<*",
+    "go:*>.",
     "ssh://*@box",
     "ssh://me@*",
     "ssh://box/~/*",
@@ -208,10 +215,16 @@ test "the rules hold for longer texts, any forms and any answers" (
   chosen: List<Piece>,
   disabled: List<Form>,
   style: PathStyle,
+  drops_marks: Bool,
   answers: List<Answer>,
 ) {
   forms = Form.all.filter(form => not disabled.has(form))
-  check_rules(classifier_for(forms, style), forms, chosen.map(at => pieces[at]).join(""), answers)
+  check_rules(
+    classifier_for(forms, style, drops_marks),
+    forms,
+    chosen.map(at => pieces[at]).join(""),
+    answers,
+  )
 }
 
 test "the rules hold for any text" (typed: Text, style: PathStyle, answers: List<Answer>) {
@@ -266,6 +279,13 @@ test "a megabyte of a folder or a revision is read without a limit or a long wai
     start + piece.repeat(1_000_000 / piece.size) + "a",
     [],
   )
+}
+
+test "a megabyte of marks or brackets is read without a limit or a long wait" {
+  set_time_limit(120s)
+  shape = each("https://a.com/*", "<https://a.com/*>", "<https://a.com/>*", "a.com/*.")
+  typed = shape.replace("*", each(".", "<").repeat(1_000_000))
+  check_rules(classifier_for(Form.all, :unix, true), Form.all, typed, [:no])
 }
 
 test "whatever follows a prefix that was accepted is read without a guess" {
