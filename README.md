@@ -108,7 +108,7 @@ Such a project has three `addresses`, with the home in lower case and without th
 | `ssh` | `ssh://git@github.com/team/repo.git` |
 | `page` | `https://github.com/team/repo/tree/release%2F1.2/docs` |
 
-A page has `/tree/` only with a revision or a folder, and `/-/tree/` instead if the shorthand's number of names can vary. `HEAD` stands in for a missing revision.
+A page has `/tree/` only with a revision or a folder, and `/-/tree/` instead if the shorthand's number of names can vary. `HEAD` stands in for a missing revision. With `drops_sentence_marks` on, a page gets a final `/` if it wouldn't name its project without its last dots, as with `team/repo.`.
 
 An http or https address, or a login, stays what it is. But if projects are enabled, and it's on a home and has no port, its reading also has a `named_project`, which holds the `project` and a `spelling` for it. So `git@github.com:team/repo.git` and `https://github.com/team/repo/` both name `gh:team/repo`.
 

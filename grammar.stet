@@ -312,7 +312,8 @@ pub fn Grammar.read(self, text: Str) -> Parsed? {
   claim if @has_declarations() and text.cut(':') is (name, some(rest)) {
     every shorthand in @options.shorthands {
       if name.lower_ascii() == shorthand.name.lower_ascii() {
-        if @options.forms.has(:project) and shorthand.read(rest) returns project {
+        if @options.forms.has(:project)
+            and shorthand.read(rest, @options.drops_sentence_marks) returns project {
           result is some(:found(:project(found))) and found == project
         } else {
           result is some(:refused(_))
@@ -349,7 +350,8 @@ pub fn Grammar.read(self, text: Str) -> Parsed? {
     :ssh => @read_as(:login, () => :login(logins.read(rest)))
     :tcp => @read_as(:endpoint, () => :endpoint(hosts.read_endpoint(rest)))
     :search => @read_as(:search, () => :search(read_query(rest)))
-    :project(shorthand) => @read_as(:project, () => :project(shorthand.read(rest)))
+    :project(shorthand) =>
+      @read_as(:project, () => :project(shorthand.read(rest, @options.drops_sentence_marks)))
     :unknown(scheme) => @read_package_url(scheme, rest) else :refused(:unknown_scheme(scheme))
   }
 }
@@ -377,7 +379,9 @@ fn Grammar.read_package_url(self, scheme: Str, rest: Str) -> Parsed? {
   shorthand = try @shorthand_at(authority.host, authority.port)
   @read_as(
     :project,
-    () => :project(homes.read_package_url(shorthand, scheme, authority_text, tail)),
+    () => :project(
+      homes.read_package_url(shorthand, scheme, authority_text, tail, @options.drops_sentence_marks)
+    ),
   )
 }
 
@@ -388,14 +392,15 @@ pub fn Grammar.named_project(self, location: Location) -> NamedProject? {
 
   if @homes.is_empty() or not @options.forms.has(:project) { return none }
 
+  drops_marks = @options.drops_sentence_marks
   match location {
     :web(address) if address.scheme is "http" | "https" => {
       shorthand = try @shorthand_at(address.host, address.port)
-      homes.spelled(shorthand, try homes.project_of_page(shorthand, address.path))
+      homes.spelled(shorthand, try homes.project_of_page(shorthand, address.path, drops_marks))
     }
     :login(login) => {
       shorthand = try @shorthand_at(hosts.lowered(login.host), login.port)
-      homes.spelled(shorthand, try homes.project_of_login(shorthand, try login.path))
+      homes.spelled(shorthand, try homes.project_of_login(shorthand, try login.path, drops_marks))
     }
     else => none
   }
@@ -512,7 +517,7 @@ pub spec fn Grammar.may_name(self, location: Location, named: NamedProject) -> B
 // One of the caller's shorthands made the project, along with its addresses.
 pub spec fn Grammar.gives(self, project: Project) -> Bool {
   opaque
-  any shorthand in @options.shorthands { shorthand.gives(project) }
+  any shorthand in @options.shorthands { shorthand.gives(project, @options.drops_sentence_marks) }
 }
 
 // Projects are enabled, and this is how a declared shorthand writes this one.
@@ -520,7 +525,7 @@ pub spec fn Grammar.is_spelling_of(self, text: [u8], project: Project) -> Bool {
   opaque
   @options.forms.has(:project) and any shorthand in @options.shorthands {
     text.starts_with(shorthand.name + ":")
-      and shorthand.spells(text[shorthand.name.size + 1..], project)
+      and shorthand.spells(text[shorthand.name.size + 1..], project, @options.drops_sentence_marks)
   }
 }
 

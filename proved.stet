@@ -129,7 +129,8 @@ pub proof fn own_shorthand_decides(
 
   claim if Classifier.new(options) returns classifier
       and classifier.classify(typed, facts) returns outcome {
-    if options.forms.has(:project) and shorthand.read(rest) returns project {
+    if options.forms.has(:project)
+        and shorthand.read(rest, options.drops_sentence_marks) returns project {
       outcome is :done(:decided(winner)) and winner.location == :project(project)
     } else {
       outcome is :done(:refused(_))

@@ -12,26 +12,33 @@ pub data NamedProject {
 }
 
 // Reads a web address's path, such as /team/repo or /team/repo/tree/main/docs.
-pub fn project_of_page(shorthand: Shorthand, path: Str) -> Project? {
-  claim if result is some(project) { shorthand.gives(project) and project.is_no_option() }
+pub fn project_of_page(shorthand: Shorthand, path: Str, drops_marks: Bool) -> Project? {
+  claim if result is some(project) {
+    shorthand.gives(project, drops_marks) and project.is_no_option()
+  }
 
   (full_name, after_names) = cut_after_names(shorthand, without_end_slashes(path))
-  page = after_names else return project_of(shorthand, full_name, none, none)
+  page = after_names else return project_of(shorthand, full_name, none, none, drops_marks)
 
   (escaped, folder) = (try page.trim_prefix("-/").strip_prefix("tree/")).cut('/')
   revision = try escaped.percent_decode_lenient().into_text()
-  project_of(shorthand, full_name, folder, revision)
+  project_of(shorthand, full_name, folder, revision, drops_marks)
 }
 
 // Reads a login's path, which has only the names.
-pub fn project_of_login(shorthand: Shorthand, path: Str) -> Project? {
-  project_of(shorthand, without_end_slashes(path), none, none)
+pub fn project_of_login(shorthand: Shorthand, path: Str, drops_marks: Bool) -> Project? {
+  project_of(shorthand, without_end_slashes(path), none, none, drops_marks)
 }
 
 // Reads a package manager's URL, such as git+https://github.com/team/repo.git#v1, from its scheme,
 // its authority and what follows that.
-pub fn read_package_url(shorthand: Shorthand, scheme: Str, authority: Str, tail: Str) -> Project
-    fails Flaw {
+pub fn read_package_url(
+  shorthand: Shorthand,
+  scheme: Str,
+  authority: Str,
+  tail: Str,
+  drops_marks: Bool,
+) -> Project fails Flaw {
   // These are read only to check the user.
   if scheme == "git+ssh" {
     _ = logins.read("//" + authority)
@@ -43,7 +50,7 @@ pub fn read_package_url(shorthand: Shorthand, scheme: Str, authority: Str, tail:
   if tail.has('?') or tail.has('=') or (tail.has('#') and tail.has('@')) { fail :extra_marks }
 
   (path, revision) = tail.cut(if tail.has('#') { '#' } else { '@' })
-  shorthand.project(without_end_slashes(path), none, revision)
+  shorthand.project(without_end_slashes(path), none, revision, drops_marks)
 }
 
 // Splits at the slash that follows the names. If their number can vary, only a - ends them.
@@ -68,17 +75,31 @@ fn cut_after_names(shorthand: Shorthand, path: Str) -> (Str, Str?) {
 fn without_end_slashes(path: Str) -> Str { path.trim_prefix("/").trim_suffix("/") }
 
 // An address that names no project is still a valid address.
-fn project_of(shorthand: Shorthand, full_name: Str, folder: Str?, revision: Str?) -> Project? {
-  shorthand.project(full_name, folder, revision) catch _ { none }
+fn project_of(
+  shorthand: Shorthand,
+  full_name: Str,
+  folder: Str?,
+  revision: Str?,
+  drops_marks: Bool,
+) -> Project? {
+  shorthand.project(full_name, folder, revision, drops_marks) catch _ { none }
 }
 
 // Writes a project as the shorthand that made it would read it.
 pub fn spelled(shorthand: Shorthand, take project: Project) -> NamedProject {
-  proved require shorthand.home is not none and shorthand.gives(project)
+  proved require shorthand.home is not none
 
   claim result.project == old project
   claim result.spelling.starts_with(shorthand.name + ":")
-    and shorthand.spells(result.spelling.bytes[shorthand.name.size + 1..], result.project)
+  claim every drops_marks: Bool {
+    if shorthand.gives(result.project, drops_marks) {
+      shorthand.spells(
+        result.spelling.bytes[shorthand.name.size + 1..],
+        result.project,
+        drops_marks,
+      )
+    }
+  }
 
   var spelling = "{shorthand.name}:{shorthand.lead}"
   if project.owner is some(owner) { spelling.add("{owner}/") }

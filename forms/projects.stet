@@ -54,32 +54,38 @@ pub spec fn Shorthand.is_at(self, host: Host) -> Bool {
 const name_bytes =
   ascii_set_where(byte => byte.is_letter() or byte.is_digit() or byte is '.' | '_' | '-')
 
-// Reads what follows the shorthand's scheme.
-pub fn Shorthand.read(self, rest: Str) -> Project fails Flaw {
-  claim if succeeds { result.is_no_option() and @gives(result) }
+// Reads what follows the shorthand's scheme. `drops_marks` says whether its page would lose any
+// last sentence marks if it were typed back.
+pub fn Shorthand.read(self, rest: Str, drops_marks: Bool = false) -> Project fails Flaw {
+  claim if succeeds { result.is_no_option() and @gives(result, drops_marks) }
   claim every project: Project {
-    if @spells(rest, project) { succeeds and result == project }
+    if @spells(rest, project, drops_marks) { succeeds and result == project }
   }
 
   prove every project: Project {
-    if @spells(rest, project) { spellings.splits_into(self, rest, project) }
+    if @spells(rest, project, drops_marks) { spellings.splits_into(self, rest, project) }
   } by {
-    spellings.spelling_splits(self, rest, project)
+    spellings.spelling_splits(self, rest, project, drops_marks)
   }
 
   after_lead = rest.strip_prefix(@lead) else fail :bad_project
   (path, revision) = after_lead.cut(@revision_mark.byte)
   (full_name, folder) = if @home is none { (path, none) } else { path.cut_text("//") }
-  @project(full_name, folder, revision)
+  @project(full_name, folder, revision, drops_marks)
 }
 
 // Checks a project's parts, however they were written. Every project is made here.
-internal fn Shorthand.project(self, full_name: Str, folder: Str?, revision: Str?) -> Project
-    fails Flaw {
+internal fn Shorthand.project(
+  self,
+  full_name: Str,
+  folder: Str?,
+  revision: Str?,
+  drops_marks: Bool,
+) -> Project fails Flaw {
   claim if succeeds { result.is_no_option() and result.shorthand == @name }
-  claim if succeeds { @gives(result) }
+  claim if succeeds { @gives(result, drops_marks) }
   claim every project: Project {
-    if @gives(project)
+    if @gives(project, drops_marks)
         and full_name == project.full_name()
         and folder == project.folder
         and revision == project.revision {
@@ -104,7 +110,9 @@ internal fn Shorthand.project(self, full_name: Str, folder: Str?, revision: Str?
     name: last else first,
     revision,
     folder,
-    addresses: @home.map(home => @addresses(hosts.lower(home), bare_name, folder, revision)),
+    addresses: @home.map(
+      home => @addresses(hosts.lower(home), bare_name, folder, revision, drops_marks)
+    ),
   }
 }
 
@@ -114,8 +122,9 @@ fn Shorthand.addresses(
   full_name: Str,
   folder: Str?,
   revision: Str?,
+  drops_marks: Bool,
 ) -> ProjectAddresses {
-  claim @are_addresses(result, host, full_name, folder, revision)
+  claim @are_addresses(result, host, full_name, folder, revision, drops_marks)
 
   var page = "https://{host}/{full_name}"
   if revision is not none or folder is not none {
@@ -125,11 +134,22 @@ fn Shorthand.addresses(
     if folder is some(path) { page.add("/{path}") }
   }
 
+  if drops_marks and needs_last_dot(full_name, folder, revision) { page.add("/") }
+
   ProjectAddresses {
     https: "https://{host}/{full_name}.git",
     ssh: "ssh://git@{host}/{full_name}.git",
     page,
   }
+}
+
+// Whether a page would name another project, or none, without the dots at its end. It can't end in
+// any other sentence mark.
+fn needs_last_dot(full_name: Str, folder: Str?, revision: Str?) -> Bool {
+  if folder is not none { return false }
+
+  text = revision else return full_name.ends_with(".")
+  not is_revision(text.trim_end_chars("."))
 }
 
 internal fn Shorthand.has_fixed_count(self) -> Bool { @min_names == @max_names }
@@ -168,10 +188,10 @@ pub spec fn Project.full_name(self) -> [u8] {
 }
 
 // This text, after the scheme of a shorthand that has a home, is how the project is written.
-pub spec fn Shorthand.spells(self, rest: [u8], project: Project) -> Bool {
+pub spec fn Shorthand.spells(self, rest: [u8], project: Project, drops_marks: Bool) -> Bool {
   opaque
   @home is not none
-    and @gives(project)
+    and @gives(project, drops_marks)
     and rest == @lead.bytes + project.path() + after_mark([@revision_mark.byte], project.revision)
 }
 
@@ -182,7 +202,7 @@ pub spec fn after_mark(mark: [u8], part: Str?) -> [u8] {
 }
 
 // The project's parts are valid for this shorthand, and its addresses are made of them.
-pub spec fn Shorthand.gives(self, project: Project) -> Bool {
+pub spec fn Shorthand.gives(self, project: Project, drops_marks: Bool) -> Bool {
   opaque
   project.shorthand == @name
     and not project.name.has('/')
@@ -200,6 +220,7 @@ pub spec fn Shorthand.gives(self, project: Project) -> Bool {
           project.full_name(),
           project.folder,
           project.revision,
+          drops_marks,
         )
     } else {
       project.addresses is none
@@ -213,6 +234,7 @@ spec fn Shorthand.are_addresses(
   full_name: [u8],
   folder: Str?,
   revision: Str?,
+  drops_marks: Bool,
 ) -> Bool {
   tree = if @min_names == @max_names { "/tree/" } else { "/-/tree/" }
   view: [u8] = match (revision, folder) {
@@ -222,9 +244,18 @@ spec fn Shorthand.are_addresses(
     (some(text), some(path)) => tree + text.bytes.url_coded() + "/" + path
   }
 
+  has_slash = drops_marks
+    and folder is none
+    and if revision is some(text) {
+      not is_revision(text.trim_end_chars("."))
+    } else {
+      full_name.ends_with(".")
+    }
+
   addresses.https == "https://" + host + "/" + full_name + ".git"
     and addresses.ssh == "ssh://git@" + host + "/" + full_name + ".git"
-    and addresses.page == "https://" + host + "/" + full_name + view
+    and addresses.page
+      == "https://" + host + "/" + full_name + view + if has_slash { "/" } else { "" }
 }
 
 pub spec fn are_names(path: [u8]) -> Bool {

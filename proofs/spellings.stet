@@ -11,8 +11,8 @@ pub spec fn splits_into(shorthand: Shorthand, rest: Str, project: Project) -> Bo
   full_name == project.full_name() and folder == project.folder and revision == project.revision
 }
 
-pub proof fn spelling_splits(shorthand: Shorthand, rest: Str, project: Project) {
-  require shorthand.spells(rest, project)
+pub proof fn spelling_splits(shorthand: Shorthand, rest: Str, project: Project, drops_marks: Bool) {
+  require shorthand.spells(rest, project, drops_marks)
 
   claim splits_into(shorthand, rest, project)
 
@@ -59,18 +59,24 @@ pub proof fn spelling_is_trimmed(grammar: Grammar, text: Str, project: Project) 
 
   claim text.trim() == text
 
+  drops_marks = grammar.options.drops_sentence_marks
   prove every shorthand in grammar.options.shorthands {
     if text.starts_with(shorthand.name + ":")
-        and shorthand.spells(text.bytes[shorthand.name.size + 1..], project) {
+        and shorthand.spells(text.bytes[shorthand.name.size + 1..], project, drops_marks) {
       not text[0].is_space() and not text[text.size - 1].is_space()
     }
   } by {
-    spelling_ends_plainly(shorthand, text.bytes[shorthand.name.size + 1..], project)
+    spelling_ends_plainly(shorthand, text.bytes[shorthand.name.size + 1..], project, drops_marks)
   }
 }
 
-proof fn spelling_ends_plainly(shorthand: Shorthand, rest: [u8], project: Project) {
-  require shorthand.spells(rest, project)
+proof fn spelling_ends_plainly(
+  shorthand: Shorthand,
+  rest: [u8],
+  project: Project,
+  drops_marks: Bool,
+) {
+  require shorthand.spells(rest, project, drops_marks)
 
   claim rest.size > 0 and not rest[rest.size - 1].is_space()
 

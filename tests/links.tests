@@ -1,6 +1,6 @@
 // Links that are copied out of mail or chat, along with what surrounds them.
 
-import locator { Classifier, Form, Options, Prefix }
+import locator { Classifier, Form, Options, Prefix, Project, ProjectAddresses }
 import ./helpers { describe, dialog, forge_shorthands, project_parts, winner }
 
 fn classifier_for(drops_sentence_marks: Bool, forms: [Form] = Form.all) -> Classifier {
@@ -125,4 +125,52 @@ test "other text with brackets may be a file, and is then searched for" {
 
   expect dialog(classifier_for(each(false, true)), typed, "no")
     == "path ./{typed}? no, search:{typed}"
+}
+
+fn project_for(classifier: Classifier, typed: Str) -> Project? {
+  reading = try classifier.readings(typed).first()
+  if reading.location is :project(project) { project } else { reading.named_project?.project }
+}
+
+fn page_with_option(typed: Str) -> Text {
+  project_for(classifier_for(true), typed)?.addresses?.page else "no page"
+}
+
+test page_with_option {
+  "gh:team/repo"                    => "https://github.com/team/repo"
+  "gh:team/repo."                   => "https://github.com/team/repo./"
+  "git://github.com/team/repo."     => "https://github.com/team/repo./"
+  "git@github.com:team/repo."       => "https://github.com/team/repo./"
+  "<https://github.com/team/repo.>" => "https://github.com/team/repo./"
+  "gh:team/repo#..."                => "https://github.com/team/repo/tree/.../"
+  "gh:team/repo#v1."                => "https://github.com/team/repo/tree/v1."
+}
+
+fn is_named_by(project: Project, classifier: Classifier, address: Str) -> Bool {
+  project_for(classifier, address) is some(back)
+    and (back.shorthand, back.owner, back.name) == (project.shorthand, project.owner, project.name)
+}
+
+test "with the option, a page is changed just if it wouldn't name its project again" {
+  off = classifier_for(false)
+  on = classifier_for(true)
+  start = each("gh:team/", "lab:team/", "lab:team/sub./")
+  for name in ["a", "a.", "a..", "...", "a.git.", "a..git"] {
+    for folder in ["", "//a", "//a.", "//...", "//a/..."] {
+      for revision in ["", "#a", "#a.", "#.", "#...", "#a/.", "#a?", "#!", "#%2e%2e.", "#a/.%2e."] {
+        typed = "{start}{name}{folder}{revision}"
+        today = project_for(off, typed) else panic("no project")
+        project = project_for(on, typed) else panic("no project")
+        before = today.addresses else panic("no addresses")
+        given = project.addresses else panic("no addresses")
+
+        for address in [given.https, given.ssh, given.page] {
+          expect is_named_by(project, on, address)
+        }
+
+        page = if is_named_by(today, on, before.page) { before.page } else { before.page + "/" }
+        expect project == Project { ..today, addresses: ProjectAddresses { ..before, page } }
+      }
+    }
+  }
 }
