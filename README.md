@@ -145,7 +145,7 @@ These hold for every text, set of answers and set of options that `Classifier.ne
 - A leading `./` gives that very path, and is refused only if paths aren't enabled or it has a NUL. A built-in scheme gives its own form or a refusal. Any scheme before `://` (a letter, and then letters, digits, `+`, `-` or `.`), and a famous one such as `mailto:` without it, gives an explicit reading or a refusal. None of these asks anything.
 - A marked path in quotes gives the very path that's inside, and asks nothing. It's refused only if paths aren't enabled or it has a NUL. A `file:` URL in quotes is only tested.
 - The name of your own shorthand or web scheme, in any case, gives what that form's parser reads from the rest, and asks nothing. It's refused only if the parser refuses it or the form isn't enabled.
-- A prefix gives the parts that its expansion would if that were typed, and asks nothing. On Windows, a path may be refused instead.
+- A prefix gives the parts that its expansion would if that were typed, and asks nothing. On Windows, a path may be refused instead. A link keeps its last sentence marks, even with the option on.
 - If a prefix expands to a web address, a login or an endpoint, with anything after the `//`, then all the text that it accepts gives the same host.
 - If paths are enabled, a search wins only once you've answered `:no` for `./text`, unless the text has a NUL, or begins with `search:` or a prefix that expands to it.
 - Text of the three private shapes above is never a search, as a winner or in `readings`, unless it begins with `search:` or a prefix that expands to it. For a quote and then `file:`, that's only tested.

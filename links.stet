@@ -1,5 +1,7 @@
 // Finds a link in what was copied along with it out of a message.
 
+import ./proofs/escapes
+
 const sentence_marks =
   ascii_set_where(byte => byte is '.' | ',' | ';' | ':' | '!' | '?' or byte.is_space())
 
@@ -10,12 +12,39 @@ pub fn is_link(text: Str) -> Bool {
 
 // Returns the link in <https://a.test>, which only sentence marks may follow.
 pub fn inside_brackets(text: Str) -> Str? {
+  claim if result is some(link) {
+    text.starts_with("<") and is_link(link) and link.trim() == link
+  }
+
   (link, after) = (try text.strip_prefix("<")).cut('>')
   if not is_link(link) or link.has('<') { return none }
   if without_last_marks(try after) == "" { link.trim() } else { none }
 }
 
-pub fn without_last_marks(text: Str) -> Str { text.trim_end_chars(sentence_marks) }
+pub fn without_last_marks(text: Str) -> Str {
+  claim text.starts_with(result) and are_marks(text.bytes[result.size..])
+  claim not ends_in_mark(result)
+  claim if is_link(text) { is_link(result) and result.trim() == result }
+
+  text.trim_end_chars(sentence_marks)
+}
 
 // The link's own brackets are escaped, as they are in a web address's parts anyway.
-pub fn in_brackets(link: Str) -> Text { "<" + link.replace("<", "%3C").replace(">", "%3E") + ">" }
+pub fn in_brackets(link: Str) -> Text {
+  claim result == "<" + escapes.escaped(link) + ">"
+
+  proof escapes.replacing_escapes(link)
+  "<" + link.replace("<", "%3C").replace(">", "%3E") + ">"
+}
+
+// The rest of this file defines the terms that the claims use, and is never compiled.
+
+spec fn is_mark(byte: u8) -> Bool {
+  byte is '.' | ',' | ';' | ':' | '!' | '?' | ' ' | '\t' | '\n' | '\r' | 12
+}
+
+pub spec fn are_marks(text: [u8]) -> Bool {
+  every byte in text { is_mark(byte) }
+}
+
+pub spec fn ends_in_mark(text: [u8]) -> Bool { text.size > 0 and is_mark(text[text.size - 1]) }

@@ -76,12 +76,21 @@ pub fn Classifier.is_enabled(self, form: Form) -> Bool { @grammar.options.forms.
 
 // Classifies the text, without the ASCII whitespace around it, given the answers so far.
 pub fn Classifier.classify(self, typed: Str, facts: Facts = Facts()) -> Outcome {
-  claim match @grammar.read(typed.trim()) {
+  claim match @grammar.read(@grammar.bare(typed.trim())) {
     some(:found(place)) => result is :done(:decided(winner))
       and winner.location == place
       and winner.evidence is :explicit
     some(:refused(refusal)) => result == :done(:refused(refusal))
     none => true
+  }
+
+  // The laws need to know that these calls didn't run out of memory.
+  claim typed.trim() == "" or @grammar.read(@grammar.bare(typed.trim())) returns _
+  claim if typed.trim() != "" and @grammar.read(@grammar.bare(typed.trim())) is none {
+    @grammar.expand(typed.trim()) returns _
+      and if @grammar.expand(typed.trim()) is some(expanded) {
+        @grammar.read(expanded.trim()) returns _
+      }
   }
 
   claim if @grammar.expand(typed.trim()) is not none { is_explicit(result) }
@@ -289,11 +298,12 @@ spec fn Classifier.all_readings(self, typed: Str, facts: Facts) -> [Reading] {
 // on its host and is rightly spelled, and its answer is the caller's.
 spec fn Classifier.is_sound(self, reading: Reading, facts: Facts) -> Bool {
   @is_enabled(reading.location.form())
-    and reading.spelling.trim() == reading.spelling
-    and @grammar.read(reading.spelling) is some(:found(place))
-    and place == reading.location
+    and @grammar.reads_back(reading.spelling, reading.location)
+    and (reading.location is :web(_) or @grammar.read(reading.spelling) == :found(reading.location))
+    and reading.location.is_no_option()
     and (if reading.named_project is some(named) {
-      @grammar.may_name(place, named) and @grammar.is_spelling_of(named.spelling, named.project)
+      @grammar.may_name(reading.location, named)
+        and @grammar.is_spelling_of(named.spelling, named.project)
     })
     and (if reading.question is some(question) {
       reading.answer == facts.get(question)

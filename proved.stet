@@ -6,9 +6,10 @@ import ./forms/paths { PathStyle }
 import ./grammar
 import ./guesses
 import ./locator {
-  Classifier, Facts, Form, Options, Prefix, Project, Shorthand, Reading, is_explicit, is_missing,
-  winners,
+  Classifier, Facts, Form, Options, Outcome, Prefix, Project, Shorthand, Reading, is_explicit,
+  is_missing, winners,
 }
+import ./proofs/copied_links
 import ./proofs/prefix_hosts
 import ./proofs/spellings
 import ./ranking { are_best }
@@ -47,7 +48,16 @@ pub proof fn named_spelling_parses_one_way(
 
   if reading.named_project is some(named) {
     spellings.spelling_is_trimmed(classifier.grammar, named.spelling, named.project)
+    project_spelling_is_bare(classifier, named.spelling, named.project)
   }
+}
+
+proof fn project_spelling_is_bare(classifier: Classifier, text: Str, project: Project) {
+  require classifier.grammar.is_spelling_of(text, project)
+
+  claim classifier.grammar.bare(text) == text
+
+  copied_links.other_scheme_is_bare(classifier.grammar, text)
 }
 
 // A leading ./ gives that very path. It's refused only if paths aren't enabled or it has a NUL.
@@ -156,10 +166,15 @@ pub proof fn own_web_scheme_decides(
       outcome is :done(:refused(_))
     }
   }
+
+  if Classifier.new(options) returns classifier {
+    copied_links.other_scheme_is_bare(classifier.grammar, typed.trim())
+    prove classifier.grammar.bare(typed.trim()) == typed.trim()
+  }
 }
 
-// A prefix gives what its expansion would if that were typed, and nothing is asked. The one
-// exception is a Windows path, which is refused if it's on another machine.
+// A prefix gives what its expansion would if that were typed, and nothing is asked. But a Windows
+// path is refused if it's on another machine, and a link never loses its last sentence marks.
 pub proof fn prefix_decides(
   options: Options,
   prefix: Prefix,
@@ -177,7 +192,9 @@ pub proof fn prefix_decides(
       and classifier.classify(typed, facts) returns outcome
       and classifier.classify(expanded, facts) returns direct {
     is_explicit(outcome)
-      and if direct is :done(:decided(meant)) {
+      and if classifier.grammar.drops_marks_from(expanded.trim()) {
+        reads_whole_link(classifier, expanded.trim(), outcome)
+      } else if direct is :done(:decided(meant)) {
         (outcome is :done(:decided(winner)) and winner.location == meant.location)
           or (outcome is :done(:refused(_))
             and options.path_style is :windows
@@ -185,6 +202,37 @@ pub proof fn prefix_decides(
       } else {
         outcome is :done(:refused(_))
       }
+  }
+
+  if Classifier.new(options) returns classifier
+      and classifier.classify(typed, facts) returns outcome
+      and classifier.classify(expanded, facts) returns _ {
+    copied_links.other_scheme_is_bare(classifier.grammar, typed.trim())
+    prove classifier.grammar.bare(typed.trim()) == typed.trim()
+    prove classifier.grammar.read(typed.trim()) is none
+    prove classifier.grammar.expand(typed.trim()) is some(text) and text == expanded
+    prove classifier.grammar.read(expanded.trim()) is not none
+    if classifier.grammar.drops_marks_from(expanded.trim()) {
+      copied_links.link_is_web(classifier.grammar, expanded.trim())
+      prove is_explicit(outcome) and reads_whole_link(classifier, expanded.trim(), outcome)
+    } else {
+      prove classifier.grammar.bare(expanded.trim()) == expanded.trim()
+    }
+  }
+}
+
+// The outcome is what the parser of web addresses makes of this link, with nothing dropped or
+// asked.
+spec fn reads_whole_link(classifier: Classifier, link: Str, outcome: Outcome) -> Bool {
+  (name, some(rest)) = link.cut(':') else return false
+  if not classifier.is_enabled(:web) { return outcome is :done(:refused(:disabled(:web))) }
+
+  if addresses.read(name.lower_ascii(), rest) returns address {
+    outcome is :done(:decided(winner))
+      and winner.location == :web(address)
+      and winner.evidence is :explicit
+  } else {
+    outcome is :done(:refused(:malformed(:web, _)))
   }
 }
 

@@ -21,10 +21,10 @@ pub spec fn WebAddress.is_no_option(self) -> Bool {
     and (if @user_info is some(user) { not user.starts_with("-") })
 }
 
-const left_as_typed = ascii_set_where(byte => byte > ' ' and not "\"<>\\^`\{|}\u{7f}".has(byte))
+pub const left_as_typed = ascii_set_where(byte => byte > ' ' and not "\"<>\\^`\{|}\u{7f}".has(byte))
 
 // Before the host, these would be taken for its start or for part of an IPv6 address.
-const left_in_user =
+pub const left_in_user =
   ascii_set_where(byte => left_as_typed.has(byte) and byte is not '@' | '[' | ']')
 
 // Reads what follows "https:" or another web scheme, which has to be in lower case. The url package

@@ -91,6 +91,7 @@ pub fn read_port(text: Str) -> u16? { u16.of(try text.bytes.parse_digits(10)) }
 pub fn cut_after_host(text: Str) -> (Str, Str?) {
   claim result.0.size <= text.size and result.0 == text.bytes[..result.0.size]
   claim if result.1 is none { result.0 == text } else { is_port_colon(text, result.0.size) }
+  claim if result.1 is some(after) { after == text.bytes[result.0.size + 1..] }
   claim every at in 0..result.0.size { not is_port_colon(text, at) }
 
   var is_in_brackets = false
