@@ -530,7 +530,8 @@ pub spec fn Grammar.drops_marks_from(self, text: Str) -> Bool {
 
 // If this is typed, it's read as that location.
 pub spec fn Grammar.reads_back(self, spelling: Str, location: Location) -> Bool {
-  spelling.trim() == spelling
+  spelling != ""
+    and spelling.trim() == spelling
     and if @read(@bare(spelling)) returns parsed { parsed == :found(location) }
 }
 

@@ -80,6 +80,7 @@ pub fn Classifier.classify(self, typed: Str, facts: Facts = Facts()) -> Outcome 
     some(:found(place)) => result is :done(:decided(winner))
       and winner.location == place
       and winner.evidence is :explicit
+      and @is_spelled_as(winner, @grammar.bare(typed.trim()))
     some(:refused(refusal)) => result == :done(:refused(refusal))
     none => true
   }
@@ -195,6 +196,10 @@ fn ask<E>(question: Question, answer: fn(Question) -> Answer fails E) -> Answer 
 pub fn Classifier.readings(self, typed: Str, facts: Facts = Facts()) -> List<Reading> {
   claim every reading in result { @is_sound(reading, facts) }
   claim every reading in result { @keeps_private(typed.trim(), reading) }
+  claim if @grammar.read(@grammar.bare(typed.trim())) is some(parsed) {
+    every reading in result { parsed == :found(reading.location) }
+  }
+
   claim is_permutation(result, @all_readings(typed, facts))
   claim every at in 1..result.size { result[at - 1].rank() >= result[at].rank() }
 
@@ -229,7 +234,9 @@ fn Classifier.candidates(self, typed: Str, facts: Facts) -> Candidates {
 // Every reading is made here, from explicit text, whether that was typed, expanded or guessed.
 fn Classifier.read_explicit(self, text: Str, evidence: Evidence, facts: Facts) -> Candidates? {
   claim match @grammar.read(text.trim()) {
-    some(:found(place)) => result is some(:found([reading])) and reading.location == place
+    some(:found(place)) => result is some(:found([reading]))
+      and reading.location == place
+      and @is_spelled_as(reading, text.trim())
     some(:refused(refusal)) => result == :refused(refusal)
     none => result is none
   }
@@ -310,6 +317,11 @@ spec fn Classifier.is_sound(self, reading: Reading, facts: Facts) -> Bool {
     } else {
       reading.answer is none
     })
+}
+
+// The spelling is this text, unless the option would shorten that.
+pub spec fn Classifier.is_spelled_as(self, reading: Reading, text: Str) -> Bool {
+  reading.spelling == text or @grammar.drops_marks_from(text)
 }
 
 // The text was refused, or was read without any guess or question.

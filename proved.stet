@@ -5,6 +5,7 @@ import ./forms/hosts { Host }
 import ./forms/paths { PathStyle }
 import ./grammar
 import ./guesses
+import ./links
 import ./locator {
   Classifier, Facts, Form, Options, Outcome, Prefix, Project, Shorthand, Reading, is_explicit,
   is_missing, winners,
@@ -25,8 +26,11 @@ pub proof fn spelling_parses_one_way(
   require classifier.readings(typed, facts).has(reading)
     or (classifier.classify(typed, facts) is :done(verdict) and winners(verdict).has(reading))
 
-  claim classifier.classify(reading.spelling, later) is :done(:decided(again))
-    and again.location == reading.location
+  claim if classifier.classify(reading.spelling, later) returns outcome {
+    outcome is :done(:decided(again)) and again.location == reading.location
+  }
+
+  prove classifier.grammar.reads_back(reading.spelling, reading.location)
 }
 
 // So does the spelling of the project that it names, which is read as an explicit project.
@@ -40,8 +44,9 @@ pub proof fn named_spelling_parses_one_way(
   require classifier.readings(typed, facts).has(reading)
     or (classifier.classify(typed, facts) is :done(verdict) and winners(verdict).has(reading))
 
-  claim if reading.named_project is some(named) {
-    classifier.classify(named.spelling, later) is :done(:decided(again))
+  claim if reading.named_project is some(named)
+      and classifier.classify(named.spelling, later) returns outcome {
+    outcome is :done(:decided(again))
       and again.location == :project(named.project)
       and again.evidence is :explicit
   }
@@ -55,7 +60,7 @@ pub proof fn named_spelling_parses_one_way(
 proof fn project_spelling_is_bare(classifier: Classifier, text: Str, project: Project) {
   require classifier.grammar.is_spelling_of(text, project)
 
-  claim classifier.grammar.bare(text) == text
+  claim text != "" and classifier.grammar.bare(text) == text
 
   copied_links.other_scheme_is_bare(classifier.grammar, text)
 }
@@ -234,6 +239,67 @@ spec fn reads_whole_link(classifier: Classifier, link: Str, outcome: Outcome) ->
   } else {
     outcome is :done(:refused(:malformed(:web, _)))
   }
+}
+
+// A link in angle brackets is read whole, with nothing asked, and so is never a search. It's its
+// own spelling, unless the option would shorten that.
+pub proof fn bracketed_link_decides(
+  classifier: Classifier,
+  typed: Str,
+  link: Str,
+  marks: Str,
+  facts: Facts,
+) {
+  require typed.trim() == "<" + link.bytes + ">" + marks.bytes
+  require has_link_scheme(link)
+    and not link.has('<')
+    and not link.has('>')
+    and links.are_marks(marks)
+
+  claim if classifier.classify(typed, facts) returns outcome {
+    reads_whole_link(classifier, link.trim(), outcome)
+      and if outcome is :done(:decided(winner)) { classifier.is_spelled_as(winner, link.trim()) }
+  }
+
+  claim every reading in classifier.readings(typed, facts) { reading.location is :web(_) }
+
+  prove links.is_link(link)
+  prove typed.trim()[1..].cut('>').0 == link and typed.trim()[1..].cut('>').1 == marks
+  prove links.inside_brackets(typed.trim()) == link.trim()
+  prove classifier.grammar.bare(typed.trim()) == link.trim()
+
+  copied_links.link_is_web(classifier.grammar, link.trim())
+}
+
+// Without brackets, a link loses all of its last sentence marks if the option is on, and nothing
+// else. What's left is read whole, and is the spelling.
+pub proof fn link_loses_only_last_marks(
+  classifier: Classifier,
+  typed: Str,
+  link: Str,
+  marks: Str,
+  facts: Facts,
+) {
+  require typed.trim() == link.bytes + marks.bytes and has_link_scheme(link)
+  require if classifier.grammar.options.drops_sentence_marks {
+    links.are_marks(marks) and not links.ends_in_mark(link)
+  } else {
+    marks == ""
+  }
+
+  claim if classifier.classify(typed, facts) returns outcome {
+    reads_whole_link(classifier, link, outcome)
+      and if outcome is :done(:decided(winner)) { winner.spelling == link }
+  }
+
+  prove links.is_link(link) and links.is_link(typed.trim())
+  prove classifier.grammar.bare(typed.trim()) == link
+
+  copied_links.link_is_web(classifier.grammar, link)
+}
+
+spec fn has_link_scheme(text: [u8]) -> Bool {
+  text.lower_ascii().starts_with("http://") or text.lower_ascii().starts_with("https://")
 }
 
 // If a prefix has anything after its //, all text that's typed after it gives the same host.
@@ -528,7 +594,8 @@ pub proof fn nothing_looks_like_an_option(
 // The verdict holds the readings that rank highest, and all of them. Text is refused only if it has
 // no reading.
 pub proof fn best_evidence_wins(classifier: Classifier, typed: Str, facts: Facts) {
-  claim if classifier.classify(typed, facts) is :done(verdict) {
-    are_best(winners(verdict), classifier.readings(typed, facts))
+  claim if classifier.classify(typed, facts) returns :done(verdict)
+      and classifier.readings(typed, facts) returns readings {
+    are_best(winners(verdict), readings)
   }
 }
