@@ -164,6 +164,7 @@ On Windows, each path that comes from a prefix is compared with the machine that
 
 ## What's only tested
 - That each form's parts are the right ones, that valid text and declarations are accepted, and which readings are guessed. That includes keeping an error message from being a login. Web addresses are compared with the url package.
+- That text which isn't a link keeps its parts and questions with the option on, that other text with brackets isn't explicit, and that a spelling or a page changes only where it has to.
 - That each of a project's addresses names the same shorthand, owner and name when it's read back, and that a browser would stay in that project.
 - That an address on a home does name a project, and which one, against a model.
 - That a package manager's URL gives the right parts, and is refused for a port or a bad user.

@@ -1,13 +1,20 @@
 // Links that are copied out of mail or chat, along with what surrounds them.
 
-import locator { Classifier, Form, Options, Prefix, Project, ProjectAddresses }
-import ./helpers { describe, dialog, forge_shorthands, project_parts, winner }
+import locator {
+  Classifier, Form, Location, Options, Prefix, Project, ProjectAddresses, Reading, Shorthand,
+  Verdict,
+}
+import ./helpers { describe, dialog, forge_shorthands, project_parts, verdict_on, winner }
 
-fn classifier_for(drops_sentence_marks: Bool, forms: [Form] = Form.all) -> Classifier {
+fn classifier_for(
+  drops_sentence_marks: Bool,
+  forms: [Form] = Form.all,
+  shorthands: [Shorthand] = forge_shorthands,
+) -> Classifier {
   Classifier.new(Options {
     forms: copy forms,
     other_web_schemes: ["ftp"],
-    shorthands: forge_shorthands,
+    shorthands: copy shorthands,
     prefixes: [Prefix { name: "wiki", expands_to: "https://wiki.test/" }],
     drops_sentence_marks,
   })
@@ -173,4 +180,75 @@ test "with the option, a page is changed just if it wouldn't name its project ag
       }
     }
   }
+}
+
+// The model: the link that's meant, a character at a time, or none for any other text.
+fn link_in(typed: Str, drops_marks: Bool) -> Text? {
+  var characters = typed.trim().char_list()
+  is_bracketed = characters.first() == '<'
+  if is_bracketed or drops_marks {
+    while characters.last() is some('.' | ',' | ';' | ':' | '!' | '?' | ' ' | '\t' | '\n') {
+      _ = characters.pop()
+    }
+  }
+
+  if is_bracketed {
+    if characters.pop() != '>' { return none }
+    _ = characters.remove(0)
+    if characters.has('<') or characters.has('>') { return none }
+  }
+
+  link = characters.map(character => "{character}").join("")
+  lower = link.lower_ascii()
+  if lower.starts_with("http://") or lower.starts_with("https://") { link } else { none }
+}
+
+// Returns the verdict when there's no such file, and every reading, without their spellings.
+fn meaning(classifier: Classifier, typed: Str) -> (Verdict, List<Reading>) {
+  verdict: Verdict = match verdict_on(classifier, typed) {
+    :decided(reading) => :decided(unspelled(reading))
+    :ambiguous(tied) => :ambiguous(tied.map(unspelled))
+    :refused(refusal) => :refused(refusal)
+  }
+
+  (verdict, classifier.readings(typed).map(unspelled))
+}
+
+fn unspelled(reading: Reading) -> Reading { Reading { ..reading, spelling: "" } }
+
+test "a copied link means what the bare one does, and other text keeps its parts and questions" {
+  set_time_limit(120s)
+
+  // With a home, the page of a project such as a.com/a. would differ, as the test above checks.
+  shorthands = [Shorthand { name: "gh" }]
+  off = classifier_for(false, Form.all, shorthands)
+  drops_marks = each(false, true)
+  classifier = classifier_for(drops_marks, Form.all, shorthands)
+  link_start =
+    each("HTTPS://a.test", "http://", "http:", "ftp://a.test", "a.com", "wiki:", "me@box")
+  start = each("", "<") + link_start
+  pieces = ["", "/a", "<", ">", ".", ":", "?", ",;!", " ", "\n", ")", "#", "@", "%2", "ü"]
+  for first in pieces {
+    for second in pieces {
+      for third in pieces {
+        typed = "{start}{first}{second}{third}"
+        link = link_in(typed, drops_marks)
+        expect meaning(classifier, typed) == meaning(off, link else typed)
+        if link is none and typed.starts_with("<") {
+          expect classifier.readings(typed).first()?.spelling == "./{typed.trim()}"
+        }
+
+        // A spelling is in brackets only if it has to be.
+        for today in off.readings(link else typed) {
+          is_kept = winner_of(classifier, today.spelling) == today.location
+          expect classifier.readings(typed).any(reading => reading.spelling == today.spelling)
+            == is_kept
+        }
+      }
+    }
+  }
+}
+
+fn winner_of(classifier: Classifier, typed: Str) -> Location? {
+  if classifier.classify(typed) is :done(:decided(reading)) { reading.location } else { none }
 }
