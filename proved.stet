@@ -263,7 +263,6 @@ pub proof fn bracketed_link_decides(
 
   claim every reading in classifier.readings(typed, facts) { reading.location is :web(_) }
 
-  prove links.is_link(link)
   prove typed.trim()[1..].cut('>').0 == link and typed.trim()[1..].cut('>').1 == marks
   prove links.inside_brackets(typed.trim()) == link.trim()
   prove classifier.grammar.bare(typed.trim()) == link.trim()
@@ -327,6 +326,7 @@ pub proof fn prefix_keeps_its_host(
   if Classifier.new(options) returns classifier
       and classifier.classify(typed, facts) returns :done(:decided(first))
       and classifier.classify(other, facts) returns :done(:decided(second)) {
+    // Both winners were read from an expansion.
     winner_is_expanded(classifier, prefix, typed, rest, facts)
     winner_is_expanded(classifier, prefix, other, other_rest, facts)
     prefix_hosts.expansions_share_host(

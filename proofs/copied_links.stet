@@ -23,8 +23,6 @@ pub proof fn link_has_web_scheme(link: Str) {
 
   claim link.cut(':') is (name, some(_))
     and (name.lower_ascii() == "http" or name.lower_ascii() == "https")
-
-  prove link.bytes.find(':') == if link[4] == ':' { 4 } else { 5 }
 }
 
 pub proof fn link_is_web(grammar: Grammar, link: Str) {

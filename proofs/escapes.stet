@@ -20,20 +20,12 @@ proof fn replace_first_byte(first: u8, rest: [u8], byte: u8, by: [u8]) {
   claim ([first] + rest).replace([byte], by)
     == (if first == byte { by } else { [first] }) + rest.replace([byte], by)
 
+  // Each side goes on from the first place that has the byte.
   find_one_byte([first] + rest, byte)
   find_one_byte(rest, byte)
 }
 
-proof fn find_one_byte(text: [u8], byte: u8) {
-  claim text.find_bytes([byte]) == text.find(byte)
-
-  if text.find(byte) is some(at) {
-    prove text[at..at + 1] == [byte]
-    prove text.find_bytes([byte]) is some(found) and found <= at
-  }
-
-  if text.find_bytes([byte]) is some(at) { prove text[at] == byte }
-}
+proof fn find_one_byte(text: [u8], byte: u8) { claim text.find_bytes([byte]) == text.find(byte) }
 
 proof fn replace_joined(a: [u8], b: [u8], byte: u8, by: [u8]) {
   decreases a.size
@@ -44,7 +36,6 @@ proof fn replace_joined(a: [u8], b: [u8], byte: u8, by: [u8]) {
   replace_joined(a[1..], b, byte, by)
   replace_first_byte(a[0], a[1..], byte, by)
   replace_first_byte(a[0], a[1..] + b, byte, by)
-  prove a + b == [a[0]] + (a[1..] + b) and a == [a[0]] + a[1..]
 }
 
 pub proof fn replacing_escapes(text: [u8]) {
@@ -55,7 +46,6 @@ pub proof fn replacing_escapes(text: [u8]) {
   if text.size == 0 { return }
   replacing_escapes(text[1..])
   replace_first_byte(text[0], text[1..], '<', "%3C")
-  prove text == [text[0]] + text[1..]
   start: [u8] = if text[0] == '<' { "%3C" } else { [text[0]] }
   replace_joined(start, text[1..].replace("<", "%3C"), '>', "%3E")
   prove start.replace(">", "%3E") == escaped_byte(text[0])
@@ -81,9 +71,6 @@ proof fn escaped_around(text: [u8], at: Int) {
   require 0 <= at < text.size and is_untouched(text[at])
 
   claim escaped(text) == escaped(text[..at]) + [text[at]] + escaped(text[at + 1..])
-
-  escaped_joined(text[..at], text[at..])
-  prove text == text[..at] + text[at..]
 }
 
 pub proof fn cut_escaped(text: [u8], byte: u8) {
@@ -97,10 +84,7 @@ pub proof fn cut_escaped(text: [u8], byte: u8) {
   }
 
   escaped_has(text.cut(byte).0)
-  if text.find(byte) is some(at) {
-    escaped_around(text, at)
-    prove escaped(text).find(byte) == escaped(text[..at]).size
-  }
+  if text.find(byte) is some(at) { escaped_around(text, at) }
 }
 
 proof fn encoded_joined(a: [u8], b: [u8], keep: AsciiSet) {
@@ -126,7 +110,6 @@ proof fn controls_alike(text: Str, other: Str) {
   claim other.has_controls() == text.has_controls()
 
   replacing_escapes(text)
-  utf8_replaced(text, "<", "%3C")
   utf8_chars_replaced(text, "<", "%3C", code => code <= 0x1f or 0x7f <= code <= 0x9f)
   utf8_chars_replaced(
     text.bytes.replace("<", "%3C"),
@@ -136,6 +119,7 @@ proof fn controls_alike(text: Str, other: Str) {
   )
 }
 
+// Escaping doesn't change whether a user could be taken for an option.
 proof fn dash_alike(text: [u8]) {
   claim escaped(text).percent_decoded_leniently(false).starts_with("-")
     == text.percent_decoded_leniently(false).starts_with("-")
@@ -167,10 +151,7 @@ proof fn user_ends_alike(text: Str, other: Str) {
   }
 
   escaped_has(hosts.cut_user(text).1)
-  if text.bytes.find_last('@') is some(at) {
-    escaped_around(text, at)
-    prove other.bytes.find_last('@') == escaped(text.bytes[..at]).size
-  }
+  if text.bytes.find_last('@') is some(at) { escaped_around(text, at) }
 }
 
 proof fn host_has_no_bracket(text: Str) {
@@ -186,7 +167,6 @@ proof fn lower_keeps(text: Str, bracket: u8) {
   claim if text.has(bracket) { hosts.lower(text).has(bracket) }
 
   replace_keeps(text, "İ", "i\u{307}", bracket)
-  utf8_replaced(text, "İ", "i\u{307}")
   lower_simple_keeps(text.bytes.replace("İ", "i\u{307}"), bracket)
 }
 
@@ -198,7 +178,6 @@ proof fn replace_keeps(text: [u8], part: [u8], by: [u8], byte: u8) {
 
   if part.size > 0 and text.find_bytes(part) is some(at) {
     replace_keeps(text[at + part.size..], part, by, byte)
-    prove text == text[..at] + part + text[at + part.size..]
   }
 }
 
@@ -206,21 +185,6 @@ proof fn lower_simple_keeps(text: [u8], bracket: u8) {
   require bracket is '<' | '>' and is_utf8(text)
 
   claim if text.has(bracket) { unicode.lower_simple_spec(utf8_chars(text)).has(bracket) }
-
-  if text.find(bracket) is some(at) {
-    utf8_chars_cut(text, at)
-    prove utf8_chars(text).has(Int(bracket))
-    lower_chars_keeps(utf8_chars(text), bracket)
-  }
-}
-
-proof fn lower_chars_keeps(codes: [Int], bracket: u8) {
-  require bracket is '<' | '>' and codes.has(Int(bracket))
-  decreases codes.size
-
-  claim unicode.lower_simple_spec(codes).has(bracket)
-
-  if codes[0] != bracket { lower_chars_keeps(codes[1..], bracket) }
 }
 
 proof fn host_and_port_are_plain(text: Str) {
@@ -233,16 +197,14 @@ proof fn host_and_port_are_plain(text: Str) {
     (host, port) = hosts.cut_after_host(host_and_port)
     host_has_no_bracket(host)
     prove not host.has('<') and not host.has('>')
-    if port is some(digits) {
-      prove host_and_port == host.bytes + ":" + digits
-      prove digits == "" or digits.bytes.parse_digits(10) is not none
-      prove not digits.has('<') and not digits.has('>')
-    }
+    if port is some(digits) { prove host_and_port == host.bytes + ":" + digits }
 
     escaped_plain(host_and_port)
   }
 }
 
+// Escaping leaves each part's ends alone. The host and the port have no brackets, and the other
+// parts are percent-encoded when they're read.
 pub proof fn address_is_alike(scheme: Str, rest: Str, other: Str) {
   require other == escaped(rest)
 
