@@ -144,8 +144,8 @@ These hold for every text, set of answers and set of options that `Classifier.ne
 - `resolve` returns the verdict that `classify` gives for just the answers that your function gave, so the rules below hold for it too. It asks nothing if `classify` wouldn't, never asks the same thing twice, and fails exactly when your function does. The proof sees your function through the one-line helper `ask`.
 - A leading `./` gives that very path, and is refused only if paths aren't enabled or it has a NUL. A built-in scheme gives its own form or a refusal. Any scheme before `://` (a letter, and then letters, digits, `+`, `-` or `.`), and a famous one such as `mailto:` without it, gives an explicit reading or a refusal. None of these asks anything.
 - A marked path in quotes gives the very path that's inside, and asks nothing. It's refused only if paths aren't enabled or it has a NUL. A `file:` URL in quotes is only tested.
-- A link in angle brackets gives what the parser of web addresses reads from the whole link, less any whitespace at its end. It asks nothing, and is never a search, as a winner or in `readings`. It's refused only if the parser refuses it or web addresses aren't enabled. Its spelling is the bare link, unless the option is on and the link ends in a sentence mark.
-- A link without brackets is read the same way, and is its own spelling. With the option on, it first loses all the sentence marks at its end, and nothing else.
+- A link in angle brackets gives what the parser of web addresses reads from the whole link, less any whitespace at its end. It asks nothing, and is never a search, as a winner or in `readings`. It's refused only if the parser refuses it or web addresses aren't enabled. Its spelling is the bare link, unless `drops_sentence_marks` is on and the link ends in a sentence mark.
+- A link without brackets gives what that parser reads too, asks nothing, and is its own spelling. With `drops_sentence_marks` on, it first loses all the sentence marks at its end, and nothing else.
 - The name of your own shorthand or web scheme, in any case, gives what that form's parser reads from the rest, and asks nothing. It's refused only if the parser refuses it or the form isn't enabled.
 - A prefix gives the parts that its expansion would if that were typed, and asks nothing. On Windows, a path may be refused instead. A link keeps its last sentence marks, even with the option on.
 - If a prefix expands to a web address, a login or an endpoint, with anything after the `//`, then all the text that it accepts gives the same host.
