@@ -141,23 +141,41 @@ The highest rank wins. A reading's rank depends on its evidence, and on your ans
 
 ## What's proved
 These hold for every text, set of answers and set of options that `Classifier.new` accepts, in each call that returns (proved.stet, and the claims on `resolve` and `classify`).
-- `resolve` returns the verdict that `classify` gives for just the answers that your function gave, so the rules below hold for it too. It asks nothing if `classify` wouldn't, never asks the same thing twice, and fails exactly when your function does. The proof sees your function through the one-line helper `ask`.
-- A leading `./` gives that very path, and is refused only if paths aren't enabled or it has a NUL. A built-in scheme gives its own form or a refusal. Any scheme before `://` (a letter, and then letters, digits, `+`, `-` or `.`), and a famous one such as `mailto:` without it, gives an explicit reading or a refusal. None of these asks anything.
-- A marked path in quotes gives the very path that's inside, and asks nothing. It's refused only if paths aren't enabled or it has a NUL. A `file:` URL in quotes is only tested.
-- A link in angle brackets gives what the parser of web addresses reads from the whole link, less any whitespace at its end. It asks nothing, and is never a search, as a winner or in `readings`. It's refused only if the parser refuses it or web addresses aren't enabled. Its spelling is the bare link, unless `drops_sentence_marks` is on and the link ends in a sentence mark.
-- A link without brackets gives what that parser reads too, asks nothing, and is its own spelling. With `drops_sentence_marks` on, it first loses all the sentence marks at its end, and nothing else.
-- The name of your own shorthand or web scheme, in any case, gives what that form's parser reads from the rest, and asks nothing. It's refused only if the parser refuses it or the form isn't enabled.
-- A prefix gives the parts that its expansion would if that were typed, and asks nothing. On Windows, a path may be refused instead. A link keeps its last sentence marks, even with the option on.
-- If a prefix expands to a web address, a login or an endpoint, with anything after the `//`, then all the text that it accepts gives the same host.
-- If paths are enabled, a search wins only once you've answered `:no` for `./text`, unless the text has a NUL, or begins with `search:` or a prefix that expands to it.
-- Text of the three private shapes above is never a search, as a winner or in `readings`, unless it begins with `search:` or a prefix that expands to it. For a quote and then `file:`, that's only tested.
-- Given any reading's spelling, the same classifier decides on the same parts, whatever the facts are. That goes for a named project's spelling too.
-- A form that you didn't enable never wins, and a question that you've answered isn't asked again.
-- A verdict holds just those of `readings` that rank highest, counting open questions as yes, and so drops no tie. Text is refused only if it has no reading, and `readings` is in order of rank.
-- Only an http or https address or a login has a `named_project`, and only if projects are enabled, it has no port, and its host in lower case is the home of that project's own shorthand. A project whose spelling doesn't begin with a shorthand's name, such as a `git+https://` URL, has that home as its host too.
-- A project has addresses just if its shorthand has a home. Each begins with `https://` or `ssh://git@`, that home in lower case, and a slash.
-- No host name, user, path, project owner, project name, folder or revision begins with `-`, in a named project either. A search's text may, and so may one of a local path's `names`, such as a share's server.
-- No text can make the package panic, short of using up its memory.
+
+They share one gap. Each form has a parser, and it's only tested that the parser accepts valid text and finds the right parts in it. That includes where a URL's host begins and ends, and how it's put in lower case. Where a rule says "that very path", it's about the path's `text`, and not its `anchor` or `names`.
+
+**Explicit text.** Nothing is asked about any of these.
+- A leading `./` gives that very path, and a marked path in quotes gives the very path that's inside. Either is refused only if paths aren't enabled or it has a NUL. A `file:` URL in quotes is only tested.
+- A built-in scheme gives its own form or a refusal.
+- Text that begins with any scheme and `://`, or with a famous scheme such as `mailto:`, is never guessed at. A scheme is a letter, and then letters, digits, `+`, `-` or `.`. It's only tested that an unsupported one, such as `javascript:`, is refused.
+- The name of your own shorthand or web scheme, in any case, gives what that form's parser reads from the rest. It's refused only if the parser refuses it or the form isn't enabled.
+- A link goes whole to the parser of web addresses, and is refused only if that refuses it or web addresses aren't enabled. In angle brackets, it loses only the brackets, the sentence marks after them and any whitespace at its end. Without brackets, it loses all of its last sentence marks if `drops_sentence_marks` is on, and nothing else.
+- What's left of the link is its spelling, unless that option is on and it still ends in a sentence mark.
+- A prefix gives the parts that its expansion would if that were typed. But a link keeps its last sentence marks, and on Windows a path may be refused instead.
+- If a prefix expands to a web address, a login or an endpoint, with anything after the `//`, nothing that's typed after it changes the host.
+
+**Searches.** `search:`, or a prefix that expands to it, can search for anything. Otherwise:
+- If paths are enabled, a search wins only once you've answered `:no` for `./text`, unless the text has a NUL. `readings` can list the search before then.
+- Text of the three private shapes above is never a search, as a winner or in `readings`. For a quote and then `file:`, that's only tested.
+- A link in angle brackets is never a search, as a winner or in `readings`.
+
+**Verdicts and questions.**
+- A verdict holds all the readings that rank highest, and no others, so it drops no tie. A question that wasn't answered counts as `:yes` there. It's only tested that any other answer to it would give the same winners.
+- Text is refused only if it has no reading, and a form that you didn't enable never wins.
+- `readings` is in order of `rank()`, in which a question that wasn't answered counts as `:unsure`.
+- A question that you've answered isn't asked again.
+- `resolve` returns the verdict that `classify` gives for the answers that your function gave, so these rules hold for it too. It asks nothing if `classify` wouldn't, and fails exactly when your function does. The one line that calls your function, in `ask`, is only tested.
+
+**Projects.**
+- Only an http or https address or a login has a `named_project`. It has to be on the home of that project's own shorthand, with no port, and projects have to be enabled.
+- A package manager's URL gives a project only if it's on that project's own home.
+- A project has addresses if its shorthand has a home, and not otherwise. Each begins with `https://` or `ssh://git@`, that home in lower case, and a slash.
+
+**Every reading.**
+- If you give its spelling to the same classifier, you get the same parts, whatever the facts are. That goes for a named project's spelling too.
+- No host name, user, path, project owner, project name, folder or revision begins with `-`, in a named project either. A search's text may, and so may one of a local path's `names`, such as a share's server. For a web address's user, that's proved before you decode it, and only tested after.
+
+No text can make the package panic, short of using up its memory.
 
 ## What's checked on every call
 On Windows, each path that comes from a prefix is compared with the machine that the prefix names, and is refused if they differ. Finding the machine in a path is only tested, and only as text. That covers shares, `file:` URLs, and device paths such as `\\?\UNC\server`. A prefix that goes through one of Windows's aliases, such as `\\?\GLOBALROOT\`, can't be declared unless it names a disk. The check doesn't see through links, mapped drives or a device that another vendor's driver adds.
@@ -172,4 +190,4 @@ On Windows, each path that comes from a prefix is compared with the machine that
 - That a host is put in lower case and stays the same host, and that no name holds an invisible character or turns into an address when it's looked up.
 - That `../`, `/`, `~/` and Windows's marks are recognized, and that the ranks are those in the table above.
 - That a question is asked exactly when its answer could change the winners, against a model that tries every answer, and that the questions come to an end.
-- That an IP address isn't shown with a leading `-`, and that a web address's user has none once you decode it.
+- That an IP address isn't shown with a leading `-`.
