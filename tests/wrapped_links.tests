@@ -1,0 +1,29 @@
+// Text that has :// but isn't explicit, such as a link in quotes or a database's URL.
+
+import ./helpers { winner, with_forges }
+
+test "a wrapped link is a path, or else is refused" {
+  typed = each(
+    `"https://a.com/reset?token=abc"`,
+    "(https://example.com/a)",
+    "<https://a.test/a",
+    "<file:///home/ann/a>",
+    "jdbc:postgresql://db/app?password=secret",
+    "my_app://open?token=abc",
+  )
+
+  expect winner(with_forges(), typed).location is :path(path) and path.text == "./{typed}"
+  expect with_forges().readings(typed).all(reading => reading.location is :path(_))
+  expect with_forges([:web, :login, :search]).classify(typed) == :done(:refused(:unrecognized))
+}
+
+test "text with :// can still be a user's login, a web address, or a search among other words" {
+  classifier = with_forges()
+  expect winner(classifier, "me@box://srv/a").location is :login(login) and login.path == "//srv/a"
+  expect winner(classifier, "a.com/r?to=https://b.test").location is :web(address)
+    and address.host == :name("a.com")
+  expect winner(classifier, "why is https://a.test down").location
+    == :search("why is https://a.test down")
+  expect winner(classifier, "search:(https://example.com/a)").location
+    == :search("(https://example.com/a)")
+}
