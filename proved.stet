@@ -411,8 +411,8 @@ pub proof fn search_waits_for_the_file(
   claim is_missing(typed.trim(), facts)
 }
 
-// Whatever is enabled and whatever exists, text that looks like a path or holds a password is never
-// a search, in a winner or in a suggestion, unless it asked for one.
+// Whatever is enabled and whatever exists, text that looks like a path or a link, or holds a
+// password, is never a search, in a winner or in a suggestion, unless it asked for one.
 pub proof fn private_text_is_not_searched(
   classifier: Classifier,
   typed: Str,
@@ -428,6 +428,7 @@ pub proof fn private_text_is_not_searched(
     or (text.get(0) is some('"' | '\'')
       and (paths.is_marked(text[1..], style) or is_variable_path(text[1..], style)))
     or has_password(text)
+    or (is_one_word(text) and text.contains("://"))
 
   claim reading.location is not :search(_) or classifier.asks_for_search(text)
 

@@ -110,7 +110,7 @@ fn has_mark(text: Str, style: PathStyle) -> Bool {
   text.starts_with("/") or text.starts_with("file:") or text.cut('/').0 is "." | ".." | "~"
 }
 
-// The model: the three kinds of text that are kept from a search, a character at a time.
+// The model: the four kinds of text that are kept from a search, a character at a time.
 fn is_private(text: Str, style: PathStyle) -> Bool {
   has_quote = text.starts_with(`"`) or text.starts_with("'")
   unquoted = if has_quote { text[1..] } else { text }
@@ -132,7 +132,7 @@ fn is_private(text: Str, style: PathStyle) -> Bool {
     if character == '@' and has_colon { has_password = true }
   }
 
-  has_password
+  has_password or text.contains("://")
 }
 
 test "a search is guessed for just the text that isn't private" {

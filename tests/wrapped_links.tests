@@ -27,3 +27,22 @@ test "text with :// can still be a user's login, a web address, or a search amon
   expect winner(classifier, "search:(https://example.com/a)").location
     == :search("(https://example.com/a)")
 }
+
+test "a search, or a login with no user, is guessed for just the text that isn't a lone link" {
+  set_time_limit(120s)
+  classifier = with_forges([:login, :search])
+  (start, has_user) = each(("my_app:", false), ("[::1]:", false), ("me@box:", true))
+  pieces = ["", "a", ":", "/", "//", "://", "?t=1", `"`, ")", "a b", "a\u{a0}", "\u{200b}"]
+  for first in pieces {
+    for second in pieces {
+      for third in pieces {
+        path = "{first}{second}{third}"
+        typed = start + path
+        is_lone_link = typed.contains("://") and not (path.has(' ') or path.contains("\u{a0}"))
+        forms = classifier.readings(typed).map(reading => reading.location.form())
+        expect forms.has(:search) == not is_lone_link
+        expect forms.has(:login) == (not path.starts_with(":") and (has_user or not is_lone_link))
+      }
+    }
+  }
+}
