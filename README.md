@@ -63,12 +63,17 @@ With `drops_sentence_marks: true` in the options, a link that's typed without br
 Either way, the spelling is the bare link, and it names a project as any other link does. But with the option on, a spelling is in brackets if it would give other parts without them. So `<https://example.com/a.>` is the spelling both of itself and of `example.com/a.`. A `<` or `>` inside those brackets is written `%3C` or `%3E`.
 
 ## What's never guessed
-So that a path or a password stays private, text isn't guessed to be a search, whichever forms are enabled, if it:
+So that a path, a password or a token stays private, text isn't guessed to be a search, whichever forms are enabled, if it:
 - begins with a quote and then a path's mark, as `"/a" "/b"` does;
 - begins, after one quote or none, with `~`, `$` or `%` and then anything but an ASCII digit, and has a path separator before any whitespace, as `~ann/notes` and `$HOME/notes` do;
-- or has no whitespace, and has a `:` with an `@` somewhere after it, as `ann:secret@example.com` does.
+- has no whitespace, and has a `:` with an `@` somewhere after it, as `ann:secret@example.com` does;
+- or has no whitespace, and has `://`, as `(https://example.com/a)` does.
 
 Such text gets the best of its other readings, and is refused if it has none. Nothing is expanded, so as a path `$HOME/notes` is `./$HOME/notes`. To search for it, put `search:` in front, as in `search:from:ann@example.com`.
+
+Text with `://` and no whitespace isn't guessed to be a login either, unless a `user@` comes before the host's colon, as in `me@box://srv/a`. So `jdbc:postgresql://db/app` isn't a login to `jdbc`. That has two limits:
+- To search for such text you need `search:`, and to log in with no user you need `ssh://`.
+- A link among other words, as in `why is https://a.test down`, can still be searched for, along with any token in it.
 
 So that an error message can be searched for, text isn't guessed to be a login if:
 - whitespace comes straight after the host's colon, as in `localhost: connection refused`;
@@ -156,7 +161,7 @@ They share one gap. Each form has a parser, and it's only tested that the parser
 
 **Searches.** `search:`, or a prefix that expands to it, can search for anything. Otherwise:
 - If paths are enabled, a search wins only once you've answered `:no` for `./text`, unless the text has a NUL. `readings` can list the search before then.
-- Text of the three private shapes above is never a search, as a winner or in `readings`. For a quote and then `file:`, that's only tested.
+- Text of the four private shapes above is never a search, as a winner or in `readings`. For a quote and then `file:`, that's only tested.
 - A link in angle brackets is never a search, as a winner or in `readings`.
 
 **Verdicts and questions.**
@@ -181,7 +186,7 @@ No text can make the package panic, short of using up its memory.
 On Windows, each path that comes from a prefix is compared with the machine that the prefix names, and is refused if they differ. Finding the machine in a path is only tested, and only as text. That covers shares, `file:` URLs, and device paths such as `\\?\UNC\server`. A prefix that goes through one of Windows's aliases, such as `\\?\GLOBALROOT\`, can't be declared unless it names a disk. The check doesn't see through links, mapped drives or a device that another vendor's driver adds.
 
 ## What's only tested
-- That each form's parts are the right ones, that valid text and declarations are accepted, and which readings are guessed. That includes keeping an error message from being a login. Web addresses are compared with the url package.
+- That each form's parts are the right ones, that valid text and declarations are accepted, and which readings are guessed. That includes keeping an error message, or text with `://`, from being a login. Web addresses are compared with the url package.
 - That text which isn't a link keeps its parts and questions with the option on, that other text with brackets isn't explicit, and that a spelling or a page changes only where it has to.
 - That each of a project's addresses names the same shorthand, owner and name when it's read back, and that a browser would stay in that project.
 - That an address on a home does name a project, and which one, against a model.

@@ -32,14 +32,18 @@ pub fn all(text: Str, grammar: Grammar) -> List<Guess> {
   guesses
 }
 
-// Whether the text is likely a path or has a password, even if it names no file or host as it's
-// written. A search would send it to a stranger.
+// Whether the text is likely a path or a link, or has a password, even if it names no file or host
+// as it's written. A search would send it to a stranger.
 pub fn is_private(text: Str, grammar: Grammar) -> Bool {
   unquoted = if text.get(0) is some('"' | '\'') { text[1..] } else { text }
   grammar.has_path_mark(unquoted)
     or starts_at_variable(unquoted, grammar.options.path_style)
     or (text.cut(':').1 is some(after_colon) and after_colon.has('@') and not has_spaces(text))
+    or is_lone_link(text)
 }
+
+// This is true of (https://a.test) and jdbc:postgresql://db/app, and not of a link among words.
+fn is_lone_link(text: Str) -> Bool { text.contains("://") and not has_spaces(text) }
 
 // This is true of ~ann/notes, $HOME/notes and %USERPROFILE%\notes, and not of $5/month.
 fn starts_at_variable(text: Str, style: PathStyle) -> Bool {
@@ -106,6 +110,9 @@ fn as_logins(text: Str) -> List<Guess> {
 
   // std::vector is code, and rsync's box::module isn't a login.
   if after_colon.starts_with(":") or is_message(user, after_colon) { return [] }
+
+  // In my_app://open, what comes before the colon is a scheme and not a host.
+  if user is none and is_lone_link(text) { return [] }
 
   evidence = login_evidence(user, host, after_colon)
   var guesses: List<Guess> = [Guess { spelling, evidence }]

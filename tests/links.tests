@@ -112,21 +112,28 @@ test "a link in brackets is refused if web addresses aren't enabled" {
   expect classifier.classify("https://example.com") == :done(:refused(:disabled(:web)))
 }
 
-test "other text with brackets may be a file, and is then searched for" {
+test "a lone link with other brackets is a path" {
   typed = each(
-    "<b>",
-    "<>",
     "<https://a.test/a",
-    "<https://a.test/> <https://b.test/>",
     "<https://a.test/<a>",
     "<<https://a.test/>>",
     "<https://a.test/>>",
     "<https://a.test/>)",
+    "<ssh://box/a>",
+  )
+
+  expect dialog(classifier_for(each(false, true)), typed) == "./{typed}"
+}
+
+test "other text with brackets may be a file, and is then searched for" {
+  typed = each(
+    "<b>",
+    "<>",
+    "<https://a.test/> <https://b.test/>",
     "<https://a.test/>. a",
     "<https://a.test/>\u{a0}",
     "< https://a.test/>",
     "<https:a.test>",
-    "<ssh://box/a>",
     "<example.com>",
   )
 
