@@ -1,0 +1,40 @@
+// Invisible marks that are pasted in front of the text.
+
+import locator { Classifier, Form, Options, PathStyle, Prefix }
+import ./helpers { dialog, forge_shorthands }
+
+fn classifier_for(path_style: PathStyle) -> Classifier {
+  Classifier.new(Options {
+    forms: copy Form.all,
+    path_style,
+    shorthands: forge_shorthands,
+    prefixes: [Prefix { name: "wiki", expands_to: "https://wiki.test/" }],
+  })
+}
+
+// Returns the whole exchange when there's no such file.
+fn pasted(typed: Str) -> Text { dialog(classifier_for(:unix), typed, "no") }
+
+test pasted {
+  "\u{feff} ./a"                    => "./a"
+  "\u{a0}https://a.com/r?token=abc" => "https://a.com/r?token=abc"
+  "\u{200b}how to cook"             => "path ./how to cook? no, search:how to cook"
+  "\u{202a}"                        => "refused: nothing was typed"
+  "a b\u{202c}"                     => "path ./a b\u{202c}? no, search:a b\u{202c}"
+  "search:\u{200b}a"                => "search:\u{200b}a"
+  "wiki:\u{200b}a"                  => "https://wiki.test/\u{200b}a"
+}
+
+test "a path from Windows's Properties dialog is that path, and nothing is asked" {
+  expect classifier_for(:windows).classify("\u{202a}" + `C:\Users\ann\a.pdf`)
+      is :done(:decided(winner))
+    and winner.evidence is :explicit
+    and winner.location is :path(path)
+    and path.text == `C:\Users\ann\a.pdf`
+}
+
+test "after ./ a name keeps its mark" {
+  expect classifier_for(:unix).classify("./\u{feff}a") is :done(:decided(winner))
+    and winner.location is :path(path)
+    and path.names == ["\u{feff}a"]
+}
