@@ -65,6 +65,28 @@ proof fn project_spelling_is_bare(classifier: Classifier, text: Str, project: Pr
   copied_links.other_scheme_is_bare(classifier.grammar, text)
 }
 
+// Invisible marks and whitespace in front of the text change none of its readings or questions.
+pub proof fn marks_in_front_change_nothing(
+  classifier: Classifier,
+  typed: Str,
+  marks: Str,
+  text: Str,
+  facts: Facts,
+) {
+  require typed == marks.bytes + text.bytes
+  require every character in marks.chars { is_invisible(Int(character)) }
+
+  claim classifier.classify(typed, facts) == classifier.classify(text, facts)
+  claim classifier.readings(typed, facts) == classifier.readings(text, facts)
+}
+
+spec fn is_invisible(code: Int) -> Bool {
+  code is 0x09 | 0x0a | 0x0c | 0x0d | 0x20 | 0xa0 | 0xfeff
+    or 0x200b <= code <= 0x200f
+    or 0x202a <= code <= 0x202e
+    or 0x2066 <= code <= 0x2069
+}
+
 // A leading ./ gives that very path. It's refused only if paths aren't enabled or it has a NUL.
 pub proof fn dot_slash_decides(classifier: Classifier, typed: Str, facts: Facts) {
   require typed.trim().starts_with("./")

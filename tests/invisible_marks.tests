@@ -38,3 +38,43 @@ test "after ./ a name keeps its mark" {
     and winner.location is :path(path)
     and path.names == ["\u{feff}a"]
 }
+
+const dropped = " \t\n\r\u{c}\u{a0}\u{200b}\u{200c}\u{200d}\u{200e}\u{200f}"
+  + "\u{202a}\u{202b}\u{202c}\u{202d}\u{202e}\u{2066}\u{2067}\u{2068}\u{2069}\u{feff}"
+
+test "any mix of marks and whitespace in front changes no reading and no question" {
+  set_time_limit(120s)
+  classifier = classifier_for(each(:unix, :windows))
+  text = each(
+    "",
+    "./a ",
+    `C:\a`,
+    `"/a b"`,
+    "~ann/a",
+    "<https://a.test>.",
+    "(https://a.test)",
+    "wiki:a",
+    "a.com/b",
+    "me@box:22",
+    "ann:secret@a.test",
+    "team/repo",
+    "\u{2003}a\u{200b}",
+  )
+
+  for first in dropped.chars {
+    for second in dropped.chars {
+      typed = "{first}{second}{first}{text}"
+      expect classifier.readings(typed) == classifier.readings(text)
+      expect dialog(classifier, typed, "no") == dialog(classifier, text, "no")
+    }
+  }
+}
+
+test "no other character is dropped from the front" {
+  set_time_limit(120s)
+  classifier = Classifier.new(Options { forms: [:path] })
+  for code in 1..=0xffff {
+    character = Char.of(u32(code)) else continue
+    expect (dialog(classifier, "{character}a") == "./a") == dropped.contains("{character}")
+  }
+}
