@@ -20,13 +20,15 @@
 13. A link in angle brackets is never sent to a search, and nothing is asked about it.
 14. Nothing is dropped from the middle of my link.
 15. Text that has `://` and no whitespace isn't sent to a search unless I ask for one.
+16. The invisible marks that README.md lists, in front of my text, never change its readings or questions.
 
 ## Other rules
 - `search:notes` is a search with no question, even while `notes` may be a file.
 - A tool without paths is never asked about files. Text such as `./notes` or `/etc/hosts` is refused there, and isn't searched for.
 - An explicit scheme is any name with a scheme's syntax before `://`. Before a lone `:`, it's a built-in name, one of the caller's own, or a famous one such as `mailto`, `data` or `javascript`. So `data:5432` is refused, and has to be written `tcp://data:5432`.
 - `sip:ann@a.test` and `my_app://open` aren't explicit, and are guessed at. The first may be scp's host:path.
-- ASCII whitespace around the text is dropped. A file whose name ends in a space is written as in `'./notes '` or `file:notes%20`.
+- A file whose name ends in a space is written as in `'./notes '` or `file:notes%20`.
+- An invisible mark stays if it comes after a quote, a `<`, a scheme or a prefix.
 - Whitespace before a link's closing `>` is dropped, as it is after any text. With whitespace after the `<`, it isn't a link in brackets.
 - A vertical tab isn't ASCII whitespace, and so isn't a sentence mark.
 - `file:` is a path's mark in quotes too. So `"file:///tmp/a"` is a path, and the phrase `"file: not found"` needs `search:`.

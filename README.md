@@ -51,6 +51,8 @@ A marked path may be in quotes, as file managers and terminals paste it. `'/tmp/
 
 So that it can go in a URL, a revision can't have `..` as one of its pieces between `/` and `\`, even if a dot is written `%2e`. `main..dev` is valid.
 
+ASCII whitespace around the text is dropped. So are these invisible marks in front of it, in any mix with that whitespace: U+00A0, U+200B to U+200F, U+202A to U+202E, U+2066 to U+2069, and U+FEFF. What's left is read as if it alone were typed. Anywhere else they stay, so a file whose name begins with one needs `./`.
+
 ## Links that are copied out of a message
 A link is text that begins with `http://` or `https://`, in any case. Sentence marks are `.`, `,`, `;`, `:`, `!`, `?` and ASCII whitespace.
 

@@ -17,6 +17,7 @@ import ./forms/projects
 import ./grammar { Grammar }
 import ./guesses
 import ./location
+import ./padding
 import ./ranking
 
 // What a caller declares.
@@ -74,30 +75,31 @@ pub fn Classifier.new(take options: Options) -> Classifier fails BadDeclaration 
 
 pub fn Classifier.is_enabled(self, form: Form) -> Bool { @grammar.options.forms.has(form) }
 
-// Classifies the text, without the ASCII whitespace around it, given the answers so far.
+// Classifies the text, without the ASCII whitespace around it or the invisible marks in front of
+// it, given the answers so far.
 pub fn Classifier.classify(self, typed: Str, facts: Facts = Facts()) -> Outcome {
-  claim match @grammar.read(@grammar.bare(typed.trim())) {
+  spec text = padding.trim(typed)
+
+  claim match @grammar.read(@grammar.bare(text)) {
     some(:found(place)) => result is :done(:decided(winner))
       and winner.location == place
       and winner.evidence is :explicit
-      and @is_spelled_as(winner, @grammar.bare(typed.trim()))
+      and @is_spelled_as(winner, @grammar.bare(text))
     some(:refused(refusal)) => result == :done(:refused(refusal))
     none => true
   }
 
   // The laws need to know that these calls didn't run out of memory.
-  claim typed.trim() == "" or @grammar.read(@grammar.bare(typed.trim())) returns _
-  claim if typed.trim() != "" and @grammar.read(@grammar.bare(typed.trim())) is none {
-    @grammar.expand(typed.trim()) returns _
-      and if @grammar.expand(typed.trim()) is some(expanded) {
-        @grammar.read(expanded.trim()) returns _
-      }
+  claim text == "" or @grammar.read(@grammar.bare(text)) returns _
+  claim if text != "" and @grammar.read(@grammar.bare(text)) is none {
+    @grammar.expand(text) returns _
+      and if @grammar.expand(text) is some(expanded) { @grammar.read(expanded.trim()) returns _ }
   }
 
-  claim if @grammar.expand(typed.trim()) is not none { is_explicit(result) }
-  claim if @grammar.read(typed.trim()) is none and @grammar.expand(typed.trim()) is some(expanded) {
+  claim if @grammar.expand(text) is not none { is_explicit(result) }
+  claim if @grammar.read(text) is none and @grammar.expand(text) is some(expanded) {
     match @grammar.read(expanded.trim()) {
-      some(:found(place)) => if @grammar.leaves_machine(typed.trim(), place) {
+      some(:found(place)) => if @grammar.leaves_machine(text, place) {
         result is :done(:refused(_))
       } else {
         result is :done(:decided(winner)) and winner.location == place
@@ -107,11 +109,9 @@ pub fn Classifier.classify(self, typed: Str, facts: Facts = Facts()) -> Outcome 
     }
   }
 
-  claim if result is :done(verdict) and @is_enabled(:path) and not typed.trim().has(0) {
+  claim if result is :done(verdict) and @is_enabled(:path) and not text.has(0) {
     every winner in winners(verdict) {
-      if winner.location is :search(_) and not @asks_for_search(typed.trim()) {
-        is_missing(typed.trim(), facts)
-      }
+      if winner.location is :search(_) and not @asks_for_search(text) { is_missing(text, facts) }
     }
   }
 
@@ -125,10 +125,10 @@ pub fn Classifier.classify(self, typed: Str, facts: Facts = Facts()) -> Outcome 
   }
 
   claim if result is :done(verdict) {
-    every winner in winners(verdict) { @keeps_private(typed.trim(), winner) }
+    every winner in winners(verdict) { @keeps_private(text, winner) }
   }
 
-  readings = match @candidates(typed, facts) {
+  readings = match @candidates(padding.trim(typed), facts) {
     :found(found) => found
     :refused(refusal) => return :done(:refused(refusal))
   }
@@ -145,6 +145,8 @@ pub fn Classifier.classify(self, typed: Str, facts: Facts = Facts()) -> Outcome 
 // this.
 pub fn Classifier.resolve<E>(self, typed: Str, answer: fn(Question) -> Answer fails E) -> Verdict
     fails E {
+  spec text = padding.trim(typed)
+
   // The verdict is the one that `classify` gives for the answers that were given, and no others.
   claim if succeeds {
     any facts: Facts {
@@ -155,12 +157,10 @@ pub fn Classifier.resolve<E>(self, typed: Str, answer: fn(Question) -> Answer fa
   } except [answer]
 
   // A search wins only once the caller has said that there's no such file.
-  claim if succeeds and @is_enabled(:path) and not typed.trim().has(0) {
+  claim if succeeds and @is_enabled(:path) and not text.has(0) {
     every winner in winners(result) {
-      if winner.location is :search(_) and not @asks_for_search(typed.trim()) {
-        any ask(question) returned :no {
-          question is :path_exists(path) and path == "./" + typed.trim()
-        }
+      if winner.location is :search(_) and not @asks_for_search(text) {
+        any ask(question) returned :no { question is :path_exists(path) and path == "./" + text }
       }
     }
   } except [answer]
@@ -194,31 +194,34 @@ fn ask<E>(question: Question, answer: fn(Question) -> Answer fails E) -> Answer 
 // Returns every reading, best first on the answers so far, for a list of suggestions. The first
 // one isn't the winner until `classify` says so.
 pub fn Classifier.readings(self, typed: Str, facts: Facts = Facts()) -> List<Reading> {
+  spec text = padding.trim(typed)
+
   claim every reading in result { @is_sound(reading, facts) }
-  claim every reading in result { @keeps_private(typed.trim(), reading) }
-  claim if @grammar.read(@grammar.bare(typed.trim())) is some(parsed) {
+  claim every reading in result { @keeps_private(text, reading) }
+  claim if @grammar.read(@grammar.bare(text)) is some(parsed) {
     every reading in result { parsed == :found(reading.location) }
   }
 
   claim is_permutation(result, @all_readings(typed, facts))
   claim every at in 1..result.size { result[at - 1].rank() >= result[at].rank() }
 
-  :found(readings) = @candidates(typed, facts) else return []
+  :found(readings) = @candidates(padding.trim(typed), facts) else return []
   readings.sorted_by(reading => -reading.rank())
 }
 
 type Candidates = found(List<Reading>) | refused(Refusal)
 
-fn Classifier.candidates(self, typed: Str, facts: Facts) -> Candidates {
+fn Classifier.candidates(self, text: Str, facts: Facts) -> Candidates {
+  proved require text.trim() == text
+
   claim if result is :found(readings) {
     every reading in readings { @is_sound(reading, facts) }
   }
 
   claim if result is :found(readings) {
-    every reading in readings { @keeps_private(typed.trim(), reading) }
+    every reading in readings { @keeps_private(text, reading) }
   }
 
-  text = typed.trim()
   if text == "" { return :refused(:empty) }
   if @read_explicit(@grammar.bare(text), :explicit, facts) is some(candidates) { return candidates }
 
@@ -298,7 +301,7 @@ pub spec fn winners(verdict: Verdict) -> [Reading] {
 }
 
 spec fn Classifier.all_readings(self, typed: Str, facts: Facts) -> [Reading] {
-  if @candidates(typed, facts) is :found(readings) { readings } else { [] }
+  if @candidates(padding.trim(typed), facts) is :found(readings) { readings } else { [] }
 }
 
 // The reading's form is enabled, its parts are those of its spelling, any project that it names is

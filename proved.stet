@@ -10,6 +10,7 @@ import ./locator {
   Classifier, Facts, Form, Options, Outcome, Prefix, Project, Shorthand, Reading, is_explicit,
   is_missing, winners,
 }
+import ./padding
 import ./proofs/copied_links
 import ./proofs/prefix_hosts
 import ./proofs/spellings
@@ -89,13 +90,13 @@ spec fn is_invisible(code: Int) -> Bool {
 
 // A leading ./ gives that very path. It's refused only if paths aren't enabled or it has a NUL.
 pub proof fn dot_slash_decides(classifier: Classifier, typed: Str, facts: Facts) {
-  require typed.trim().starts_with("./")
+  require padding.trim(typed).starts_with("./")
 
   claim if classifier.classify(typed, facts) returns outcome {
-    if classifier.is_enabled(:path) and not typed.trim().has(0) {
+    if classifier.is_enabled(:path) and not padding.trim(typed).has(0) {
       outcome is :done(:decided(winner))
         and winner.location is :path(path)
-        and path.text == typed.trim()
+        and path.text == padding.trim(typed)
     } else {
       outcome is :done(:refused(_))
     }
@@ -113,7 +114,7 @@ pub proof fn quoted_path_decides(
 ) {
   spec style = classifier.grammar.options.path_style
 
-  require quote is '"' | '\'' and typed.trim() == [quote] + inside.bytes + [quote]
+  require quote is '"' | '\'' and padding.trim(typed) == [quote] + inside.bytes + [quote]
   require not inside.has(quote) and paths.is_marked(inside, style)
 
   claim if classifier.classify(typed, facts) returns outcome {
@@ -127,12 +128,12 @@ pub proof fn quoted_path_decides(
       }
   }
 
-  prove grammar.inside_quotes(typed.trim()) == inside
+  prove grammar.inside_quotes(padding.trim(typed)) == inside
 }
 
 // A built-in scheme, in any case, gives its own form or a refusal. Nothing is asked.
 pub proof fn built_in_scheme_decides(classifier: Classifier, typed: Str, facts: Facts, form: Form) {
-  require typed.trim().cut(':') is (name, some(_)) and is_scheme_of(name.lower_ascii(), form)
+  require padding.trim(typed).cut(':') is (name, some(_)) and is_scheme_of(name.lower_ascii(), form)
 
   claim if classifier.classify(typed, facts) returns outcome {
     is_explicit(outcome)
@@ -195,8 +196,8 @@ pub proof fn own_web_scheme_decides(
   }
 
   if Classifier.new(options) returns classifier {
-    copied_links.other_scheme_is_bare(classifier.grammar, typed.trim())
-    prove classifier.grammar.bare(typed.trim()) == typed.trim()
+    copied_links.other_scheme_is_bare(classifier.grammar, padding.trim(typed))
+    prove classifier.grammar.bare(padding.trim(typed)) == padding.trim(typed)
   }
 }
 
@@ -234,10 +235,10 @@ pub proof fn prefix_decides(
   if Classifier.new(options) returns classifier
       and classifier.classify(typed, facts) returns outcome
       and classifier.classify(expanded, facts) returns _ {
-    copied_links.other_scheme_is_bare(classifier.grammar, typed.trim())
-    prove classifier.grammar.bare(typed.trim()) == typed.trim()
-    prove classifier.grammar.read(typed.trim()) is none
-    prove classifier.grammar.expand(typed.trim()) is some(text) and text == expanded
+    copied_links.other_scheme_is_bare(classifier.grammar, padding.trim(typed))
+    prove classifier.grammar.bare(padding.trim(typed)) == padding.trim(typed)
+    prove classifier.grammar.read(padding.trim(typed)) is none
+    prove classifier.grammar.expand(padding.trim(typed)) is some(text) and text == expanded
     prove classifier.grammar.read(expanded.trim()) is not none
     if classifier.grammar.drops_marks_from(expanded.trim()) {
       copied_links.link_is_web(classifier.grammar, expanded.trim())
@@ -272,7 +273,7 @@ pub proof fn bracketed_link_decides(
   marks: Str,
   facts: Facts,
 ) {
-  require typed.trim() == "<" + link.bytes + ">" + marks.bytes
+  require padding.trim(typed) == "<" + link.bytes + ">" + marks.bytes
   require has_link_scheme(link)
     and not link.has('<')
     and not link.has('>')
@@ -285,9 +286,9 @@ pub proof fn bracketed_link_decides(
 
   claim every reading in classifier.readings(typed, facts) { reading.location is :web(_) }
 
-  prove typed.trim()[1..].cut('>').0 == link and typed.trim()[1..].cut('>').1 == marks
-  prove links.inside_brackets(typed.trim()) == link.trim()
-  prove classifier.grammar.bare(typed.trim()) == link.trim()
+  prove padding.trim(typed)[1..].cut('>').0 == link and padding.trim(typed)[1..].cut('>').1 == marks
+  prove links.inside_brackets(padding.trim(typed)) == link.trim()
+  prove classifier.grammar.bare(padding.trim(typed)) == link.trim()
 
   copied_links.link_is_web(classifier.grammar, link.trim())
 }
@@ -301,7 +302,7 @@ pub proof fn link_loses_only_last_marks(
   marks: Str,
   facts: Facts,
 ) {
-  require typed.trim() == link.bytes + marks.bytes and has_link_scheme(link)
+  require padding.trim(typed) == link.bytes + marks.bytes and has_link_scheme(link)
   require if classifier.grammar.options.drops_sentence_marks {
     links.are_marks(marks) and not links.ends_in_mark(link)
   } else {
@@ -313,8 +314,8 @@ pub proof fn link_loses_only_last_marks(
       and if outcome is :done(:decided(winner)) { winner.spelling == link }
   }
 
-  prove links.is_link(link) and links.is_link(typed.trim())
-  prove classifier.grammar.bare(typed.trim()) == link
+  prove links.is_link(link) and links.is_link(padding.trim(typed))
+  prove classifier.grammar.bare(padding.trim(typed)) == link
 
   copied_links.link_is_web(classifier.grammar, link)
 }
@@ -354,8 +355,8 @@ pub proof fn prefix_keeps_its_host(
     prefix_hosts.expansions_share_host(
       classifier.grammar,
       prefix,
-      typed.trim(),
-      other.trim(),
+      padding.trim(typed),
+      padding.trim(other),
       first.location,
       second.location,
     )
@@ -373,13 +374,13 @@ proof fn winner_is_expanded(
   require classifier.grammar.options.prefixes.has(prefix) and begins_with(typed, prefix.name, rest)
 
   claim if classifier.classify(typed, facts) returns :done(:decided(winner)) {
-    prefix_hosts.leads_to(classifier.grammar, prefix, typed.trim(), winner.location)
+    prefix_hosts.leads_to(classifier.grammar, prefix, padding.trim(typed), winner.location)
   }
 }
 
 // mailto: and the other famous schemes that have no // are never guessed at either.
 pub proof fn famous_scheme_decides(classifier: Classifier, typed: Str, facts: Facts) {
-  require typed.trim().cut(':') is (name, some(_)) and is_famous(name.lower_ascii())
+  require padding.trim(typed).cut(':') is (name, some(_)) and is_famous(name.lower_ascii())
 
   claim if classifier.classify(typed, facts) returns outcome { is_explicit(outcome) }
 }
@@ -400,14 +401,14 @@ spec fn is_famous(name: [u8]) -> Bool {
 
 // The text is that name in any case, a colon and the rest.
 spec fn begins_with(typed: Str, name: Str, rest: Str) -> Bool {
-  typed.trim().cut(':') is (before, some(after))
+  padding.trim(typed).cut(':') is (before, some(after))
     and before.lower_ascii() == name.lower_ascii()
     and after == rest
 }
 
 // Whatever the scheme before a :// is, the text is never guessed at.
 pub proof fn any_scheme_decides(classifier: Classifier, typed: Str, facts: Facts) {
-  require typed.trim().cut(':') is (name, some(rest))
+  require padding.trim(typed).cut(':') is (name, some(rest))
     and rest.starts_with("//")
     and name.size > 0
     and name[0].is_letter()
@@ -426,11 +427,11 @@ pub proof fn search_waits_for_the_file(
   facts: Facts,
   winner: Reading,
 ) {
-  require classifier.is_enabled(:path) and not typed.trim().has(0)
+  require classifier.is_enabled(:path) and not padding.trim(typed).has(0)
   require classifier.classify(typed, facts) is :done(verdict) and winners(verdict).has(winner)
-  require winner.location is :search(_) and not classifier.asks_for_search(typed.trim())
+  require winner.location is :search(_) and not classifier.asks_for_search(padding.trim(typed))
 
-  claim is_missing(typed.trim(), facts)
+  claim is_missing(padding.trim(typed), facts)
 }
 
 // Whatever is enabled and whatever exists, text that looks like a path or a link, or holds a
@@ -441,7 +442,7 @@ pub proof fn private_text_is_not_searched(
   facts: Facts,
   reading: Reading,
 ) {
-  spec text = typed.trim()
+  spec text = padding.trim(typed)
   spec style = classifier.grammar.options.path_style
 
   require classifier.readings(typed, facts).has(reading)

@@ -8,6 +8,9 @@ pub const forge_shorthands: List<Shorthand> = [
   Shorthand { name: "npm", lead: "@", revision_mark: :at },
 ]
 
+pub const dropped_in_front = " \t\n\r\u{c}\u{a0}\u{200b}\u{200c}\u{200d}\u{200e}\u{200f}"
+  + "\u{202a}\u{202b}\u{202c}\u{202d}\u{202e}\u{2066}\u{2067}\u{2068}\u{2069}\u{feff}"
+
 pub fn with_forges(forms: [Form] = Form.all) -> Classifier {
   Classifier.new(Options { forms: copy forms, shorthands: forge_shorthands })
 }

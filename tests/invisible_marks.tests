@@ -1,7 +1,7 @@
 // Invisible marks that are pasted in front of the text.
 
 import locator { Classifier, Form, Options, PathStyle, Prefix }
-import ./helpers { dialog, forge_shorthands }
+import ./helpers { dialog, dropped_in_front, forge_shorthands }
 
 fn classifier_for(path_style: PathStyle) -> Classifier {
   Classifier.new(Options {
@@ -39,9 +39,6 @@ test "after ./ a name keeps its mark" {
     and path.names == ["\u{feff}a"]
 }
 
-const dropped = " \t\n\r\u{c}\u{a0}\u{200b}\u{200c}\u{200d}\u{200e}\u{200f}"
-  + "\u{202a}\u{202b}\u{202c}\u{202d}\u{202e}\u{2066}\u{2067}\u{2068}\u{2069}\u{feff}"
-
 test "any mix of marks and whitespace in front changes no reading and no question" {
   set_time_limit(120s)
   classifier = classifier_for(each(:unix, :windows))
@@ -61,8 +58,8 @@ test "any mix of marks and whitespace in front changes no reading and no questio
     "\u{2003}a\u{200b}",
   )
 
-  for first in dropped.chars {
-    for second in dropped.chars {
+  for first in dropped_in_front.chars {
+    for second in dropped_in_front.chars {
       typed = "{first}{second}{first}{text}"
       expect classifier.readings(typed) == classifier.readings(text)
       expect dialog(classifier, typed, "no") == dialog(classifier, text, "no")
@@ -75,6 +72,6 @@ test "no other character is dropped from the front" {
   classifier = Classifier.new(Options { forms: [:path] })
   for code in 1..=0xffff {
     character = Char.of(u32(code)) else continue
-    expect (dialog(classifier, "{character}a") == "./a") == dropped.contains("{character}")
+    expect (dialog(classifier, "{character}a") == "./a") == dropped_in_front.contains("{character}")
   }
 }

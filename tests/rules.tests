@@ -6,6 +6,7 @@ import locator {
   Answer, Classifier, Facts, Form, Location, Options, PathStyle, Prefix, Reading, Shorthand,
   Verdict,
 }
+import ./helpers { dropped_in_front }
 
 const pieces = [
   "",
@@ -29,6 +30,7 @@ const pieces = [
   `"`,
   "%2D",
   "\u{0}",
+  "\u{202a}",
   "./",
   "://",
   "https://",
@@ -69,7 +71,7 @@ fn check_rules(classifier: Classifier, forms: [Form], typed: Str, answers: [Answ
     answer
   })
 
-  text = typed.trim()
+  text = without_padding(typed)
   is_explicit = ["./", "a://", "https://", "ssh://", "file:", "search:", "npm:", "go:"].any(
     mark => text.lower_ascii().starts_with(mark)
   )
@@ -127,6 +129,12 @@ fn check_rules(classifier: Classifier, forms: [Form], typed: Str, answers: [Answ
   if text.starts_with("go:") and best.first()?.location is some(:web(address)) {
     expect address.host == :name("go.test")
   }
+}
+
+fn without_padding(typed: Str) -> Text {
+  characters = typed.char_list()
+  start = characters.find_where(character => not dropped_in_front.contains("{character}"))
+  characters[(start else characters.size)..].map(character => "{character}").join("").trim()
 }
 
 fn winners(verdict: Verdict) -> List<Reading> {
