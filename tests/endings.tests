@@ -36,3 +36,35 @@ test declared {
   "a..b"  => `the domain ending "a..b" has to be a host's labels, joined by single dots`
   ""      => `the domain ending "" has to be a host's labels, joined by single dots`
 }
+
+fn is_web_host(classifier: Classifier, host: Str) -> Bool {
+  classifier.readings("{host}/a").any(reading => reading.evidence is :web_host)
+}
+
+test "an ending is refused unless it's labels, and then counts for just the hosts that end in it" {
+  set_time_limit(120s)
+  plain = ["", "a", "Co", "Рф", "İ", "1", "-", "_", "."]
+  pieces = plain[..] + ["*", " ", "/", ":", "@", "[::1]", "。", "\u{200b}"]
+  for first in pieces {
+    for second in pieces {
+      for third in pieces {
+        ending = "{first}{second}{third}"
+        is_labels =
+          [first, second, third].all(piece => plain.has(piece)) and not ending.split('.').has("")
+        classifier = with_ending(ending) catch problem {
+          expect not is_labels and "{problem}".contains("\"{ending}\"")
+          continue
+        }
+
+        expect is_labels
+        for host in ["x.{ending}", "x.{ending}.", "X.y.{ending.upper_ascii()}"] {
+          expect is_web_host(classifier, host)
+        }
+
+        for host in [ending, "x{ending}", "x.x{ending}", "x.{ending}x", "x.{ending}.x"] {
+          expect not is_web_host(classifier, host)
+        }
+      }
+    }
+  }
+}
