@@ -21,6 +21,7 @@
 14. Nothing is dropped from the middle of my link.
 15. Text that has `://` and no whitespace isn't sent to a search unless I ask for one.
 16. The invisible marks that README.md lists, in front of my text, never change its readings or questions.
+17. Every domain ending that's accepted counts for the hosts that end in it.
 
 ## Other rules
 - `search:notes` is a search with no question, even while `notes` may be a file.
@@ -39,6 +40,7 @@
 - Host names are put in lower case, except in a login, where one may be an ssh alias. One that isn't ASCII isn't converted to Punycode.
 - Addresses such as `127.1` and `010.0.0.1`, any address in wide digits, IPv6 zones, and IPv6 without brackets aren't hosts.
 - Beyond ASCII, a host or a login's user can hold only letters, marks and digits, and no invisible ones.
+- A domain ending may be a number, or begin with `-`, as a host's last labels may. One such as `рф.1` is refused, since a host beyond ASCII can't end in a number.
 - In a web address, a `%` is left as typed even where it begins no escape, as browsers leave it.
 - A `?` or `#` in the path of a `file:` or `ssh:` URL is refused, and so is a password in a login.
 - A user that begins with `-` is refused, in a web address as in a login, even if it's written `%2D`. So is a login's user that ends in `\`.

@@ -137,7 +137,7 @@ The highest rank wins. A reading's rank depends on its evidence, and on your ans
 | user_host_path | `me@box:docs` | 80 | 80 | 80 |
 | file_name | any text without a NUL | 70 | 30 | 12 |
 | host_and_port | `notes:8080` | 68 | 48 | 8 |
-| web_host | `www.a.test`, `notes:8080/a`, or one of `domain_endings` | 67 | 47 | 7 |
+| web_host | `www.a.test`, `notes:8080/a`, or a host with one of `domain_endings` | 67 | 47 | 7 |
 | user_at_host | `me@box` | 66 | 46 | 6 |
 | project_shape | `team/repo` | 65 | 45 | 5 |
 | host_and_path | `box:docs` | 64 | 44 | 4 |
@@ -145,6 +145,8 @@ The highest rank wins. A reading's rank depends on its evidence, and on your ans
 | site_name | `wiki`, `node.js` | 62 | 11 | 2 |
 | machine_name | `box` | 61 | 10 | 1 |
 | any_text | a search | 20 | 20 | 20 |
+
+Each of `domain_endings` is one label or several, such as `lan` or `home.arpa`. A host has it if, apart from case and the host's final dot, it ends in a dot and that ending. `Classifier.new` refuses one that isn't labels that a host could have, joined by single dots, such as `.lan` or `*.lan`.
 
 ## What's proved
 These hold for every text, set of answers and set of options that `Classifier.new` accepts, in each call that returns (proved.stet, and the claims on `resolve` and `classify`).
@@ -193,6 +195,7 @@ On Windows, each path that comes from a prefix is compared with the machine that
 - That each of a project's addresses names the same shorthand, owner and name when it's read back, and that a browser would stay in that project.
 - That an address on a home does name a project, and which one, against a model.
 - That a package manager's URL gives the right parts, and is refused for a port or a bad user.
+- That a domain ending is refused unless it's labels, and otherwise counts for just the hosts that end in it.
 - That a revision has no `..` piece, against the url package's way of resolving a path.
 - That a host is put in lower case and stays the same host, and that no name holds an invisible character or turns into an address when it's looked up.
 - That `../`, `/`, `~/` and Windows's marks are recognized, and that the ranks are those in the table above.

@@ -18,7 +18,8 @@ pub data Options {
   other_web_schemes: List<Text> = [],  // These are read as http and https are, such as "ftp".
   shorthands: List<Shorthand> = [Shorthand { name: "project" }],
   prefixes: List<Prefix> = [],
-  domain_endings: List<Text> = common_domain_endings,  // These make a name look like a web host.
+  // These make a name look like a web host. Each is one label or several, as in "home.arpa".
+  domain_endings: List<Text> = common_domain_endings,
   // If true, an http or https link loses any . , ; : ! and ? at its end, unless it's in < and >.
   drops_sentence_marks: Bool = false,
 }
@@ -40,7 +41,7 @@ pub const common_domain_endings: List<Text> = [
   "uk", "de", "fr", "es", "it", "nl", "ch", "se", "ru", "ca", "br", "au", "jp", "cn", "kr", "in",
 ]
 
-// Each case holds the name that was declared.
+// Each case holds the name or the ending that was declared.
 pub type BadDeclaration =
   | invalid_name(Text)
   | name_in_use(Text)
@@ -49,6 +50,7 @@ pub type BadDeclaration =
   | expansion_ends_in_host(Text)
   | invalid_home(Text)
   | home_in_use(Text)
+  | invalid_ending(Text)
 
 pub BadDeclaration is Shown {
   fn text(self) -> Text {
@@ -61,6 +63,8 @@ pub BadDeclaration is Shown {
       :expansion_ends_in_host(name) => "the prefix {name} lets typed text change its host"
       :invalid_home(name) => "the home of the shorthand {name} has to be a host and nothing more"
       :home_in_use(name) => "the shorthand {name} has the same home as another"
+      :invalid_ending(ending) =>
+        "the domain ending \"{ending}\" has to be a host's labels, joined by single dots"
     }
   }
 }
@@ -151,6 +155,10 @@ pub fn Grammar.new(take options: Options) -> Grammar fails BadDeclaration {
     if grammar.fixed_machine(prefix) is some(machine) {
       grammar.machines[prefix.name.lower_ascii()] = machine
     }
+  }
+
+  for ending in options.domain_endings {
+    if not hosts.is_ending(ending) { fail :invalid_ending(ending) }
   }
 
   grammar

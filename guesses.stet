@@ -92,8 +92,12 @@ fn looks_like_web_host(host: Host, domain_endings: [Text]) -> Bool {
   :name(name) = host else return true
   if host.is_loopback() or name.starts_with("www.") { return true }
 
-  ending = name.trim_suffix(".").cut_last('.').1 else return false
-  domain_endings.any(known => hosts.lower(known) == ending)
+  labels = name.trim_suffix(".")
+  labels.has('.') and domain_endings.any(ending => has_ending(labels, hosts.lower(ending)))
+}
+
+fn has_ending(labels: Str, ending: Str) -> Bool {
+  labels.strip_suffix(ending) is some(before) and before.ends_with(".")
 }
 
 fn as_logins(text: Str) -> List<Guess> {

@@ -85,6 +85,11 @@ pub fn is_name_character(character: Char) -> Bool {
     or unicode.category(character) is :nonspacing_mark | :spacing_mark | :decimal_number
 }
 
+// Whether these could be a name's last labels, without its final dot.
+pub fn is_ending(text: Str) -> Bool {
+  text != "" and not text.ends_with(".") and read("a." + lower(text)) is some(:name(_))
+}
+
 pub fn read_port(text: Str) -> u16? { u16.of(try text.bytes.parse_digits(10)) }
 
 // Splits at the colon that follows a host, passing over those of an IPv6 address in brackets.

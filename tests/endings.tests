@@ -41,6 +41,12 @@ fn is_web_host(classifier: Classifier, host: Str) -> Bool {
   classifier.readings("{host}/a").any(reading => reading.evidence is :web_host)
 }
 
+// The model: no label is empty, and a name beyond ASCII can't end in a number.
+fn has_shape(ending: Str) -> Bool {
+  labels = ending.split('.').list()
+  not labels.has("") and (ending.bytes.is_ascii() or labels[labels.size - 1].to_u64() is none)
+}
+
 test "an ending is refused unless it's labels, and then counts for just the hosts that end in it" {
   set_time_limit(120s)
   plain = ["", "a", "Co", "Рф", "İ", "1", "-", "_", "."]
@@ -49,8 +55,7 @@ test "an ending is refused unless it's labels, and then counts for just the host
     for second in pieces {
       for third in pieces {
         ending = "{first}{second}{third}"
-        is_labels =
-          [first, second, third].all(piece => plain.has(piece)) and not ending.split('.').has("")
+        is_labels = [first, second, third].all(piece => plain.has(piece)) and has_shape(ending)
         classifier = with_ending(ending) catch problem {
           expect not is_labels and "{problem}".contains("\"{ending}\"")
           continue
