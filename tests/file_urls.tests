@@ -1,0 +1,34 @@
+// file: URLs with backslashes in them, as Word and Outlook write a share's.
+
+import locator { Classifier, Form, Options, PathStyle, Prefix }
+import ./helpers { winner }
+
+// Lists the path's anchor, names and text.
+fn path_parts(typed: Str, path_style: PathStyle) -> Text {
+  prefixes: List<Prefix> = [Prefix { name: "docs", expands_to: `file:///\\server\share\` }]
+  classifier = Classifier.new(Options { forms: copy Form.all, path_style, prefixes })
+  :path(path) = winner(classifier, typed).location else return "not a path"
+  "{path.anchor} {path.names.join("|")} {path.text}"
+}
+
+test "on Windows, a share's link from Word is that share" {
+  typed = each(
+    `file:///\\server\share\a.docx`,
+    `file://\\server\share\a.docx`,
+    "file:///%5C%5Cserver%5Cshare%5Ca.docx",
+    `"file:///\\server\share\a.docx"`,
+    "docs:a.docx",
+  )
+
+  expect path_parts(typed, :windows) == `share server|share|a.docx \\server\share\a.docx`
+}
+
+test path_parts {
+  "file://////server/share/a", :windows   => "share server|share|a //server/share/a"
+  `file://localhost/\\server\s`, :windows => `share server|s \\server\s`
+  `file:\\\C:\Users\a`, :windows          => `drive_root('C') Users|a C:\Users\a`
+  "file:////C:/a", :windows               => "drive_root('C') a C:/a"
+  `file:\\\notes`, :windows               => `root notes \notes`
+  `file:\\server\share`, :windows         => `share server|share \\server\share`
+  `file:///\\server\a`, :unix             => `root \\server\a /\\server\a`
+}
