@@ -60,6 +60,10 @@ pub spec fn separates(text: [u8], at: Int, style: PathStyle) -> Bool {
   text.get(at) == '/' or (style is :windows and text.get(at) == '\\')
 }
 
+pub spec fn has_three_separators(text: [u8]) -> Bool {
+  separates(text, 0, :windows) and separates(text, 1, :windows) and separates(text, 2, :windows)
+}
+
 // Reads a path. One with no mark is relative, and is given a mark.
 pub fn read(text: Str, style: PathStyle) -> LocalPath fails Flaw {
   claim fails == text.has(0)
@@ -80,6 +84,9 @@ pub fn read(text: Str, style: PathStyle) -> LocalPath fails Flaw {
 
 // Reads what follows "file:". That's a URL's path, or a relative one as in npm's file:../lib.
 pub fn read_url(rest: Str, style: PathStyle) -> LocalPath fails Flaw {
+  // Windows would find no share in such a text.
+  claim if succeeds and style is :windows { not has_three_separators(result.text) }
+
   // These could be part of a name or the end of it, and a wrong guess would open another file.
   if rest.has('?') or rest.has('#') { fail :query_on_path }
 

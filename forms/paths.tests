@@ -102,6 +102,45 @@ test "on Windows, each way to write a share's URL gives the path that two slashe
   }
 }
 
+// Lists each way to write this many separators, along with what it stands for.
+fn separator_runs(count: Int) -> List<(Text, Text)> {
+  var runs: List<(Text, Text)> = [("", "")]
+  for _ in 0..count {
+    var longer = List<(Text, Text)>()
+    for (written, plain) in runs {
+      for (way, separator) in [("/", "/"), (`\`, `\`), ("%2f", "/"), ("%5C", `\`)] {
+        longer.push((written + way, plain + separator))
+      }
+    }
+
+    runs = longer
+  }
+
+  runs
+}
+
+test "on Windows, the number of separators after file: says where the path starts" {
+  set_time_limit(120s)
+  (count, kept) = each((0, 0), (1, 1), (2, 2), (3, 1), (4, 2), (5, 2), (6, 2), (7, 2))
+  for (written, plain) in separator_runs(count) {
+    for names in [`box\a`, "b", `.\pipe\a`] {
+      expect read_url(written + names, :windows) == read(plain[count - kept..] + names, :windows)
+    }
+
+    expect read_url(written + `C:\a`, :windows) == read(`C:\a`, :windows)
+    expect read_url(written + "c%3A", :windows) == read("c:/", :windows)
+  }
+}
+
+test "on Windows, the host localhost is the same as none" {
+  for (written, _) in separator_runs(each(0..=4)) {
+    for names in ["", `box\a`, `C:\a`] {
+      expect read_url("//LocalHost/{written}{names}", :windows)
+        == read_url("///{written}{names}", :windows)
+    }
+  }
+}
+
 fn machine(text: Str) -> Text { read(text, :windows).machine()?.join("|") else "any" }
 
 test machine {
