@@ -44,7 +44,8 @@
 - In a web address, a `%` is left as typed even where it begins no escape, as browsers leave it.
 - A `?` or `#` in the path of a `file:` or `ssh:` URL is refused, and so is a password in a login.
 - A user that begins with `-` is refused, in a web address as in a login, even if it's written `%2D`. So is a login's user that ends in `\`.
-- `file://box/docs` is a share on Windows, and is refused on Unix. On Windows, `file:////box/docs` and `file://///box/docs` are that share too.
+- `file://box/docs` is a share on Windows, and is refused on Unix.
+- `file://localhost/` is read as `file:///` is, so on Windows `file://localhost//C:/a` is on the drive C.
 - Schemes and declared names ignore case. A declaration can take over a name such as `data` or `git+https`, but not a built-in one, nor on Windows a single letter.
 - A prefix is an abbreviation and not a fence: typed text can still climb out of its folder with `..`, as in `wiki:../admin`.
 - A prefix that stops before any host, such as `https://`, `file:` or `\\`, lets the user choose any. One that stops after a user, such as `ssh://me@`, can't be declared.

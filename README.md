@@ -47,6 +47,8 @@ demo/main.stet answers from the real disk. Try `stet run demo/main.stet -- READM
 
 `../`, `/`, `~/` and `file:` also mark a path, and with `path_style: :windows` so do `.\`, `\` and `C:\`. There a path such as `\\.\pipe\a` or `\\?\C:\a` has the anchor `:device`, and its names begin with the device's.
 
+On Windows, the separators straight after `file:` are counted, whether they're `/`, `\` or escaped. If a drive follows them, the path starts at that drive. Otherwise three mean the root, and the path's `text` keeps the last one. Four or more mean a share or a device, and it keeps the last two. So Word's `file:///\\server\share` is `\\server\share`.
+
 A marked path may be in quotes, as file managers and terminals paste it. `'/tmp/a b '` is the path inside, with every space kept. The quotes have to be a pair of `"` or of `'` around the whole text, with no other of that kind between them.
 
 So that it can go in a URL, a revision can't have `..` as one of its pieces between `/` and `\`, even if a dot is written `%2e`. `main..dev` is valid.

@@ -92,26 +92,28 @@ pub fn read_url(rest: Str, style: PathStyle) -> LocalPath fails Flaw {
 
   decoded = rest.percent_decode_lenient().into_text() else fail :bad_escape
   var path = decoded[..]
-  if decoded.strip_prefix("//") is some(after) and rest.starts_with("//") {
+  if style is :windows and decoded.bytes.skip(0, windows_separators) >= 3 {
+    path = decoded[2..]  // As in file:///notes, the host is empty.
+  } else if decoded.strip_prefix("//") is some(after) and rest.starts_with("//") {
     host = after.cut('/').0
     if host == "" or host.equals_no_case_ascii("localhost") {
       path = if after == host { "/" } else { after[host.size..] }
-    } else if drive_of(after, style) is not none {
-      path = after
     } else if style is :unix {
       fail :remote_file
     }
   }
 
-  // Firefox writes a share as file://///server, with one slash more than other programs.
-  has_five_slashes = rest.starts_with("/////") and rest.get(5) != '/'
-  if path.strip_prefix("/") is some(after)
-      and (drive_of(after, style) is not none or (style is :windows and has_five_slashes)) {
-    path = after
-  }
+  if style is :windows { path = without_extra_separators(path) }
 
   // In a URL, a drive alone is its root and not its working folder.
   read(if path.size == 2 and drive_of(path, style) is not none { path + "/" } else { path }, style)
+}
+
+// A drive has no separator before it, and a share has two. Firefox and Word write more.
+fn without_extra_separators(path: Str) -> Str {
+  count = path.bytes.skip(0, windows_separators)
+  if drive_of(path[count..], :windows) is not none { return path[count..] }
+  if count > 2 { path[count - 2..] } else { path }
 }
 
 // Returns the same path, written so that its beginning says that it's one.

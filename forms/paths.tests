@@ -93,9 +93,15 @@ test "on Windows, each way to write a share's URL gives the path that two slashe
           expect read_url("{slashes}box{tail}", :windows) == read("//box{path}", :windows)
         }
 
-        // Six slashes mean nothing special, and on Unix five don't.
-        expect read_url("/////{tail}", :windows)
-          == read(if tail.starts_with("/") { "///{path}" } else { "//{path}" }, :windows)
+        var start = "//{path}"
+        while start.get(2) is some('/' | '\\') { start = start[1..] }
+        if start[2..].starts_with("C:") {
+          start = if start.size == 4 { "C:/" } else { start[2..] }
+        }
+
+        expect read_url("/////{tail}", :windows) == read(start, :windows)
+
+        // On Unix, five slashes mean nothing special.
         expect read_url("/////{tail}", :unix) == read("///{path}", :unix)
       }
     }

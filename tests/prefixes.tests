@@ -84,6 +84,7 @@ test "on Windows, a prefix can't end in a server's name, however that's written"
     "file://///server",
     `file:\\server`,
     "file:%5C%5Cserver",
+    `file:///\\server`,
   )
 
   expect on_windows(expands_to, `.evil.test\share`)
@@ -98,6 +99,8 @@ test "on Windows, typed text can't lead from a prefix to another machine" {
     ("file:/", "/evil.test/share"),
     ("file:///", "%2Fevil.test/share"),
     ("file:///", "//evil.test/share"),
+    ("file:///", `\\evil.test\share`),
+    (`file:\\\`, `\evil.test\share`),
     ("file://localhost/", "/evil.test/share"),
     ("file:///%2", "Fevil.test/share"),
     ("file:////server%C3", "%BC.evil.test/share"),
@@ -224,11 +227,13 @@ test "whatever follows a prefix that names a host, or a local path, stays there"
     ("file:////box", "box"),
     ("file://///box", "box"),
     ("file:%5C%5Cbox", "box"),
+    (`file:///\\box`, "box"),
     (`\\box`, "box"),
     (`\\?\UNC\box`, "box"),
     (`\\.\UNC\box`, "box"),
     (`\\.\C:`, ""),
     ("file://localhost", ""),
+    (`file:\\\C:`, ""),
     ("C:/", ""),
   )
 
