@@ -7,6 +7,7 @@ test "a package manager's URL is an explicit project, and nothing is asked" {
   typed = each(
     "git+https://github.com/team/repo.git#v1",
     "git+ssh://git@github.com/team/repo.git@v1",
+    "git+ssh://git@github.com:team/repo.git#v1",
     "GIT://github.com/team/repo#v1",
   )
 
@@ -35,6 +36,16 @@ test package {
   "git+ssh://git@github.com/~/team/repo"          => "bad_project"
   "git+ssh://ann:secret@github.com/team/repo"     => "bad_user"
   `git://evil.test\@github.com/team/repo`         => "bad_host"
+}
+
+fn refusal(typed: Str) -> Text { dialog(with_forges(), typed) }
+
+test refusal {
+  "git+ssh://git@github.com:22/team/repo.git"    => "refused: that isn't a valid project shorthand: it can't have a port"
+  "git+ssh://git@other.test:team/repo.git"       => "refused: that isn't a valid project shorthand: its host isn't one whose projects are known here"
+  "git+https://other.test/a/b"                   => "refused: that isn't a valid project shorthand: its host isn't one whose projects are known here"
+  "git+https://github.com:team/repo"             => "refused: that isn't a valid project shorthand: its port isn't a number from 0 to 65535"
+  "git+ssh://git@github.com:team@evil.test/repo" => "refused: that isn't a valid project shorthand: its host isn't one whose projects are known here"
 }
 
 test "on any other host, or with a port, it's refused as before" {
