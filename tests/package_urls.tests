@@ -1,7 +1,7 @@
 // Package managers' URLs, such as git+https://github.com/team/repo.git#v1.
 
 import locator { Classifier, Form, Options, Prefix, Shorthand }
-import ./helpers { dialog, forge_shorthands, project_in, winner, with_forges }
+import ./helpers { dialog, forge_shorthands, project_in, winner, with_forges, with_forms }
 
 test "a package manager's URL is an explicit project, and nothing is asked" {
   typed = each(
@@ -48,22 +48,58 @@ test refusal {
   "git+ssh://git@github.com:team@evil.test/repo" => "refused: that isn't a valid project shorthand: its host isn't one whose projects are known here"
 }
 
-test "on any other host, or with a port, it's refused as before" {
+test "on any other host, or with a port, the refusal says which, unless there's no home at all" {
   scheme = each("git", "git+https", "git+ssh")
-  authority = each(
-    "other.test",
-    "github.com.evil.test",
-    "github.com@evil.test",
-    "evil.test#@github.com",
-    "github.com.",
-    "github.com:443",
-    "git@github.com:22",
-    "git@github.com:team",
-    "",
+  (authority, flaw) = each(
+    ("other.test", "not_a_home"),
+    ("other.test:22", "not_a_home"),
+    ("github.com.evil.test", "not_a_home"),
+    ("github.com@evil.test", "not_a_home"),
+    ("evil.test#@github.com", "not_a_home"),
+    ("github.com.", "not_a_home"),
+    ("github.com:443", "has_port"),
+    ("git@github.com:22", "has_port"),
+    ("git@github.com:65536", "bad_port"),
+    ("", "bad_host"),
   )
 
-  expect with_forges().classify("{scheme}://{authority}/team/repo")
-    == :done(:refused(:unknown_scheme(scheme)))
+  typed = "{scheme}://{authority}/team/repo"
+  expect package(typed) == flaw
+  expect with_forges([:web]).classify(typed) == :done(:refused(:disabled(:project)))
+  expect with_forms(Form.all).classify(typed) == :done(:refused(:unknown_scheme(scheme)))
+}
+
+test "the colon after a host is a slash just in git+ssh, and where it can't be a port's" {
+  set_time_limit(120s)
+  classifier = Classifier.new(Options {
+    forms: copy Form.all,
+    shorthands: [
+      Shorthand { name: "gh", min_names: 1, max_names: 3, home: "github.com" },
+      Shorthand { name: "own", home: "[::1]" },
+    ],
+  })
+
+  scheme = each("git", "git+https", "git+ssh")
+  start = scheme + "://" + each("git@github.com", "GitHub.com", "git@[::1]")
+  pieces = ["", "team", "22", "٥", "/", "/repo.git", ":", "-", "..", "#v1", "?", "/a@v1"]
+  for first in pieces {
+    for second in pieces {
+      for third in pieces {
+        path = "{first}{second}{third}"
+        word = path.split_in(ascii_set("/?#")).first() else ""
+        outcome = project_in(classifier, "{start}:{path}")
+        if word == "" {
+          expect outcome == project_in(classifier, start + path)
+        } else if word.to_u64() is some(port) {
+          expect outcome == if port <= 65535 { "has_port" } else { "bad_port" }
+        } else if scheme == "git+ssh" {
+          expect outcome == project_in(classifier, "{start}/{path}")
+        } else {
+          expect outcome == "bad_port"
+        }
+      }
+    }
+  }
 }
 
 test "no other scheme is a package manager's" {
