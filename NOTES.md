@@ -57,4 +57,5 @@
 - Only a lower-case `.git` is dropped, and only from the last name. An owner or a folder can end in it.
 - In a link's revision, a `%` that begins no escape stays as typed, and escapes that don't spell UTF-8 name no project. `HEAD` there is the revision `HEAD`.
 - An `ssh:` URL names a project by its decoded path, so `ssh://git@github.com/team/%72epo` names `team/repo`. `https://github.com/team/%72epo` and `git@github.com:team/%72epo` name none.
-- A package manager's URL that's on no home, or has a port, is refused as a scheme that isn't supported. It can't have a folder.
+- A package manager's URL can't have a folder. Where a shorthand has a home but projects aren't enabled, it's refused for that, whatever its host and port.
+- In a `git+ssh://` URL, the host follows the last `@` before any `/`, `?` or `#`. So `git+ssh://git@github.com:repo@v1` is on the host `v1`, and needs `#v1`. An owner that's all digits needs a slash before it.

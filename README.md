@@ -127,7 +127,9 @@ Only the text is looked at, which has two limits:
 - A link's revision is one piece of its path, so `tree/release/1.2` is the revision `release` and the folder `1.2`.
 - A site's own page, such as `/settings/profile`, can pass for a project.
 
-A package manager's `git://`, `git+https://` or `git+ssh://` URL is an explicit project if it's on a home and has no port, and is refused otherwise. Its user is checked as in an https address, or for `git+ssh` as in a login, and isn't one of the parts. A revision may follow the names after `#` or `@`, and isn't decoded. Both of those after the host, or a `?` or `=` there, as in `#egg=repo`, get it refused. Your own declaration of one of these three names wins, and a prefix can't expand to such a URL.
+A package manager's `git://`, `git+https://` or `git+ssh://` URL is an explicit project if it's on a home and has no port, and is refused otherwise. The refusal names the host or the port as the fault, or the scheme if no shorthand has a home. Its user is checked as in an https address, or for `git+ssh` as in a login, and isn't one of the parts. A revision may follow the names after `#` or `@`, and isn't decoded. Both of those after the host, or a `?` or `=` there, as in `#egg=repo`, get it refused. Your own declaration of one of these three names wins, and a prefix can't expand to such a URL.
+
+In a `git+ssh://` URL, the colon after the host means a slash, as in npm's `git+ssh://git@github.com:team/repo.git`, unless only digits or nothing stand between it and the next `/`, `?`, `#` or the end.
 
 ## Ranking
 The highest rank wins. A reading's rank depends on its evidence, and on your answer to whether its file, host or project exists. An IP address or localhost counts as existing.
@@ -196,7 +198,7 @@ On Windows, each path that comes from a prefix is compared with the machine that
 - That text which isn't a link keeps its parts and questions with the option on, that other text with brackets isn't explicit, and that a spelling or a page changes only where it has to.
 - That each of a project's addresses names the same shorthand, owner and name when it's read back, and that a browser would stay in that project.
 - That an address on a home does name a project, and which one, against a model.
-- That a package manager's URL gives the right parts, and is refused for a port or a bad user.
+- That a package manager's URL gives the right parts, with a colon or a slash, that it's refused for a port or a bad user, and that a refusal names the right fault.
 - That a domain ending is refused unless it's labels, and otherwise counts for just the hosts that end in it.
 - That a revision has no `..` piece, against the url package's way of resolving a path.
 - That a host is put in lower case and stays the same host, and that no name holds an invisible character or turns into an address when it's looked up.

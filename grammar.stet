@@ -390,8 +390,8 @@ fn Grammar.read_as(self, form: Form, read: fn() -> Location fails Flaw) -> Parse
   :found(read() catch flaw { return :refused(:malformed(form, flaw)) })
 }
 
-// Returns none unless this is a package manager's URL on a home. Its scheme isn't a built-in one,
-// so the caller can declare that name, and a prefix can't expand to it.
+// Returns none unless this is a package manager's URL, and some shorthand has a home. Its scheme
+// isn't a built-in one, so the caller can declare that name, and a prefix can't expand to it.
 fn Grammar.read_package_url(self, scheme: Str, rest: Str) -> Parsed? {
   claim if result is some(:found(location)) {
     @options.forms.has(:project)
@@ -401,17 +401,19 @@ fn Grammar.read_package_url(self, scheme: Str, rest: Str) -> Parsed? {
       and @is_package_url_of(project, rest)
   }
 
-  if scheme is not "git" | "git+https" | "git+ssh" { return none }
+  if scheme is not "git" | "git+https" | "git+ssh" or @homes.is_empty() { return none }
 
-  (authority_text, tail) = hosts.split_url(rest) catch _ { return none }
-  authority = hosts.read_authority(authority_text, :lowered) catch _ { return none }
-  shorthand = try @shorthand_at(authority.host, authority.port)
-  @read_as(
-    :project,
-    () => :project(
+  @read_as(:project, () => {
+    (authority_text, tail) = homes.split_package_url(scheme, rest)
+    authority = hosts.read_authority(authority_text, :lowered)
+    shorthand = @shorthand_at(authority.host, authority.port) else {
+      fail if @homes.has(authority.host) { Flaw.has_port } else { Flaw.not_a_home }
+    }
+
+    :project(
       homes.read_package_url(shorthand, scheme, authority_text, tail, @options.drops_sentence_marks)
-    ),
-  )
+    )
+  })
 }
 
 // Returns the project that a web address or a login names.

@@ -16,4 +16,6 @@ pub table Flaw      | message: Str {
   bad_folder        | "its folder isn't valid"
   extra_marks       | "it has a ?, an = or both # and @ after its host"
   empty_search      | "it has nothing to search for"
+  not_a_home        | "its host isn't one whose projects are known here"
+  has_port          | "it can't have a port"
 }

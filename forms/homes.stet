@@ -2,6 +2,7 @@
 
 import ./addresses
 import ./flaw { Flaw }
+import ./hosts
 import ./logins
 import ./projects { Project, Shorthand }
 
@@ -28,6 +29,19 @@ pub fn project_of_page(shorthand: Shorthand, path: Str, drops_marks: Bool) -> Pr
 // Reads a login's path, which has only the names.
 pub fn project_of_login(shorthand: Shorthand, path: Str, drops_marks: Bool) -> Project? {
   project_of(shorthand, without_end_slashes(path), none, none, drops_marks)
+}
+
+// Splits what follows a package manager's "scheme:" into its authority and the rest. As in npm's
+// git+ssh://git@github.com:team/repo, a colon that can't be a port's ends the authority too.
+pub fn split_package_url(scheme: Str, rest: Str) -> (Str, Str) fails Flaw {
+  (authority, tail) = hosts.split_url(rest)
+  if scheme == "git+ssh"
+      and hosts.cut_after_host(hosts.cut_user(authority).1).1 is some(name)
+      and not name.bytes.all(byte => byte.is_digit()) {
+    return (authority[..authority.size - name.size - 1], rest[rest.size - tail.size - name.size..])
+  }
+
+  (authority, tail)
 }
 
 // Reads a package manager's URL, such as git+https://github.com/team/repo.git#v1, from its scheme,

@@ -209,6 +209,7 @@ test "the rules hold for two pieces in each part of each form" {
     "me@a.com:team/*",
     "git://*/team/repo",
     "git+ssh://*@a.com/team/repo",
+    "git+ssh://me@a.com:*/repo",
     "git+https://a.com/team/repo*",
   )
 
@@ -279,7 +280,8 @@ test "a megabyte of one piece is read without a limit or a long wait" {
 
 test "a megabyte of a folder or a revision is read without a limit or a long wait" {
   set_time_limit(120s)
-  start = each("gh:a/b//", "https://a.com/a/b/tree/", "git+ssh://me@a.com/a/b#")
+  start =
+    each("gh:a/b//", "https://a.com/a/b/tree/", "git+ssh://me@a.com/a/b#", "git+ssh://me@a.com:")
   piece = each("a/", "%", "ü")
   check_rules(
     classifier_for(Form.all, :unix),
