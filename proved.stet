@@ -12,6 +12,7 @@ import ./locator {
 }
 import ./padding
 import ./proofs/copied_links
+import ./proofs/invisible_marks
 import ./proofs/prefix_hosts
 import ./proofs/spellings
 import ./ranking { are_best }
@@ -32,6 +33,8 @@ pub proof fn spelling_parses_one_way(
   }
 
   prove classifier.grammar.reads_back(reading.spelling, reading.location)
+
+  invisible_marks.explicit_text_has_no_mark(classifier.grammar, reading.spelling)
 }
 
 // So does the spelling of the project that it names, which is read as an explicit project.
@@ -75,17 +78,13 @@ pub proof fn marks_in_front_change_nothing(
   facts: Facts,
 ) {
   require typed == marks.bytes + text.bytes
-  require every character in marks.chars { is_invisible(Int(character)) }
+  require every code in utf8_chars(marks) { padding.is_invisible(code) }
 
   claim classifier.classify(typed, facts) == classifier.classify(text, facts)
   claim classifier.readings(typed, facts) == classifier.readings(text, facts)
-}
 
-spec fn is_invisible(code: Int) -> Bool {
-  code is 0x09 | 0x0a | 0x0c | 0x0d | 0x20 | 0xa0 | 0xfeff
-    or 0x200b <= code <= 0x200f
-    or 0x202a <= code <= 0x202e
-    or 0x2066 <= code <= 0x2069
+  invisible_marks.marks_are_skipped(marks, text)
+  prove padding.trim(typed) == padding.trim(text)
 }
 
 // A leading ./ gives that very path. It's refused only if paths aren't enabled or it has a NUL.
