@@ -157,9 +157,12 @@ These hold for every text, set of answers and set of options that `Classifier.ne
 
 They share one gap. Each form has a parser, and it's only tested that the parser accepts valid text and finds the right parts in it. That includes where a URL's host begins and ends, and how it's put in lower case. Where a rule says "that very path", it's about the path's `text`, and not its `anchor` or `names`.
 
+**What's dropped.** The text loses the ASCII whitespace around it and the listed invisible marks in front of it, and the rules below are about what's left. Any mix of those in front changes no reading, question or verdict.
+
 **Explicit text.** Nothing is asked about any of these.
 - A leading `./` gives that very path, and a marked path in quotes gives the very path that's inside. Either is refused only if paths aren't enabled or it has a NUL. A `file:` URL in quotes is only tested.
 - A built-in scheme gives its own form or a refusal.
+- On Windows, text that begins with `file:` never gives a path whose `text` begins with three separators. Which separators it keeps is only tested.
 - Text that begins with any scheme and `://`, or with a famous scheme such as `mailto:`, is never guessed at. A scheme is a letter, and then letters, digits, `+`, `-` or `.`. It's only tested that an unsupported one, such as `javascript:`, is refused.
 - The name of your own shorthand or web scheme, in any case, gives what that form's parser reads from the rest. It's refused only if the parser refuses it or the form isn't enabled.
 - A link goes whole to the parser of web addresses, and is refused only if that refuses it or web addresses aren't enabled. In angle brackets, it loses only the brackets, the sentence marks after them and any whitespace at its end. Without brackets, it loses all of its last sentence marks if `drops_sentence_marks` is on, and nothing else.

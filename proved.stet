@@ -153,6 +153,18 @@ spec fn is_scheme_of(name: [u8], form: Form) -> Bool {
   }
 }
 
+// On Windows, a file: URL never gives a text that begins with three separators.
+pub proof fn file_url_has_no_third_separator(classifier: Classifier, typed: Str, facts: Facts) {
+  require classifier.grammar.options.path_style is :windows
+  require padding.trim(typed).cut(':') is (name, some(_)) and name.lower_ascii() == "file"
+
+  claim if classifier.classify(typed, facts) returns :done(:decided(winner)) {
+    winner.location is :path(path) and not paths.has_three_separators(path.text)
+  }
+
+  copied_links.other_scheme_is_bare(classifier.grammar, padding.trim(typed))
+}
+
 // A shorthand's name, in any case, gives the project that it reads from the rest, or else a
 // refusal.
 pub proof fn own_shorthand_decides(
