@@ -1,8 +1,7 @@
 # Notes
 
 ## Open questions about the spec
-- **Is a spelling in brackets right where the bare link wouldn't come back the same?** The ticket wants the bare link, but with `drops_sentence_marks` on, `https://example.com/a.` is read as `/a`, which would break rule 3. So there `<https://example.com/a.>` keeps its brackets in its spelling, and the guess `example.com/a.` and a prefix's link get them.
-- **Is a final `/` right on a page that would otherwise name another project?** The ticket leaves a project's parts alone, but with that option on, the page of `gh:team/repo.` would be read back as `team/repo`, which would break rule 12. So there it's `https://github.com/team/repo./`.
+None.
 
 ## Rules that must always hold
 1. If I type a scheme or a leading `./`, I get that reading or a refusal. It's never taken for something else, and nothing is asked.
@@ -31,9 +30,13 @@
 - A file whose name ends in a space is written as in `'./notes '` or `file:notes%20`.
 - An invisible mark stays if it comes after a quote, a `<`, a scheme or a prefix.
 - Whitespace before a link's closing `>` is dropped, as it is after any text. With whitespace after the `<`, it isn't a link in brackets.
+- With `drops_sentence_marks` on, rule 3 outranks the bare link. So `<https://example.com/a.>` keeps its brackets in its spelling, and the guess `example.com/a.` and a prefix's link get them.
+- With that option on, rule 12 gives the page of `gh:team/repo.` a final `/`. A page can still lose the last dot of its folder or revision when it's read back, since that's the same project.
 - A vertical tab isn't ASCII whitespace, and so isn't a sentence mark.
 - `file:` is a path's mark in quotes too. So `"file:///tmp/a"` is a path, and the phrase `"file: not found"` needs `search:`.
 - Apart from a pair around a marked path, quotes are ordinary characters in a path, as are `$HOME`, globs and `~ann`. Only `~` alone or before a separator is the home folder, and the caller expands it.
+- A path in any other wrapping can be searched for, such as one in backticks or curly quotes, or after PowerShell's `&`. So can `ann:my secret@example.com`, since it has a space.
+- A site whose ending isn't listed loses to a project or a search until the caller says that its host exists. So `onet.pl/sport` is a project, and `example.xyz/reset?token=abc` is a search.
 - A reading that has no rival wins without a question, so a decided path or host may not exist.
 - `me@box:2222` is ambiguous, between a port and a file named 2222.
 - A guessed web address gets https, except that port 80 gets http, as does a loopback host on any port but 443. Text with a space or a `user@` is never guessed to be one.
@@ -45,13 +48,15 @@
 - A `?` or `#` in the path of a `file:` or `ssh:` URL is refused, and so is a password in a login.
 - A user that begins with `-` is refused, in a web address as in a login, even if it's written `%2D`. So is a login's user that ends in `\`.
 - `file://box/docs` is a share on Windows, and is refused on Unix.
-- `file://localhost/` is read as `file:///` is, so on Windows `file://localhost//C:/a` is on the drive C.
+- `file://localhost/` is read as `file:///` is, so on Windows `file://localhost//C:/a` is on the drive C, and `file://localhost/c%24/a` is `/c$/a` and not a share.
+- In a `file:` URL, `%2F` is a separator, so `file:///a%2F..%2Fb` is `/a/../b`. `C|` isn't a drive.
 - Schemes and declared names ignore case. A declaration can take over a name such as `data` or `git+https`, but not a built-in one, nor on Windows a single letter.
 - A prefix is an abbreviation and not a fence: typed text can still climb out of its folder with `..`, as in `wiki:../admin`.
 - A prefix that stops before any host, such as `https://`, `file:` or `\\`, lets the user choose any. One that stops after a user, such as `ssh://me@`, can't be declared.
 - On Windows, text is refused if it would turn a prefix's local path into a share, as `\server` would after `\`, or if it puts a `..` in a prefix's device path, such as `\\.\pipe\`.
 - On Windows, a prefix can't be declared if its text doesn't show which machine it's on, as with `\\?\Global\…`, `\\;…` and `\\?\GLOBALROOT\…`. A disk or a shadow copy, as in `\\?\GLOBALROOT\Device\HarddiskVolume1\`, is allowed.
 - A revision such as `..%2Fx`, `..?x` or `..#x` is valid. A project's page escapes it, and a caller that builds its own URL has to.
+- `.` is a valid revision, though a browser reads its page's `/tree/./docs` as the revision `docs`.
 - `github.com.` and `www.github.com` aren't the home `github.com`. A home that's an IP address matches however that address is written.
 - A colon with no digits after it, as in `https://github.com:/team/repo`, is no port. `:443` and `:22` are ports.
 - Only a lower-case `.git` is dropped, and only from the last name. An owner or a folder can end in it.

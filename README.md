@@ -66,6 +66,8 @@ With `drops_sentence_marks: true` in the options, a link that's typed without br
 
 Either way, the spelling is the bare link, and it names a project as any other link does. But with the option on, a spelling is in brackets if it would give other parts without them. So `<https://example.com/a.>` is the spelling both of itself and of `example.com/a.`. A `<` or `>` inside those brackets is written `%3C` or `%3E`.
 
+A `\` in a link's path isn't the `/` that a browser takes it for. `https://example.com/a\..\b` has the path `/a%5C..%5Cb`, but its spelling keeps the backslashes, and a browser would open `/b`.
+
 ## What's never guessed
 So that a path, a password or a token stays private, text isn't guessed to be a search, whichever forms are enabled, if it:
 - begins with a quote and then a path's mark, as `"/a" "/b"` does;
@@ -84,6 +86,10 @@ So that an error message can be searched for, text isn't guessed to be a login i
 - or it has no `user@`, and that colon is followed by ASCII digits, then one more colon or none, and then whitespace, as in `127.0.0.1:5432: connection refused`.
 
 To reach a remote file whose name begins that way, put `./` before the name, as in `box:./2026 taxes.pdf`.
+
+Other text with a colon can still be a login that you didn't mean:
+- `name:password@host` can be read as one. `ann:secret@example.com` is a login to the host `ann`, and `ann@corp.com:secret@example.com` is one to `corp.com`, with the password in its path.
+- `localhost:3000/api returned 500` is one too, to the file `3000/api returned 500`.
 
 Whitespace here is of any kind, and `\` is a separator only with `path_style: :windows`.
 

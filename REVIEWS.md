@@ -1,4 +1,5 @@
 # Reviews
+The bugs below are fixed, and the owner has settled the questions. README.md and NOTES.md say what holds today.
 
 ## 2027-01-09, at d917837
 **Two bugs were found.** Every form is enabled, there's no such file, and hosts and projects are unsure. The shorthand `gh` has the home `github.com`.
