@@ -514,7 +514,7 @@ pub proof fn named_project_is_on_its_home(
 
   if reading.named_project is some(named) {
     prove classifier.grammar.may_name(reading.location, named)
-    home_is_unique(classifier, named.project)
+    home_is_unique(classifier, named.project)  // No other shorthand gives that name another home.
   }
 }
 

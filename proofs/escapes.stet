@@ -22,7 +22,7 @@ proof fn replace_first_byte(first: u8, rest: [u8], byte: u8, by: [u8]) {
 
   // Each side goes on from the first place that has the byte.
   find_one_byte([first] + rest, byte)
-  find_one_byte(rest, byte)
+  find_one_byte(rest, byte)  // This is for the side that replaces in the rest alone.
 }
 
 proof fn find_one_byte(text: [u8], byte: u8) { claim text.find_bytes([byte]) == text.find(byte) }
