@@ -77,6 +77,8 @@ So that a path, a password or a token stays private, text isn't guessed to be a 
 
 Such text gets the best of its other readings, and is refused if it has none. Nothing is expanded, so as a path `$HOME/notes` is `./$HOME/notes`. To search for it, put `search:` in front, as in `search:from:ann@example.com`.
 
+A path in any other wrapping can be searched for, such as one in backticks or curly quotes, or after PowerShell's `&`. So can `ann:my secret@example.com`, since it has a space.
+
 Text with `://` and no whitespace isn't guessed to be a login either, unless a `user@` comes before the host's colon, as in `me@box://srv/a`. So `jdbc:postgresql://db/app` isn't a login to `jdbc`. That has two limits:
 - To search for such text you need `search:`, and to log in with no user you need `ssh://`.
 - A link among other words, as in `why is https://a.test down`, can still be searched for, along with any token in it.
@@ -123,7 +125,7 @@ Such a project has three `addresses`, with the home in lower case and without th
 | `ssh` | `ssh://git@github.com/team/repo.git` |
 | `page` | `https://github.com/team/repo/tree/release%2F1.2/docs` |
 
-A page has `/tree/` only with a revision or a folder, and `/-/tree/` instead if the shorthand's number of names can vary. `HEAD` stands in for a missing revision. With `drops_sentence_marks` on, a page gets a final `/` if it wouldn't name its project without its last dots, as with `team/repo.`.
+A page has `/tree/` only with a revision or a folder, and `/-/tree/` instead if the shorthand's number of names can vary. `HEAD` stands in for a missing revision. With `drops_sentence_marks` on, a page gets a final `/` if it wouldn't name its project without its last dots, as with `team/repo.`. A page can still lose the last dot of its folder or revision when it's read back, and a browser reads `/tree/./docs`, for the valid revision `.`, as the revision `docs`.
 
 An http or https address, or a login, stays what it is. But if projects are enabled, and it's on a home and has no port, its reading also has a `named_project`, which holds the `project` and a `spelling` for it. So `git@github.com:team/repo.git` and `https://github.com/team/repo/` both name `gh:team/repo`.
 
@@ -156,7 +158,7 @@ The highest rank wins. A reading's rank depends on its evidence, and on your ans
 | machine_name | `box` | 61 | 10 | 1 |
 | any_text | a search | 20 | 20 | 20 |
 
-Each of `domain_endings` is one label or several, such as `lan` or `home.arpa`. A host has it if, apart from case and the host's final dot, it ends in a dot and that ending. `Classifier.new` refuses one that isn't labels that a host could have, joined by single dots, such as `.lan` or `*.lan`.
+Each of `domain_endings` is one label or several, such as `lan` or `home.arpa`. A host has it if, apart from case and the host's final dot, it ends in a dot and that ending. `Classifier.new` refuses one that isn't labels that a host could have, joined by single dots, such as `.lan` or `*.lan`. A site with any other ending loses to a project or a search until you say that its host exists, so `onet.pl/sport` is a project, and `example.xyz/reset?token=abc` is a search.
 
 ## What's proved
 These hold for every text, set of answers and set of options that `Classifier.new` accepts, in each call that returns (proved.stet, and the claims on `resolve` and `classify`).
