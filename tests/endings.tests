@@ -1,7 +1,7 @@
 // Domain endings, which make a name look like a web host.
 
 import locator { Classifier, Form, Options }
-import ./helpers { forge_shorthands, winner }
+import ./helpers { forge_shorthands, project_in, winner, with_forges }
 
 fn with_ending(ending: Str) -> Classifier {
   Classifier.new(Options {
@@ -20,6 +20,23 @@ test "an ending may have several labels" {
 test "a host has an ending only after a dot" {
   typed = each("myhome.arpa/a?b", "home.arpa/a?b")
   expect winner(with_ending("home.arpa"), typed).location == :search(typed)
+}
+
+test "a site whose ending isn't listed loses until its host is known to exist" {
+  classifier = with_forges()
+  expect project_in(classifier, "onet.pl/sport") == "gh onet.pl sport - -"
+  expect winner(classifier, "example.xyz/reset?token=abc").location is :search(_)
+
+  verdict = classifier.resolve(
+    each("onet.pl/sport", "example.xyz/reset?token=abc"),
+    question => match question {
+      :path_exists(_) => :no
+      :host_exists(_) => :yes
+      :project_exists(_) => :unsure
+    },
+  )
+
+  expect verdict is :decided(site) and site.location is :web(_) and site.evidence is :site_name
 }
 
 fn declared(ending: Str) -> Text {

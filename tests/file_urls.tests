@@ -1,7 +1,7 @@
-// file: URLs with backslashes in them, as Word and Outlook write a share's.
+// file: URLs, as browsers, Word and Outlook write them.
 
 import locator { Classifier, Form, Options, PathStyle, Prefix }
-import ./helpers { winner }
+import ./helpers { winner, with_forges }
 
 // Lists the path's anchor, names and text.
 fn path_parts(typed: Str, path_style: PathStyle) -> Text {
@@ -30,5 +30,18 @@ test path_parts {
   "file:////C:/a", :windows               => "drive_root('C') a C:/a"
   `file:\\\notes`, :windows               => `root notes \notes`
   `file:\\server\share`, :windows         => `share server|share \\server\share`
+  "file://localhost//C:/a", :windows      => "drive_root('C') a C:/a"
+  "file://localhost/c%24/a", :windows     => "root c$|a /c$/a"
+  "file:///C|/a", :windows                => "root C||a /C|/a"
+  "file:%2F%2Flocalhost/a", :windows      => "share localhost|a //localhost/a"
+  "file://", :windows                     => "root  /"
+  "file://localhost", :windows            => "root  /"
+  "file:%2F%2Fbox/a", :unix               => "root box|a //box/a"
+  "file:///a%2F..%2Fb", :unix             => "root a|..|b /a/../b"
+  "file:notes%20", :unix                  => "working_folder notes  ./notes "
   `file:///\\server\a`, :unix             => `root \\server\a /\\server\a`
+}
+
+test "on Unix, a URL with another host is refused" {
+  expect with_forges().classify("file://box/a") == :done(:refused(:malformed(:path, :remote_file)))
 }

@@ -1,5 +1,5 @@
 import locator { Classifier, Form, Location, Options, Shorthand }
-import ./helpers { dialog, with_forms }
+import ./helpers { dialog, winner, with_forms }
 
 fn with_every_form(typed: Str, answers: Str) -> Text {
   dialog(with_forms(Form.all), typed, answers)
@@ -27,6 +27,7 @@ test with_every_form {
   "note:buy milk", "no"      => "path ./note:buy milk? no, host note? unsure, search:note:buy milk"
   "std::vector", "no"        => "path ./std::vector? no, search:std::vector"
   "10:30", "no"              => "path ./10:30? no, search:10:30"
+  "data:5432", ""            => "refused: the scheme data: isn't supported here"
   "3.14", "no"               => "path ./3.14? no, search:3.14"
 }
 
@@ -105,6 +106,21 @@ test "host:path is guessed to be a login just when it isn't a message" {
       }
     }
   }
+}
+
+test "a scheme that isn't known, or a host and a port before words, can pass for a login" {
+  (typed, host, path) = each(
+    ("sip:ann@a.test", "sip", "ann@a.test"),
+    ("localhost:3000/api returned 500", "localhost", "3000/api returned 500"),
+  )
+
+  expect winner(with_forms(Form.all), typed).location
+    == :login(locator.Login { user: none, host: :name(host), port: none, path })
+}
+
+test "a host that's named like a famous scheme needs tcp://" {
+  expect winner(with_forms(Form.all), "tcp://data:5432").location
+    == :endpoint(locator.Endpoint { host: :name("data"), port: 5432 })
 }
 
 test "a login's path can still have spaces" {

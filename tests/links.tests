@@ -44,6 +44,7 @@ test either_way {
   "<https://example.com/a?b=1#c>"             => "https example.com - /a b=1 c as https://example.com/a?b=1#c"
   "<HTTP://example.com:8080>,"                => "http example.com 8080 / - - as HTTP://example.com:8080"
   " <https://a.test/a b >.,;:!? \t\r\n\u{c}." => "https a.test - /a%20b - - as https://a.test/a b"
+  `https://example.com/a\..\b`                => `https example.com - /a%5C..%5Cb - - as https://example.com/a\..\b`
   "<https://a.test:>"                         => "https a.test - / - - as https://a.test:"
   "<https://>"                                => "refused: that isn't a valid web address: its host isn't a name or an IP address"
   "<https://a.test,>"                         => "refused: that isn't a valid web address: its host isn't a name or an IP address"
@@ -158,6 +159,26 @@ test page_with_option {
   "<https://github.com/team/repo.>" => "https://github.com/team/repo./"
   "gh:team/repo#..."                => "https://github.com/team/repo/tree/.../"
   "gh:team/repo#v1."                => "https://github.com/team/repo/tree/v1."
+}
+
+test "a name's last dot is kept either way, and only the option puts a slash after it" {
+  (drops_sentence_marks, page) =
+    each((true, "https://github.com/team/repo./"), (false, "https://github.com/team/repo."))
+
+  expect project_for(classifier_for(drops_sentence_marks), "git+ssh://git@github.com:team/repo.")
+      is some(project)
+    and project.name == "repo."
+    and project.addresses?.page == page
+}
+
+test "a link after an invisible mark loses its last dot unless it's in brackets" {
+  (typed, spelling, named) = each(
+    ("https://github.com/team/repo.", "https://github.com/team/repo", "gh:team/repo"),
+    ("<https://github.com/team/repo.>,", "<https://github.com/team/repo.>", "gh:team/repo."),
+  )
+
+  reading = winner(classifier_for(true), "\u{200b}{typed}")
+  expect reading.spelling == spelling and reading.named_project?.spelling == named
 }
 
 fn is_named_by(project: Project, classifier: Classifier, address: Str) -> Bool {

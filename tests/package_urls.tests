@@ -19,23 +19,27 @@ test "a package manager's URL is an explicit project, and nothing is asked" {
 fn package(typed: Str) -> Text { project_in(with_forges(), typed) }
 
 test package {
-  "git+https://ann:a=b@GitHub.com/team/repo/"     => "gh team repo - -"
-  "git+ssh://git@GITLAB.com/a/b/c.git/#fix/a#2"   => "lab a/b c fix/a#2 -"
-  "git://github.com/team/repo@release%2F1@2/"     => "gh team repo release%2F1@2/ -"
-  "git+https://github.com/team/repo.git#egg=repo" => "extra_marks"
-  "git+https://github.com/team/repo@v1#x"         => "extra_marks"
-  "git+https://github.com/team/repo#v1@x"         => "extra_marks"
-  "git+https://github.com/team/repo#v1?x"         => "extra_marks"
-  "git+https://github.com/team/repo#"             => "bad_revision"
-  "git+https://github.com/team/repo@-v"           => "bad_revision"
-  "git+https://github.com/team/repo#../x"         => "bad_revision"
-  "git+https://github.com"                        => "bad_project"
-  "git+https://github.com/team/%72epo"            => "bad_project"
-  "git+https://github.com/team/repo//docs"        => "bad_project"
-  "git+https://github.com/team/repo/tree/main"    => "bad_project"
-  "git+ssh://git@github.com/~/team/repo"          => "bad_project"
-  "git+ssh://ann:secret@github.com/team/repo"     => "bad_user"
-  `git://evil.test\@github.com/team/repo`         => "bad_host"
+  "git+https://ann:a=b@GitHub.com/team/repo/"      => "gh team repo - -"
+  "git+ssh://git@GITLAB.com/a/b/c.git/#fix/a#2"    => "lab a/b c fix/a#2 -"
+  "git+ssh://git@github.com:3scale/apicast.git@v1" => "gh 3scale apicast v1 -"
+  "git+ssh://git@github.com/37/repo"               => "gh 37 repo - -"
+  "git+ssh://git@github.com:37/repo"               => "has_port"
+  "git+ssh://git@github.com:repo@v1"               => "not_a_home"
+  "git://github.com/team/repo@release%2F1@2/"      => "gh team repo release%2F1@2/ -"
+  "git+https://github.com/team/repo.git#egg=repo"  => "extra_marks"
+  "git+https://github.com/team/repo@v1#x"          => "extra_marks"
+  "git+https://github.com/team/repo#v1@x"          => "extra_marks"
+  "git+https://github.com/team/repo#v1?x"          => "extra_marks"
+  "git+https://github.com/team/repo#"              => "bad_revision"
+  "git+https://github.com/team/repo@-v"            => "bad_revision"
+  "git+https://github.com/team/repo#../x"          => "bad_revision"
+  "git+https://github.com"                         => "bad_project"
+  "git+https://github.com/team/%72epo"             => "bad_project"
+  "git+https://github.com/team/repo//docs"         => "bad_project"
+  "git+https://github.com/team/repo/tree/main"     => "bad_project"
+  "git+ssh://git@github.com/~/team/repo"           => "bad_project"
+  "git+ssh://ann:secret@github.com/team/repo"      => "bad_user"
+  `git://evil.test\@github.com/team/repo`          => "bad_host"
 }
 
 fn refusal(typed: Str) -> Text { dialog(with_forges(), typed) }

@@ -1,7 +1,7 @@
 // Text that's pasted from a file manager, a terminal or a settings file.
 
-import locator { Classifier, Form, Location, Options, PathStyle, Refusal, Shorthand }
-import ./helpers { dialog }
+import locator { Classifier, Form, Location, Login, Options, PathStyle, Refusal, Shorthand }
+import ./helpers { dialog, winner }
 
 fn classifier_for(forms: [Form], path_style: PathStyle) -> Classifier {
   Classifier.new(Options { forms: copy forms, path_style, shorthands: [Shorthand { name: "gh" }] })
@@ -27,6 +27,7 @@ test explicit_path {
   ` "~/ann's notes" `, :unix              => "~/ann's notes"
   `".."`, :unix                           => ".."
   `"file:///tmp/a%20b"`, :unix            => "/tmp/a b"
+  `"file: not found"`, :unix              => "./ not found"
   "'/a\u{0}'", :unix                      => "refused: that isn't a valid local path: it has a control character"
   `"exact phrase"`, :unix                 => `path ./"exact phrase"? no, search:"exact phrase"`
   `"notes.txt"`, :unix                    => `path ./"notes.txt"? no, search:"notes.txt"`
@@ -173,4 +174,14 @@ test "a search is guessed for just the text that isn't private" {
       }
     }
   }
+}
+
+test "name:password@host can be a login, with the password in its path" {
+  classifier = classifier_for(Form.all, :unix)
+  expect winner(classifier, "ann:secret@example.com").location
+    == :login(Login { user: none, host: :name("ann"), port: none, path: "secret@example.com" })
+  expect dialog(classifier, "ann:secret@example.com", "no no")
+    == "path ./ann:secret@example.com? no, host ann? no, ./ann:secret@example.com"
+  expect dialog(classifier, "ann@corp.com:secret@example.com")
+    == "ssh://ann@corp.com/~/secret@example.com"
 }

@@ -1,5 +1,5 @@
 import locator { Classifier, Form, Location, Options, Prefix }
-import ./helpers { dialog }
+import ./helpers { dialog, winner }
 
 const prefixes: List<Prefix> = [
   Prefix { name: "wiki", expands_to: "https://a.test/wiki/" },
@@ -26,6 +26,15 @@ test expanded {
   "q:notes"          => "search:notes"
   "ours:a b"         => "refused: that isn't a valid project shorthand: its project name doesn't fit the shorthand"
   "./wiki:Otter"     => "./wiki:Otter"
+}
+
+test "typed text can climb out of a prefix's folder, but stays on its host" {
+  expect winner(
+    Classifier.new(Options { forms: copy Form.all, prefixes }),
+    "wiki:../admin",
+  ).location is :web(address)
+    and address.host == :name("a.test")
+    and address.path == "/wiki/../admin"
 }
 
 test "a prefix doesn't enable its form" {
