@@ -17,19 +17,20 @@ import ./forms/projects
 import ./grammar { Grammar }
 import ./guesses
 import ./location
+import ./options
 import ./padding
 import ./ranking
 
 // What a caller declares.
-pub type Options = grammar.Options
+pub type Options = options.Options
 pub type Form = location.Form
 pub type PathStyle = paths.PathStyle
-pub type Prefix = grammar.Prefix
+pub type Prefix = options.Prefix
 pub type Shorthand = projects.Shorthand
 pub type RevisionMark = projects.RevisionMark
 pub type BadDeclaration = grammar.BadDeclaration
 
-pub const common_domain_endings: List<Text> = grammar.common_domain_endings
+pub const common_domain_endings: List<Text> = options.common_domain_endings
 
 // What it's asked, and what it answers.
 pub type Question = ranking.Question

@@ -4,8 +4,9 @@ import ../forms/hosts {
   cut_after_host, ends_authority, host_in, is_port_colon, read_endpoint, split_authority,
   starts_port,
 }
-import ../grammar { Grammar, Prefix }
+import ../grammar { Grammar }
 import ../location { Location }
+import ../options { Prefix }
 
 // Two expansions of one prefix are read as having the same host, or as both having none.
 pub proof fn expansions_share_host(
