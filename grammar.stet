@@ -1,7 +1,7 @@
 // Reads explicit text, which has only one meaning. It begins with a scheme or a path's mark, or is
 // a marked path in quotes.
 
-part grammar/declarations
+part grammar/brackets, grammar/declarations, grammar/machines, grammar/named_projects
 
 import ./forms/addresses
 import ./forms/flaw { Flaw }
@@ -53,15 +53,6 @@ pub type Grammar {
 
 pub type Parsed = found(Location) | refused(Refusal)
 
-// Text that isn't a valid path counts as local, so that nothing typed after it can reach a server.
-fn Grammar.machine_in(self, text: Str) -> List<Text>? {
-  match @split_mark(text) {
-    some((:path, rest)) => paths.read(rest, :windows).machine() catch _ { return [] }
-    some((:file, rest)) => paths.read_url(rest, :windows).machine() catch _ { return [] }
-    else => []
-  }
-}
-
 pub fn is_scheme(name: Str) -> Bool {
   name.size > 0 and name[0].is_letter() and name.bytes.all(byte => scheme_bytes.has(byte))
 }
@@ -74,46 +65,6 @@ fn built_in(scheme: Str) -> Mark? {
     "tcp" => :tcp
     "search" => :search
     else => none
-  }
-}
-
-// Returns a link without what was copied along with it, and any other text as it is.
-pub fn Grammar.bare(self, text: Str) -> Str {
-  claim result == text or (links.is_link(result) and result.trim() == result)
-  claim result == text or @drops_marks_from(text) or (text.starts_with("<") and @read(text) is none)
-
-  // What's shortened has no prefix, and is never guessed at.
-  claim if result != text and @has_declarations() { @expand(text) is none }
-  claim result == text or @read(result) is some(:found(:web(_)) | :refused(_))
-
-  proof if links.is_link(text) { copied_links.link_has_web_scheme(text) }
-  proof if links.is_link(text) {
-    copied_links.link_is_web(self, links.without_last_marks(text))
-  }
-
-  proof if links.inside_brackets(text) is some(link) { copied_links.link_is_web(self, link) }
-  if @options.drops_sentence_marks and links.is_link(text) {
-    links.without_last_marks(text)
-  } else {
-    links.inside_brackets(text) else text
-  }
-}
-
-// Returns the explicit text that gave this location. It's put in brackets if it would otherwise
-// lose a sentence mark that matters when it's typed back.
-pub fn Grammar.spelling(self, text: Str, location: Location) -> Text {
-  proved require text.trim() == text and @read(text) == :found(location)
-
-  claim @reads_back(result, location)
-  claim result == text or (@drops_marks_from(text) and location is :web(_))
-
-  bare = @bare(text)
-  if bare.size == text.size or @read(bare) == :found(location) {
-    text
-  } else {
-    bracketed = links.in_brackets(text)
-    proof copied_links.brackets_keep_parts(self, text, bracketed, location)
-    bracketed
   }
 }
 
@@ -234,32 +185,6 @@ fn Grammar.read_package_url(self, scheme: Str, rest: Str) -> Parsed? {
   })
 }
 
-// Returns the project that a web address or a login names.
-pub fn Grammar.named_project(self, location: Location) -> NamedProject? {
-  claim if result is some(named) { @may_name(location, named) }
-  claim if result is some(named) { @is_spelling_of(named.spelling, named.project) }
-
-  if @homes.is_empty() or not @options.forms.has(:project) { return none }
-
-  drops_marks = @options.drops_sentence_marks
-  match location {
-    :web(address) if address.scheme is "http" | "https" => {
-      shorthand = try @shorthand_at(address.host, address.port)
-      homes.spelled(shorthand, try homes.project_of_page(shorthand, address.path, drops_marks))
-    }
-    :login(login) => {
-      shorthand = try @shorthand_at(hosts.lowered(login.host), login.port)
-      homes.spelled(shorthand, try homes.project_of_login(shorthand, try login.path, drops_marks))
-    }
-    else => none
-  }
-}
-
-// Returns the shorthand whose home this lower-case host is. Another server may be behind a port.
-fn Grammar.shorthand_at(self, host: Host, port: u16?) -> read Shorthand? {
-  if port is none { @homes.get(host) } else { none }
-}
-
 fn read_query(rest: Str) -> Text fails Flaw {
   query = rest.trim()
   if query == "" { fail :empty_search }
@@ -333,14 +258,6 @@ pub fn Grammar.expand(self, text: Str) -> Text? {
   prefix.expands_to + if prefix.percent_encodes { rest.percent_encode() } else { rest }
 }
 
-// Whether text with a prefix has led to a path on some other machine than the prefix's. That can't
-// be ruled out when it's declared, since even \ becomes a share if \server is typed after it.
-pub fn Grammar.leaves_machine(self, text: Str, location: Location) -> Bool {
-  :path(path) = location else return false
-  (scheme, _) = split_scheme(text) else return false
-  @machines.get(scheme) is some(machine) and path.machine() != machine
-}
-
 // Returns the name before the first colon in lower case, and the text after that colon.
 fn split_scheme(text: Str) -> (Text, Str)? {
   (name, rest) = text.cut(':')
@@ -351,30 +268,6 @@ fn split_scheme(text: Str) -> (Text, Str)? {
 
 pub spec fn says_search(text: [u8]) -> Bool {
   text.size >= 7 and text[6] == ':' and every at in 0..6 { text[at].lower_ascii() == "search"[at] }
-}
-
-// The option is on, and this is a link that it would shorten.
-pub spec fn Grammar.drops_marks_from(self, text: Str) -> Bool {
-  @options.drops_sentence_marks and links.is_link(text) and links.ends_in_mark(text)
-}
-
-// If this is typed, it's read as that location.
-pub spec fn Grammar.reads_back(self, spelling: Str, location: Location) -> Bool {
-  spelling != ""
-    and spelling.trim() == spelling
-    and if @read(@bare(spelling)) returns parsed { parsed == :found(location) }
-}
-
-// The address is on the project's own home, with no port, and projects are enabled.
-pub spec fn Grammar.may_name(self, location: Location, named: NamedProject) -> Bool {
-  opaque
-  @options.forms.has(:project) and named.project.is_no_option() and match location {
-    :web(address) => address.scheme is "http" | "https"
-      and address.port is none
-      and @is_home_of(named.project, address.host)
-    :login(login) => login.port is none and @is_home_of(named.project, hosts.lowered(login.host))
-    else => false
-  }
 }
 
 // One of the caller's shorthands made the project, along with its addresses.

@@ -75,8 +75,10 @@ pub fn Grammar.new(take options: Options) -> Grammar fails BadDeclaration {
     }
 
     grammar.check_expansion(prefix)
-    if grammar.fixed_machine(prefix) is some(machine) {
-      grammar.machines[prefix.name.lower_ascii()] = machine
+    match grammar.machine_of(prefix) {
+      :fixed(machine) => grammar.machines[prefix.name.lower_ascii()] = machine
+      :unnamed => {}
+      :changeable => fail :expansion_ends_in_host(prefix.name)
     }
   }
 
@@ -143,19 +145,6 @@ fn ends_in_host(mark: Mark, rest: Str) -> Bool {
     :tcp => hosts.cut_after_host(authority).1 is none
     :path | :search | :project(_) | :unknown(_) => false
   }
-}
-
-// Returns the machine that a prefix's Windows paths are on. Like a bare scheme, a prefix such as \\
-// or file: names none, and leaves the user to choose.
-fn Grammar.fixed_machine(self, prefix: Prefix) -> List<Text>? fails BadDeclaration {
-  if @options.path_style is :unix or prefix.expands_to.equals_no_case_ascii("file:") { return none }
-
-  machine = @machine_in(prefix.expands_to + "x") else fail :expansion_ends_in_host(prefix.name)
-  if machine == @machine_in(prefix.expands_to + "y") { return machine }
-
-  // The added letter is part of the machine's name, so it has to be all of it.
-  if machine.last() != "x" { fail :expansion_ends_in_host(prefix.name) }
-  none
 }
 
 // The rest of this file defines the terms that the claims use, and is never compiled.
