@@ -8,6 +8,7 @@ import ./forms/flaw { Flaw }
 import ./forms/homes { NamedProject }
 import ./forms/hosts { Host }
 import ./forms/logins
+import ./forms/package_urls
 import ./forms/paths { PathStyle }
 import ./forms/projects { Project, Shorthand }
 import ./links
@@ -16,7 +17,16 @@ import ./options { Options, Prefix }
 import ./proofs/copied_links
 
 // What the beginning of explicit text says that the rest is.
-type Mark = path | file | web(Text) | ssh | tcp | search | project(Shorthand) | unknown(Text)
+type Mark =
+  | path
+  | file
+  | web(Text)
+  | ssh
+  | tcp
+  | search
+  | project(Shorthand)
+  | package_url(package_urls.Syntax)
+  | unknown(Text)
 
 // These are written without //, and would otherwise pass for scp's host:path.
 const foreign_schemes = [
@@ -150,39 +160,17 @@ pub fn Grammar.read(self, text: Str) -> Parsed? {
     :search => @read_as(:search, () => :search(read_query(rest)))
     :project(shorthand) =>
       @read_as(:project, () => :project(shorthand.read(rest, @options.drops_sentence_marks)))
-    :unknown(scheme) => @read_package_url(scheme, rest) else :refused(:unknown_scheme(scheme))
+    :package_url(syntax) => @read_as(
+      :project,
+      () => :project(package_urls.read(syntax, rest, @homes, @options.drops_sentence_marks)),
+    )
+    :unknown(scheme) => :refused(:unknown_scheme(scheme))
   }
 }
 
 fn Grammar.read_as(self, form: Form, read: fn() -> Location fails Flaw) -> Parsed {
   if not @options.forms.has(form) { return :refused(:disabled(form)) }
   :found(read() catch flaw { return :refused(:malformed(form, flaw)) })
-}
-
-// Returns none unless this is a package manager's URL, and some shorthand has a home. Its scheme
-// isn't a built-in one, so the caller can declare that name, and a prefix can't expand to it.
-fn Grammar.read_package_url(self, scheme: Str, rest: Str) -> Parsed? {
-  claim if result is some(:found(location)) {
-    @options.forms.has(:project)
-      and location is :project(project)
-      and project.is_no_option()
-      and @gives(project)
-      and @is_package_url_of(project, rest)
-  }
-
-  if scheme is not "git" | "git+https" | "git+ssh" or @homes.is_empty() { return none }
-
-  @read_as(:project, () => {
-    (authority_text, tail) = homes.split_package_url(scheme, rest)
-    authority = hosts.read_authority(authority_text, :lowered)
-    shorthand = @shorthand_at(authority.host, authority.port) else {
-      fail if @homes.has(authority.host) { Flaw.has_port } else { Flaw.not_a_home }
-    }
-
-    :project(
-      homes.read_package_url(shorthand, scheme, authority_text, tail, @options.drops_sentence_marks)
-    )
-  })
 }
 
 fn read_query(rest: Str) -> Text fails Flaw {
@@ -208,10 +196,14 @@ fn Grammar.split_mark(self, text: Str) -> (Mark, Str)? {
   if built_in(scheme) is some(mark) { return (mark, rest) }
   if @schemes.get(scheme) is some(mark) { return (mark, rest) }
   if @prefixes.has(scheme) { return none }
-  if rest.starts_with("//") or foreign_schemes.has(scheme) {
-    (:unknown(scheme), rest)
+  if not rest.starts_with("//") and not foreign_schemes.has(scheme) { return none }
+
+  // These come after the caller's own names, which can take them over. Only a home makes them
+  // known.
+  if not @homes.is_empty() and package_urls.syntax_of(scheme) is some(syntax) {
+    (:package_url(syntax), rest)
   } else {
-    none
+    (:unknown(scheme), rest)
   }
 }
 

@@ -1,9 +1,5 @@
 // Finds the project that an address names, once its host is known to be a shorthand's home.
 
-import ./addresses
-import ./flaw { Flaw }
-import ./hosts
-import ./logins
 import ./projects { Project, Shorthand }
 
 // The project that a web address or a login names.
@@ -31,42 +27,6 @@ pub fn project_of_login(shorthand: Shorthand, path: Str, drops_marks: Bool) -> P
   project_of(shorthand, without_end_slashes(path), none, none, drops_marks)
 }
 
-// Splits what follows a package manager's "scheme:" into its authority and the rest. As in npm's
-// git+ssh://git@github.com:team/repo, a colon that can't be a port's ends the authority too.
-pub fn split_package_url(scheme: Str, rest: Str) -> (Str, Str) fails Flaw {
-  (authority, tail) = hosts.split_url(rest)
-  if scheme == "git+ssh"
-      and hosts.cut_after_host(hosts.cut_user(authority).1).1 is some(name)
-      and not name.bytes.all(byte => byte.is_digit()) {
-    return (authority[..authority.size - name.size - 1], rest[rest.size - tail.size - name.size..])
-  }
-
-  (authority, tail)
-}
-
-// Reads a package manager's URL, such as git+https://github.com/team/repo.git#v1, from its scheme,
-// its authority and what follows that.
-pub fn read_package_url(
-  shorthand: Shorthand,
-  scheme: Str,
-  authority: Str,
-  tail: Str,
-  drops_marks: Bool,
-) -> Project fails Flaw {
-  // These are read only to check the user.
-  if scheme == "git+ssh" {
-    _ = logins.read("//" + authority)
-  } else {
-    _ = addresses.read("https", "//" + authority)
-  }
-
-  // Package managers put their own settings there, as in #egg=repo, and those aren't revisions.
-  if tail.has('?') or tail.has('=') or (tail.has('#') and tail.has('@')) { fail :extra_marks }
-
-  (path, revision) = tail.cut(if tail.has('#') { '#' } else { '@' })
-  shorthand.project(without_end_slashes(path), none, revision, drops_marks)
-}
-
 // Splits at the slash that follows the names. If their number can vary, only a - ends them.
 fn cut_after_names(shorthand: Shorthand, path: Str) -> (Str, Str?) {
   var slashes = 0
@@ -86,7 +46,7 @@ fn cut_after_names(shorthand: Shorthand, path: Str) -> (Str, Str?) {
   (path, none)
 }
 
-fn without_end_slashes(path: Str) -> Str { path.trim_prefix("/").trim_suffix("/") }
+internal fn without_end_slashes(path: Str) -> Str { path.trim_prefix("/").trim_suffix("/") }
 
 // An address that names no project is still a valid address.
 fn project_of(

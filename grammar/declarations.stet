@@ -129,7 +129,7 @@ fn Grammar.check_expansion(self, prefix: Prefix) fails BadDeclaration {
   // It's tried with a letter after it, since "." and "~" are only marks when they stand alone.
   sample = prefix.expands_to + "x"
   (mark, rest) = @split_mark(sample) else fail :expansion_not_explicit(prefix.name)
-  if mark is :unknown(_) { fail :expansion_not_explicit(prefix.name) }
+  if mark is :package_url(_) | :unknown(_) { fail :expansion_not_explicit(prefix.name) }
 
   if ends_in_host(mark, rest.trim_suffix("x")) { fail :expansion_ends_in_host(prefix.name) }
 }
@@ -143,7 +143,7 @@ fn ends_in_host(mark: Mark, rest: Str) -> Bool {
   match mark {
     :web(_) | :ssh | :file => true
     :tcp => hosts.cut_after_host(authority).1 is none
-    :path | :search | :project(_) | :unknown(_) => false
+    :path | :search | :project(_) | :package_url(_) | :unknown(_) => false
   }
 }
 
