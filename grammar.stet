@@ -160,10 +160,7 @@ pub fn Grammar.read(self, text: Str) -> Parsed? {
     :search => @read_as(:search, () => :search(read_query(rest)))
     :project(shorthand) =>
       @read_as(:project, () => :project(shorthand.read(rest, @options.drops_sentence_marks)))
-    :package_url(syntax) => @read_as(
-      :project,
-      () => :project(package_urls.read(syntax, rest, @homes, @options.drops_sentence_marks)),
-    )
+    :package_url(syntax) => @read_as(:project, () => :project(@read_package_url(syntax, rest)))
     :unknown(scheme) => :refused(:unknown_scheme(scheme))
   }
 }
@@ -171,6 +168,19 @@ pub fn Grammar.read(self, text: Str) -> Parsed? {
 fn Grammar.read_as(self, form: Form, read: fn() -> Location fails Flaw) -> Parsed {
   if not @options.forms.has(form) { return :refused(:disabled(form)) }
   :found(read() catch flaw { return :refused(:malformed(form, flaw)) })
+}
+
+fn Grammar.read_package_url(self, syntax: package_urls.Syntax, rest: Str) -> Project fails Flaw {
+  claim if succeeds {
+    result.is_no_option() and @gives(result) and @is_package_url_of(result, rest)
+  }
+
+  @with_page_slash(package_urls.read(syntax, rest, @homes))
+}
+
+// If links lose their last sentence marks, a page that needs its last dot gets a slash after it.
+fn Grammar.with_page_slash(self, take project: Project) -> Project {
+  if @options.drops_sentence_marks { projects.with_slash_after_dot(project) } else { project }
 }
 
 fn read_query(rest: Str) -> Text fails Flaw {

@@ -9,22 +9,22 @@ pub data NamedProject {
 }
 
 // Reads a web address's path, such as /team/repo or /team/repo/tree/main/docs.
-pub fn project_of_page(shorthand: Shorthand, path: Str, drops_marks: Bool) -> Project? {
+pub fn project_of_page(shorthand: Shorthand, path: Str) -> Project? {
   claim if result is some(project) {
-    shorthand.gives(project, drops_marks) and project.is_no_option()
+    projects.makes(shorthand, project) and project.is_no_option()
   }
 
   (full_name, after_names) = cut_after_names(shorthand, without_end_slashes(path))
-  page = after_names else return project_of(shorthand, full_name, none, none, drops_marks)
+  page = after_names else return project_of(shorthand, full_name, none, none)
 
   (escaped, folder) = (try page.trim_prefix("-/").strip_prefix("tree/")).cut('/')
   revision = try escaped.percent_decode_lenient().into_text()
-  project_of(shorthand, full_name, folder, revision, drops_marks)
+  project_of(shorthand, full_name, folder, revision)
 }
 
 // Reads a login's path, which has only the names.
-pub fn project_of_login(shorthand: Shorthand, path: Str, drops_marks: Bool) -> Project? {
-  project_of(shorthand, without_end_slashes(path), none, none, drops_marks)
+pub fn project_of_login(shorthand: Shorthand, path: Str) -> Project? {
+  project_of(shorthand, without_end_slashes(path), none, none)
 }
 
 // Splits at the slash that follows the names. If their number can vary, only a - ends them.
@@ -49,14 +49,8 @@ fn cut_after_names(shorthand: Shorthand, path: Str) -> (Str, Str?) {
 internal fn without_end_slashes(path: Str) -> Str { path.trim_prefix("/").trim_suffix("/") }
 
 // An address that names no project is still a valid address.
-fn project_of(
-  shorthand: Shorthand,
-  full_name: Str,
-  folder: Str?,
-  revision: Str?,
-  drops_marks: Bool,
-) -> Project? {
-  shorthand.project(full_name, folder, revision, drops_marks) catch _ { none }
+fn project_of(shorthand: Shorthand, full_name: Str, folder: Str?, revision: Str?) -> Project? {
+  shorthand.project(full_name, folder, revision) catch _ { none }
 }
 
 // Writes a project as the shorthand that made it would read it.
@@ -65,14 +59,12 @@ pub fn spelled(shorthand: Shorthand, take project: Project) -> NamedProject {
 
   claim result.project == old project
   claim result.spelling.starts_with(shorthand.name + ":")
-  claim every drops_marks: Bool {
-    if shorthand.gives(result.project, drops_marks) {
-      shorthand.spells(
-        result.spelling.bytes[shorthand.name.size + 1..],
-        result.project,
-        drops_marks,
-      )
-    }
+  claim if projects.has_valid_parts(shorthand, result.project) {
+    projects.is_written_as(
+      shorthand,
+      result.project,
+      result.spelling.bytes[shorthand.name.size + 1..],
+    )
   }
 
   var spelling = "{shorthand.name}:{shorthand.lead}"

@@ -54,8 +54,8 @@ pub spec fn Shorthand.is_at(self, host: Host) -> Bool {
 const name_bytes =
   ascii_set_where(byte => byte.is_letter() or byte.is_digit() or byte is '.' | '_' | '-')
 
-// Reads what follows the shorthand's scheme. `drops_marks` says whether its page would lose any
-// last sentence marks if it were typed back.
+// Reads what follows the shorthand's scheme. `drops_marks` is the option `drops_sentence_marks`.
+// All that it does here is put a slash after a page that can't do without its last dot.
 pub fn Shorthand.read(self, rest: Str, drops_marks: Bool = false) -> Project fails Flaw {
   claim if succeeds { result.is_no_option() and @gives(result, drops_marks) }
   claim every project: Project {
@@ -63,33 +63,29 @@ pub fn Shorthand.read(self, rest: Str, drops_marks: Bool = false) -> Project fai
   }
 
   prove every project: Project {
-    if @spells(rest, project, drops_marks) { spellings.splits_into(self, rest, project) }
+    if is_written_as(self, project, rest) { spellings.splits_into(self, rest, project) }
   } by {
-    spellings.spelling_splits(self, rest, project, drops_marks)
+    spellings.spelling_splits(self, rest, project)
   }
 
   after_lead = rest.strip_prefix(@lead) else fail :bad_project
   (path, revision) = after_lead.cut(@revision_mark.byte)
   (full_name, folder) = if @home is none { (path, none) } else { path.cut_text("//") }
-  @project(full_name, folder, revision, drops_marks)
+  project = @project(full_name, folder, revision)
+  if drops_marks { with_slash_after_dot(project) } else { project }
 }
 
 // Checks a project's parts, however they were written. Every project is made here.
-internal fn Shorthand.project(
-  self,
-  full_name: Str,
-  folder: Str?,
-  revision: Str?,
-  drops_marks: Bool,
-) -> Project fails Flaw {
+internal fn Shorthand.project(self, full_name: Str, folder: Str?, revision: Str?) -> Project
+    fails Flaw {
   claim if succeeds { result.is_no_option() and result.shorthand == @name }
-  claim if succeeds { @gives(result, drops_marks) }
+  claim if succeeds { makes(self, result) }
   claim every project: Project {
-    if @gives(project, drops_marks)
+    if has_valid_parts(self, project)
         and full_name == project.full_name()
         and folder == project.folder
         and revision == project.revision {
-      succeeds and result == project
+      succeeds and result == Project { ..project, addresses: result.addresses }
     }
   }
 
@@ -110,9 +106,7 @@ internal fn Shorthand.project(
     name: last else first,
     revision,
     folder,
-    addresses: @home.map(
-      home => @addresses(hosts.lower(home), bare_name, folder, revision, drops_marks)
-    ),
+    addresses: @home.map(home => @addresses(hosts.lower(home), bare_name, folder, revision)),
   }
 }
 
@@ -122,9 +116,8 @@ fn Shorthand.addresses(
   full_name: Str,
   folder: Str?,
   revision: Str?,
-  drops_marks: Bool,
 ) -> ProjectAddresses {
-  claim @are_addresses(result, host, full_name, folder, revision, drops_marks)
+  claim @are_addresses(result, host, full_name, folder, revision, has_page_slash: false)
 
   var page = "https://{host}/{full_name}"
   if revision is not none or folder is not none {
@@ -134,8 +127,6 @@ fn Shorthand.addresses(
     if folder is some(path) { page.add("/{path}") }
   }
 
-  if drops_marks and needs_last_dot(full_name, folder, revision) { page.add("/") }
-
   ProjectAddresses {
     https: "https://{host}/{full_name}.git",
     ssh: "ssh://git@{host}/{full_name}.git",
@@ -143,13 +134,28 @@ fn Shorthand.addresses(
   }
 }
 
+// Puts a slash after the project's page if that needs its last dot. A link that's typed back
+// would otherwise lose the dot as a sentence mark.
+pub fn with_slash_after_dot(take project: Project) -> Project {
+  claim result == Project { ..old project, addresses: result.addresses }
+  claim every shorthand: Shorthand {
+    if makes(shorthand, old project) { shorthand.gives(result, drops_marks: true) }
+  }
+
+  if needs_last_dot(project) and edit project.addresses is some(addresses) {
+    addresses.page.add("/")
+  }
+
+  project
+}
+
 // Whether a page would name another project, or none, without the dots at its end. It can't end in
 // any other sentence mark.
-fn needs_last_dot(full_name: Str, folder: Str?, revision: Str?) -> Bool {
-  if folder is not none { return false }
+fn needs_last_dot(project: Project) -> Bool {
+  if project.folder is not none { return false }
 
-  text = revision else return full_name.ends_with(".")
-  not is_revision(text.trim_end_chars("."))
+  revision = project.revision else return project.name.ends_with(".")
+  not is_revision(revision.trim_end_chars("."))
 }
 
 internal fn Shorthand.has_fixed_count(self) -> Bool { @min_names == @max_names }
@@ -190,9 +196,15 @@ pub spec fn Project.full_name(self) -> [u8] {
 // This text, after the scheme of a shorthand that has a home, is how the project is written.
 pub spec fn Shorthand.spells(self, rest: [u8], project: Project, drops_marks: Bool) -> Bool {
   opaque
-  @home is not none
-    and @gives(project, drops_marks)
-    and rest == @lead.bytes + project.path() + after_mark([@revision_mark.byte], project.revision)
+  @gives(project, drops_marks) and is_written_as(self, project, rest)
+}
+
+// The same, whatever the project's addresses are.
+pub spec fn is_written_as(shorthand: Shorthand, project: Project, rest: [u8]) -> Bool {
+  revision = after_mark([shorthand.revision_mark.byte], project.revision)
+  shorthand.home is not none
+    and has_valid_parts(shorthand, project)
+    and rest == shorthand.lead.bytes + project.path() + revision
 }
 
 pub spec fn Project.path(self) -> [u8] { @full_name() + after_mark("//", @folder) }
@@ -201,18 +213,13 @@ pub spec fn after_mark(mark: [u8], part: Str?) -> [u8] {
   if part is some(text) { mark + text } else { [] }
 }
 
-// The project's parts are valid for this shorthand, and its addresses are made of them.
+// The project's parts are valid for this shorthand, and its addresses are made of them. Callers can
+// name this and `spells` in their own claims, so both take `drops_marks` as `read` does.
 pub spec fn Shorthand.gives(self, project: Project, drops_marks: Bool) -> Bool {
   opaque
-  project.shorthand == @name
-    and not project.name.has('/')
-    and are_names(project.full_name())
-    and @min_names <= project.full_name().parts('/').size <= @max_names
-    and (if project.folder is some(folder) { are_names(folder) })
-    and (if project.revision is some(revision) { is_revision(revision) })
+  has_valid_parts(self, project)
     and if @home is some(home) {
-      not project.full_name().ends_with(".git")
-        and hosts.lower(home) returns _
+      hosts.lower(home) returns _
         and project.addresses is some(addresses)
         and @are_addresses(
           addresses,
@@ -220,10 +227,35 @@ pub spec fn Shorthand.gives(self, project: Project, drops_marks: Bool) -> Bool {
           project.full_name(),
           project.folder,
           project.revision,
-          drops_marks,
+          has_page_slash: drops_marks and ends_in_needed_dot(project),
         )
     } else {
       project.addresses is none
+    }
+}
+
+// The shorthand gives the project, with no slash after its page.
+pub spec fn makes(shorthand: Shorthand, project: Project) -> Bool {
+  shorthand.gives(project, drops_marks: false)
+}
+
+pub spec fn has_valid_parts(shorthand: Shorthand, project: Project) -> Bool {
+  opaque
+  project.shorthand == shorthand.name
+    and not project.name.has('/')
+    and are_names(project.full_name())
+    and shorthand.min_names <= project.full_name().parts('/').size <= shorthand.max_names
+    and (if project.folder is some(folder) { are_names(folder) })
+    and (if project.revision is some(revision) { is_revision(revision) })
+    and (shorthand.home is none or not project.full_name().ends_with(".git"))
+}
+
+spec fn ends_in_needed_dot(project: Project) -> Bool {
+  project.folder is none
+    and if project.revision is some(text) {
+      not is_revision(text.trim_end_chars("."))
+    } else {
+      project.full_name().ends_with(".")
     }
 }
 
@@ -234,7 +266,7 @@ spec fn Shorthand.are_addresses(
   full_name: [u8],
   folder: Str?,
   revision: Str?,
-  drops_marks: Bool,
+  has_page_slash: Bool,
 ) -> Bool {
   tree = if @min_names == @max_names { "/tree/" } else { "/-/tree/" }
   view: [u8] = match (revision, folder) {
@@ -244,18 +276,10 @@ spec fn Shorthand.are_addresses(
     (some(text), some(path)) => tree + text.bytes.url_coded() + "/" + path
   }
 
-  has_slash = drops_marks
-    and folder is none
-    and if revision is some(text) {
-      not is_revision(text.trim_end_chars("."))
-    } else {
-      full_name.ends_with(".")
-    }
-
   addresses.https == "https://" + host + "/" + full_name + ".git"
     and addresses.ssh == "ssh://git@" + host + "/" + full_name + ".git"
     and addresses.page
-      == "https://" + host + "/" + full_name + view + if has_slash { "/" } else { "" }
+      == "https://" + host + "/" + full_name + view + if has_page_slash { "/" } else { "" }
 }
 
 pub spec fn are_names(path: [u8]) -> Bool {

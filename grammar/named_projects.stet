@@ -9,15 +9,16 @@ pub fn Grammar.named_project(self, location: Location) -> NamedProject? {
 
   if @homes.is_empty() or not @options.forms.has(:project) { return none }
 
-  drops_marks = @options.drops_sentence_marks
   match location {
     :web(address) if address.scheme is "http" | "https" => {
       shorthand = try @shorthand_at(address.host, address.port)
-      homes.spelled(shorthand, try homes.project_of_page(shorthand, address.path, drops_marks))
+      project = try homes.project_of_page(shorthand, address.path)
+      homes.spelled(shorthand, @with_page_slash(project))
     }
     :login(login) => {
       shorthand = try @shorthand_at(hosts.lowered(login.host), login.port)
-      homes.spelled(shorthand, try homes.project_of_login(shorthand, try login.path, drops_marks))
+      project = try homes.project_of_login(shorthand, try login.path)
+      homes.spelled(shorthand, @with_page_slash(project))
     }
     else => none
   }

@@ -1,6 +1,6 @@
 // Lemmas for the law that a named project's spelling is read as that project.
 
-import ../forms/projects { Project, Shorthand, after_mark, are_names }
+import ../forms/projects { Project, Shorthand, after_mark, are_names, is_written_as }
 import ../grammar { Grammar }
 
 // Cutting the text as the shorthand does gives the project's own parts.
@@ -11,8 +11,8 @@ pub spec fn splits_into(shorthand: Shorthand, rest: Str, project: Project) -> Bo
   full_name == project.full_name() and folder == project.folder and revision == project.revision
 }
 
-pub proof fn spelling_splits(shorthand: Shorthand, rest: Str, project: Project, drops_marks: Bool) {
-  require shorthand.spells(rest, project, drops_marks)
+pub proof fn spelling_splits(shorthand: Shorthand, rest: Str, project: Project) {
+  require is_written_as(shorthand, project, rest)
 
   claim splits_into(shorthand, rest, project)
 
@@ -59,24 +59,18 @@ pub proof fn spelling_is_trimmed(grammar: Grammar, text: Str, project: Project) 
 
   claim text.trim() == text
 
-  drops_marks = grammar.options.drops_sentence_marks
   prove every shorthand in grammar.options.shorthands {
     if text.starts_with(shorthand.name + ":")
-        and shorthand.spells(text.bytes[shorthand.name.size + 1..], project, drops_marks) {
+        and is_written_as(shorthand, project, text.bytes[shorthand.name.size + 1..]) {
       not text[0].is_space() and not text[text.size - 1].is_space()
     }
   } by {
-    spelling_ends_plainly(shorthand, text.bytes[shorthand.name.size + 1..], project, drops_marks)
+    spelling_ends_plainly(shorthand, text.bytes[shorthand.name.size + 1..], project)
   }
 }
 
-proof fn spelling_ends_plainly(
-  shorthand: Shorthand,
-  rest: [u8],
-  project: Project,
-  drops_marks: Bool,
-) {
-  require shorthand.spells(rest, project, drops_marks)
+proof fn spelling_ends_plainly(shorthand: Shorthand, rest: [u8], project: Project) {
+  require is_written_as(shorthand, project, rest)
 
   claim rest.size > 0 and not rest[rest.size - 1].is_space()
 
