@@ -17,7 +17,7 @@ import ./options { Options, Prefix }
 import ./proofs/copied_links
 
 // What the beginning of explicit text says that the rest is.
-type Mark =
+type Opening =
   | path
   | file
   | web(Text)
@@ -39,16 +39,16 @@ const scheme_bytes =
 
 pub type Grammar {
   pub readonly options: Options,
-  schemes: Map<Text, Mark>,
+  schemes: Map<Text, Opening>,
   prefixes: Map<Text, Prefix>,
   homes: Map<Host, Shorthand>,  // The hosts are in lower case.
   // For each prefix of Windows paths, the machine that they have to stay on, unless it names none.
   machines: Map<Text, List<Text>>,
   pub readonly optional_schemes: List<Text>,  // The names of the shorthands that need no scheme.
 }
-  claim every _, mark in @schemes { mark is :web(_) | :project(_) }
-  claim every name, mark in @schemes {
-    if mark is :project(shorthand) {
+  claim every _, opening in @schemes { opening is :web(_) | :project(_) }
+  claim every name, opening in @schemes {
+    if opening is :project(shorthand) {
       @options.shorthands.has(shorthand) and name == shorthand.name.lower_ascii()
     }
   }
@@ -67,7 +67,7 @@ pub fn is_scheme(name: Str) -> Bool {
   name.size > 0 and name[0].is_letter() and name.bytes.all(byte => scheme_bytes.has(byte))
 }
 
-fn built_in(scheme: Str) -> Mark? {
+fn built_in(scheme: Str) -> Opening? {
   match scheme {
     "http" | "https" => :web(scheme)
     "file" => :file
@@ -95,7 +95,7 @@ pub fn Grammar.read(self, text: Str) -> Parsed? {
         and hosts.read_endpoint(rest) returns found
         and found == endpoint
       :path(_) | :project(_) | :search(_) =>
-        paths.is_marked(text, @options.path_style) or not @has_hosts(name)
+        paths.has_path_mark(text, @options.path_style) or not @has_hosts(name)
     }
   }
 
@@ -142,7 +142,7 @@ pub fn Grammar.read(self, text: Str) -> Parsed? {
     }
   }
 
-  claim if paths.is_marked(text, @options.path_style) {
+  claim if paths.has_path_mark(text, @options.path_style) {
     if @options.forms.has(:path) and not text.has(0) {
       result is some(:found(:path(path))) and path.text == text
     } else {
@@ -150,8 +150,8 @@ pub fn Grammar.read(self, text: Str) -> Parsed? {
     }
   }
 
-  (mark, rest) = try @split_mark(text)
-  match mark {
+  (opening, rest) = try @split_opening(text)
+  match opening {
     :path => @read_as(:path, () => :path(paths.read(rest, @options.path_style)))
     :file => @read_as(:path, () => :path(paths.read_url(rest, @options.path_style)))
     :web(scheme) => @read_as(:web, () => :web(addresses.read(scheme, rest)))
@@ -189,22 +189,22 @@ fn read_query(rest: Str) -> Text fails Flaw {
   query
 }
 
-fn Grammar.split_mark(self, text: Str) -> (Mark, Str)? {
+fn Grammar.split_opening(self, text: Str) -> (Opening, Str)? {
   // No path's mark and no built-in scheme hides a name that the caller could declare.
   claim if text.cut(':') is (name, some(rest)) and @can_declare(name) {
-    if @schemes.get(name.lower_ascii()) is some(mark) {
-      result is some((found, after)) and found == mark and after == rest
+    if @schemes.get(name.lower_ascii()) is some(opening) {
+      result is some((found, after)) and found == opening and after == rest
     } else {
       if @prefixes.has(name.lower_ascii()) { result is none }
     }
   }
 
-  if paths.is_marked(text, @options.path_style) { return (:path, text) }
-  if inside_quotes(text) is some(inside) { return @split_path_mark(inside) }
+  if paths.has_path_mark(text, @options.path_style) { return (:path, text) }
+  if inside_quotes(text) is some(inside) { return @split_path_opening(inside) }
 
   (scheme, rest) = try split_scheme(text)
-  if built_in(scheme) is some(mark) { return (mark, rest) }
-  if @schemes.get(scheme) is some(mark) { return (mark, rest) }
+  if built_in(scheme) is some(opening) { return (opening, rest) }
+  if @schemes.get(scheme) is some(opening) { return (opening, rest) }
   if @prefixes.has(scheme) { return none }
   if not rest.starts_with("//") and not foreign_schemes.has(scheme) { return none }
 
@@ -217,11 +217,11 @@ fn Grammar.split_mark(self, text: Str) -> (Mark, Str)? {
   }
 }
 
-pub fn Grammar.has_path_mark(self, text: Str) -> Bool { @split_path_mark(text) is not none }
+pub fn Grammar.opens_as_path(self, text: Str) -> Bool { @split_path_opening(text) is not none }
 
 // In quotes, only a path is explicit. Anything else may be a phrase to search for.
-fn Grammar.split_path_mark(self, text: Str) -> (Mark, Str)? {
-  if paths.is_marked(text, @options.path_style) { return (:path, text) }
+fn Grammar.split_path_opening(self, text: Str) -> (Opening, Str)? {
+  if paths.has_path_mark(text, @options.path_style) { return (:path, text) }
   if split_scheme(text) is some(("file", rest)) { (:file, rest) } else { none }
 }
 
@@ -239,7 +239,7 @@ pub fn Grammar.expand(self, text: Str) -> Text? {
   claim if @has_declarations() and text.cut(':') is (name, some(rest)) {
     every prefix in @options.prefixes {
       if name.lower_ascii() == prefix.name.lower_ascii() {
-        @split_mark(text) is none
+        @split_opening(text) is none
           and result is some(expanded)
           and expanded
             == prefix.expands_to
@@ -307,7 +307,7 @@ pub spec fn Grammar.names_shorthand(self, name: Str) -> Bool {
 // Whatever follows this, the text is explicit.
 pub spec fn Grammar.stays_explicit(self, start: [u8]) -> Bool {
   opaque
-  paths.has_whole_mark(start, @options.path_style)
+  paths.has_whole_path_mark(start, @options.path_style)
     or (start.cut(':') is (name, some(_))
       and is_utf8(name)
       and is_scheme(name)

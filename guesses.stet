@@ -36,7 +36,7 @@ pub fn all(text: Str, grammar: Grammar) -> List<Guess> {
 // as it's written. A search would send it to a stranger.
 pub fn is_private(text: Str, grammar: Grammar) -> Bool {
   unquoted = if text.get(0) is some('"' | '\'') { text[1..] } else { text }
-  grammar.has_path_mark(unquoted)
+  grammar.opens_as_path(unquoted)
     or starts_at_variable(unquoted, grammar.options.path_style)
     or (text.cut(':').1 is some(after_colon) and after_colon.has('@') and not has_spaces(text))
     or is_lone_link(text)
@@ -52,15 +52,15 @@ fn starts_at_variable(text: Str, style: PathStyle) -> Bool {
 }
 
 pub fn as_path(text: Str, style: PathStyle) -> Guess {
-  claim is_no_search(result.spelling) and paths.is_marked(result.spelling, style)
+  claim is_no_search(result.spelling) and paths.has_path_mark(result.spelling, style)
   claim result.spelling.has(0) == text.has(0)
   claim if text != "" and text.trim() == text { result.spelling.trim() == result.spelling }
-  claim paths.is_marked(text, style)
+  claim paths.has_path_mark(text, style)
     or result.evidence is :drive_letter
     or (result.evidence is :file_name and result.spelling == "./" + text)
 
   evidence: Evidence = if paths.drive_of(text, style) is none { :file_name } else { :drive_letter }
-  Guess { spelling: paths.with_mark(text, style), evidence }
+  Guess { spelling: paths.with_path_mark(text, style), evidence }
 }
 
 fn as_endpoint(text: Str) -> Guess? {

@@ -18,12 +18,12 @@ pub fn inside_brackets(text: Str) -> Str? {
 
   (link, after) = (try text.strip_prefix("<")).cut('>')
   if not is_link(link) or link.has('<') { return none }
-  if without_last_marks(try after) == "" { link.trim() } else { none }
+  if without_last_sentence_marks(try after) == "" { link.trim() } else { none }
 }
 
-pub fn without_last_marks(text: Str) -> Str {
-  claim text.starts_with(result) and are_marks(text.bytes[result.size..])
-  claim not ends_in_mark(result)
+pub fn without_last_sentence_marks(text: Str) -> Str {
+  claim text.starts_with(result) and are_sentence_marks(text.bytes[result.size..])
+  claim not ends_in_sentence_mark(result)
   claim if is_link(text) { is_link(result) and result.trim() == result }
 
   text.trim_end_chars(sentence_marks)
@@ -39,12 +39,14 @@ pub fn in_brackets(link: Str) -> Text {
 
 // The rest of this file defines the terms that the claims use, and is never compiled.
 
-spec fn is_mark(byte: u8) -> Bool {
+spec fn is_sentence_mark(byte: u8) -> Bool {
   byte is '.' | ',' | ';' | ':' | '!' | '?' | ' ' | '\t' | '\n' | '\r' | 12
 }
 
-pub spec fn are_marks(text: [u8]) -> Bool {
-  every byte in text { is_mark(byte) }
+pub spec fn are_sentence_marks(text: [u8]) -> Bool {
+  every byte in text { is_sentence_mark(byte) }
 }
 
-pub spec fn ends_in_mark(text: [u8]) -> Bool { text.size > 0 and is_mark(text[text.size - 1]) }
+pub spec fn ends_in_sentence_mark(text: [u8]) -> Bool {
+  text.size > 0 and is_sentence_mark(text[text.size - 1])
+}

@@ -325,7 +325,7 @@ spec fn Classifier.is_sound(self, reading: Reading, facts: Facts) -> Bool {
 
 // The spelling is this text, unless the option would shorten that.
 pub spec fn Classifier.is_spelled_as(self, reading: Reading, text: Str) -> Bool {
-  reading.spelling == text or @grammar.drops_marks_from(text)
+  reading.spelling == text or @grammar.shortens_link(text)
 }
 
 // The text was refused, or was read without any guess or question.
@@ -360,7 +360,7 @@ spec fn Classifier.may_be_path(self, text: Str) -> Bool {
     and text != ""
     and text.trim() == text
     and not text.has(0)
-    and not paths.is_marked(text, @grammar.options.path_style)
+    and not paths.has_path_mark(text, @grammar.options.path_style)
 }
 
 // A search can't beat this reading, unless the file is known to be missing.

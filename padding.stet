@@ -2,12 +2,12 @@
 
 // Returns the text without the ASCII whitespace around it, or the invisible marks in front of it.
 pub fn trim(typed: Str) -> Str {
-  claim result == after_marks(typed).trim()
+  claim result == after_padding(typed).trim()
   claim result.trim() == result
 
   var text = typed, rest = typed
   while rest.next_char() is some(character) and is_padding(character) {
-    invariant rest == text and after_marks(text) == after_marks(typed)
+    invariant rest == text and after_padding(text) == after_padding(typed)
 
     text = rest
   }
@@ -33,11 +33,11 @@ pub spec fn is_invisible(code: Int) -> Bool {
     or 0x2066 <= code <= 0x2069
 }
 
-pub spec fn after_marks(text: [u8]) -> [u8] {
+pub spec fn after_padding(text: [u8]) -> [u8] {
   decreases text.size
 
   if text.size > 0 and utf8_whole(text, 0) and is_invisible(utf8_point(text, 0)) {
-    after_marks(text[utf8_width(text[0])..])
+    after_padding(text[utf8_width(text[0])..])
   } else {
     text
   }

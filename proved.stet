@@ -12,7 +12,7 @@ import ./locator {
 }
 import ./padding
 import ./proofs/copied_links
-import ./proofs/invisible_marks
+import ./proofs/paddings
 import ./proofs/prefix_hosts
 import ./proofs/spellings
 import ./ranking { are_best }
@@ -34,7 +34,7 @@ pub proof fn spelling_parses_one_way(
 
   prove classifier.grammar.reads_back(reading.spelling, reading.location)
 
-  invisible_marks.explicit_text_has_no_mark(classifier.grammar, reading.spelling)
+  paddings.explicit_text_has_no_padding(classifier.grammar, reading.spelling)
 }
 
 // So does the spelling of the project that it names, which is read as an explicit project.
@@ -70,20 +70,20 @@ proof fn project_spelling_is_bare(classifier: Classifier, text: Str, project: Pr
 }
 
 // Invisible marks and whitespace in front of the text change none of its readings or questions.
-pub proof fn marks_in_front_change_nothing(
+pub proof fn padding_in_front_changes_nothing(
   classifier: Classifier,
   typed: Str,
-  marks: Str,
+  front: Str,
   text: Str,
   facts: Facts,
 ) {
-  require typed == marks.bytes + text.bytes
-  require every code in utf8_chars(marks) { padding.is_invisible(code) }
+  require typed == front.bytes + text.bytes
+  require every code in utf8_chars(front) { padding.is_invisible(code) }
 
   claim classifier.classify(typed, facts) == classifier.classify(text, facts)
   claim classifier.readings(typed, facts) == classifier.readings(text, facts)
 
-  invisible_marks.marks_are_skipped(marks, text)
+  paddings.padding_is_skipped(front, text)
   prove padding.trim(typed) == padding.trim(text)
 }
 
@@ -114,7 +114,7 @@ pub proof fn quoted_path_decides(
   spec style = classifier.grammar.options.path_style
 
   require quote is '"' | '\'' and padding.trim(typed) == [quote] + inside.bytes + [quote]
-  require not inside.has(quote) and paths.is_marked(inside, style)
+  require not inside.has(quote) and paths.has_path_mark(inside, style)
 
   claim if classifier.classify(typed, facts) returns outcome {
     is_explicit(outcome)
@@ -231,7 +231,7 @@ pub proof fn prefix_decides(
       and classifier.classify(typed, facts) returns outcome
       and classifier.classify(expanded, facts) returns direct {
     is_explicit(outcome)
-      and if classifier.grammar.drops_marks_from(expanded.trim()) {
+      and if classifier.grammar.shortens_link(expanded.trim()) {
         reads_whole_link(classifier, expanded.trim(), outcome)
       } else if direct is :done(:decided(meant)) {
         (outcome is :done(:decided(winner)) and winner.location == meant.location)
@@ -251,7 +251,7 @@ pub proof fn prefix_decides(
     prove classifier.grammar.read(padding.trim(typed)) is none
     prove classifier.grammar.expand(padding.trim(typed)) is some(text) and text == expanded
     prove classifier.grammar.read(expanded.trim()) is not none
-    if classifier.grammar.drops_marks_from(expanded.trim()) {
+    if classifier.grammar.shortens_link(expanded.trim()) {
       copied_links.link_is_web(classifier.grammar, expanded.trim())
       prove is_explicit(outcome) and reads_whole_link(classifier, expanded.trim(), outcome)
     } else {
@@ -281,14 +281,14 @@ pub proof fn bracketed_link_decides(
   classifier: Classifier,
   typed: Str,
   link: Str,
-  marks: Str,
+  sentence_marks: Str,
   facts: Facts,
 ) {
-  require padding.trim(typed) == "<" + link.bytes + ">" + marks.bytes
+  require padding.trim(typed) == "<" + link.bytes + ">" + sentence_marks.bytes
   require has_link_scheme(link)
     and not link.has('<')
     and not link.has('>')
-    and links.are_marks(marks)
+    and links.are_sentence_marks(sentence_marks)
 
   claim if classifier.classify(typed, facts) returns outcome {
     reads_whole_link(classifier, link.trim(), outcome)
@@ -297,7 +297,8 @@ pub proof fn bracketed_link_decides(
 
   claim every reading in classifier.readings(typed, facts) { reading.location is :web(_) }
 
-  prove padding.trim(typed)[1..].cut('>').0 == link and padding.trim(typed)[1..].cut('>').1 == marks
+  prove padding.trim(typed)[1..].cut('>').0 == link
+    and padding.trim(typed)[1..].cut('>').1 == sentence_marks
   prove links.inside_brackets(padding.trim(typed)) == link.trim()
   prove classifier.grammar.bare(padding.trim(typed)) == link.trim()
 
@@ -306,18 +307,18 @@ pub proof fn bracketed_link_decides(
 
 // Without brackets, a link loses all of its last sentence marks if the option is on, and nothing
 // else. What's left is read whole, and is the spelling.
-pub proof fn link_loses_only_last_marks(
+pub proof fn link_loses_only_sentence_marks(
   classifier: Classifier,
   typed: Str,
   link: Str,
-  marks: Str,
+  sentence_marks: Str,
   facts: Facts,
 ) {
-  require padding.trim(typed) == link.bytes + marks.bytes and has_link_scheme(link)
+  require padding.trim(typed) == link.bytes + sentence_marks.bytes and has_link_scheme(link)
   require if classifier.grammar.options.drops_sentence_marks {
-    links.are_marks(marks) and not links.ends_in_mark(link)
+    links.are_sentence_marks(sentence_marks) and not links.ends_in_sentence_mark(link)
   } else {
-    marks == ""
+    sentence_marks == ""
   }
 
   claim if classifier.classify(typed, facts) returns outcome {
@@ -460,7 +461,7 @@ pub proof fn private_text_is_not_searched(
     or (classifier.classify(typed, facts) is :done(verdict) and winners(verdict).has(reading))
   require is_variable_path(text, style)
     or (text.get(0) is some('"' | '\'')
-      and (paths.is_marked(text[1..], style) or is_variable_path(text[1..], style)))
+      and (paths.has_path_mark(text[1..], style) or is_variable_path(text[1..], style)))
     or has_password(text)
     or (is_one_word(text) and text.contains("://"))
 

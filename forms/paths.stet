@@ -34,11 +34,11 @@ pub fn PathStyle.separators(self) -> AsciiSet {
 }
 
 // Whether the text's beginning says that it's a path.
-pub fn is_marked(text: Str, style: PathStyle) -> Bool {
+pub fn has_path_mark(text: Str, style: PathStyle) -> Bool {
   claim if text.starts_with("./") { result }
-  claim if has_whole_mark(text, style) { result }
+  claim if has_whole_path_mark(text, style) { result }
   claim if result and text.size > 0 and text[text.size - 1].is_letter() {
-    has_whole_mark(text[..text.size - 1], style)
+    has_whole_path_mark(text[..text.size - 1], style)
   }
 
   claim if text.starts_with("-") { not result }
@@ -46,8 +46,8 @@ pub fn is_marked(text: Str, style: PathStyle) -> Bool {
   split_anchor(text, style) is not none
 }
 
-// The text begins with a mark that nothing after it can undo, as a letter after "." would.
-pub spec fn has_whole_mark(text: [u8], style: PathStyle) -> Bool {
+// The text begins with a path's mark that nothing after it can undo, as a letter after "." would.
+pub spec fn has_whole_path_mark(text: [u8], style: PathStyle) -> Bool {
   has_drive = style is :windows and text.size >= 2 and text[0].is_letter() and text[1] == ':'
   at = if has_drive { 2 } else { 0 }
   separates(text, at, style)
@@ -64,22 +64,22 @@ pub spec fn has_three_separators(text: [u8]) -> Bool {
   separates(text, 0, :windows) and separates(text, 1, :windows) and separates(text, 2, :windows)
 }
 
-// Reads a path. One with no mark is relative, and is given a mark.
+// Reads a path. One with no path's mark is relative, and is given one.
 pub fn read(text: Str, style: PathStyle) -> LocalPath fails Flaw {
   claim fails == text.has(0)
-  claim if succeeds { result.text == with_mark(text, style) }
+  claim if succeeds { result.text == with_path_mark(text, style) }
 
   // A system call would stop at a NUL, and so open another file.
   if text.has(0) { fail :control_character }
 
-  marked = with_mark(text, style)
-  (anchor, rest) = split_anchor(marked, style) else never
+  marked_path = with_path_mark(text, style)
+  (anchor, rest) = split_anchor(marked_path, style) else never
   var names = List<Text>()
   for name in rest.split_in(style.separators()) {
     if name != "" and name != "." { names.push(name) }
   }
 
-  LocalPath { anchor, names, text: marked }
+  LocalPath { anchor, names, text: marked_path }
 }
 
 // Reads what follows "file:". That's a URL's path, or a relative one as in npm's file:../lib.
@@ -117,10 +117,10 @@ fn without_extra_separators(path: Str) -> Str {
 }
 
 // Returns the same path, written so that its beginning says that it's one.
-pub fn with_mark(text: Str, style: PathStyle) -> Text {
-  claim is_marked(result, style)
+pub fn with_path_mark(text: Str, style: PathStyle) -> Text {
+  claim has_path_mark(result, style)
 
-  if is_marked(text, style) { return text }
+  if has_path_mark(text, style) { return text }
   if drive_of(text, style) is not none { return text[..2] + `.\` + text[2..] }
   "./" + text
 }

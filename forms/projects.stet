@@ -11,8 +11,8 @@ pub table RevisionMark | byte: Ascii {
 }
 
 // One way to write a project: the lead, then names with slashes between them, and then perhaps the
-// mark and a revision. The defaults describe team/repo#main. With a home, the names may end in
-// .git, and be followed by // and a folder.
+// revision after its `revision_mark`. The defaults describe team/repo#main. With a home, the names
+// may end in .git, and be followed by // and a folder.
 pub data Shorthand {
   name: Text,       // This is its scheme, as in gh:team/repo.
   lead: Text = "",  // For @scope/package, this is "@".
@@ -201,16 +201,16 @@ pub spec fn Shorthand.spells(self, rest: [u8], project: Project, drops_marks: Bo
 
 // The same, whatever the project's addresses are.
 pub spec fn is_written_as(shorthand: Shorthand, project: Project, rest: [u8]) -> Bool {
-  revision = after_mark([shorthand.revision_mark.byte], project.revision)
+  revision = delimited([shorthand.revision_mark.byte], project.revision)
   shorthand.home is not none
     and has_valid_parts(shorthand, project)
     and rest == shorthand.lead.bytes + project.path() + revision
 }
 
-pub spec fn Project.path(self) -> [u8] { @full_name() + after_mark("//", @folder) }
+pub spec fn Project.path(self) -> [u8] { @full_name() + delimited("//", @folder) }
 
-pub spec fn after_mark(mark: [u8], part: Str?) -> [u8] {
-  if part is some(text) { mark + text } else { [] }
+pub spec fn delimited(delimiter: [u8], part: Str?) -> [u8] {
+  if part is some(text) { delimiter + text } else { [] }
 }
 
 // The project's parts are valid for this shorthand, and its addresses are made of them. Callers can

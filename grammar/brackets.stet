@@ -6,7 +6,7 @@ part of grammar
 // Returns a link without what was copied along with it, and any other text as it is.
 pub fn Grammar.bare(self, text: Str) -> Str {
   claim result == text or (links.is_link(result) and result.trim() == result)
-  claim result == text or @drops_marks_from(text) or (text.starts_with("<") and @read(text) is none)
+  claim result == text or @shortens_link(text) or (text.starts_with("<") and @read(text) is none)
 
   // What's shortened has no prefix, and is never guessed at.
   claim if result != text and @has_declarations() { @expand(text) is none }
@@ -14,12 +14,12 @@ pub fn Grammar.bare(self, text: Str) -> Str {
 
   proof if links.is_link(text) { copied_links.link_has_web_scheme(text) }
   proof if links.is_link(text) {
-    copied_links.link_is_web(self, links.without_last_marks(text))
+    copied_links.link_is_web(self, links.without_last_sentence_marks(text))
   }
 
   proof if links.inside_brackets(text) is some(link) { copied_links.link_is_web(self, link) }
   if @options.drops_sentence_marks and links.is_link(text) {
-    links.without_last_marks(text)
+    links.without_last_sentence_marks(text)
   } else {
     links.inside_brackets(text) else text
   }
@@ -31,7 +31,7 @@ pub fn Grammar.spelling(self, text: Str, location: Location) -> Text {
   proved require text.trim() == text and @read(text) == :found(location)
 
   claim @reads_back(result, location)
-  claim result == text or (@drops_marks_from(text) and location is :web(_))
+  claim result == text or (@shortens_link(text) and location is :web(_))
 
   bare = @bare(text)
   if bare.size == text.size or @read(bare) == :found(location) {
@@ -46,8 +46,8 @@ pub fn Grammar.spelling(self, text: Str, location: Location) -> Text {
 // The rest of this file defines the terms that the claims use, and is never compiled.
 
 // The option is on, and this is a link that it would shorten.
-pub spec fn Grammar.drops_marks_from(self, text: Str) -> Bool {
-  @options.drops_sentence_marks and links.is_link(text) and links.ends_in_mark(text)
+pub spec fn Grammar.shortens_link(self, text: Str) -> Bool {
+  @options.drops_sentence_marks and links.is_link(text) and links.ends_in_sentence_mark(text)
 }
 
 // If this is typed, it's read as that location.

@@ -89,14 +89,14 @@ pub fn Grammar.new(take options: Options) -> Grammar fails BadDeclaration {
   grammar
 }
 
-fn Grammar.declare(edit self, name: Str, take mark: Mark) fails BadDeclaration {
-  require mark is :web(_) | :project(_)
-  proved require if mark is :project(shorthand) {
+fn Grammar.declare(edit self, name: Str, take opening: Opening) fails BadDeclaration {
+  require opening is :web(_) | :project(_)
+  proved require if opening is :project(shorthand) {
     @options.shorthands.has(shorthand) and name == shorthand.name
   }
 
   scheme = @unused_name(name)
-  @schemes[scheme] = mark
+  @schemes[scheme] = opening
 }
 
 fn Grammar.declare_home(edit self, shorthand: Shorthand) fails BadDeclaration {
@@ -126,21 +126,21 @@ fn Grammar.check_expansion(self, prefix: Prefix) fails BadDeclaration {
     @stays_explicit(prefix.expands_to) and @closes_host(prefix.expands_to)
   }
 
-  // It's tried with a letter after it, since "." and "~" are only marks when they stand alone.
+  // It's tried with a letter after it, since "." and "~" only mark a path when they stand alone.
   sample = prefix.expands_to + "x"
-  (mark, rest) = @split_mark(sample) else fail :expansion_not_explicit(prefix.name)
-  if mark is :package_url(_) | :unknown(_) { fail :expansion_not_explicit(prefix.name) }
+  (opening, rest) = @split_opening(sample) else fail :expansion_not_explicit(prefix.name)
+  if opening is :package_url(_) | :unknown(_) { fail :expansion_not_explicit(prefix.name) }
 
-  if ends_in_host(mark, rest.trim_suffix("x")) { fail :expansion_ends_in_host(prefix.name) }
+  if ends_in_host(opening, rest.trim_suffix("x")) { fail :expansion_ends_in_host(prefix.name) }
 }
 
 // After https://a.test, the user's .evil.test or @evil.test would choose another host. A bare
 // scheme names no host, so there the user is meant to choose one.
-fn ends_in_host(mark: Mark, rest: Str) -> Bool {
+fn ends_in_host(opening: Opening, rest: Str) -> Bool {
   (authority, tail) = hosts.split_url(rest) catch _ { return false }
   if authority == "" or tail != "" { return false }
 
-  match mark {
+  match opening {
     :web(_) | :ssh | :file => true
     :tcp => hosts.cut_after_host(authority).1 is none
     :path | :search | :project(_) | :package_url(_) | :unknown(_) => false

@@ -22,7 +22,7 @@ fn Grammar.machine_of(self, prefix: Prefix) -> PrefixMachine {
 
 // Text that isn't a valid path counts as local, so that nothing typed after it can reach a server.
 fn Grammar.machine_in(self, text: Str) -> List<Text>? {
-  match @split_mark(text) {
+  match @split_opening(text) {
     some((:path, rest)) => paths.read(rest, :windows).machine() catch _ { return [] }
     some((:file, rest)) => paths.read_url(rest, :windows).machine() catch _ { return [] }
     else => []

@@ -1,6 +1,6 @@
 // Lemmas for the law that a named project's spelling is read as that project.
 
-import ../forms/projects { Project, Shorthand, after_mark, are_names, is_written_as }
+import ../forms/projects { Project, Shorthand, delimited, are_names, is_written_as }
 import ../grammar { Grammar }
 
 // Cutting the text as the shorthand does gives the project's own parts.
@@ -16,24 +16,25 @@ pub proof fn spelling_splits(shorthand: Shorthand, rest: Str, project: Project) 
 
   claim splits_into(shorthand, rest, project)
 
-  // Neither the names nor the folder can hold the mark, so the first one begins the revision.
-  mark = shorthand.revision_mark.byte
+  // Neither the names nor the folder can hold the revision's mark, so the first one begins the
+  // revision.
+  revision_mark = shorthand.revision_mark.byte
   names_are_plain(project.full_name())
   if project.folder is some(folder) { names_are_plain(folder) }
 
   after_lead = rest.strip_prefix(shorthand.lead) else never
-  prove after_lead == project.path() + after_mark([mark], project.revision)
-  (path, revision) = after_lead.cut(mark)
+  prove after_lead == project.path() + delimited([revision_mark], project.revision)
+  (path, revision) = after_lead.cut(revision_mark)
   folder_splits(path, project.full_name(), project.folder)
 }
 
 proof fn folder_splits(path: Str, full_name: [u8], folder: Str?) {
-  require is_plain(full_name) and path == full_name + after_mark("//", folder)
+  require is_plain(full_name) and path == full_name + delimited("//", folder)
 
   claim path.cut_text("//").0 == full_name and path.cut_text("//").1 == folder
 }
 
-// Names have no mark and no space, and each slash is followed by a name.
+// Names have no revision's mark and no space, and each slash is followed by a name.
 spec fn is_plain(path: [u8]) -> Bool {
   path.size > 0 and path[0] != '/' and every at in 0..path.size {
     path[at].is_letter()

@@ -146,14 +146,14 @@ test "whatever a project's parts are, its addresses stay in it and name it again
     home: "Hut.test",
   })
 
-  mark = Char(revision_mark.byte)
+  sign = Char(revision_mark.byte)
   revisions = ["", ".", "tree", "a/-/tree/b", "..%2Fx", "..?x", "..#x", "%", "%41", `a\b`, "@:ü"]
   var projects = 0
   for owner in ["", "tree/", "a.git/", "a/tree/"] {
     for name in ["a", "tree", "a.git", "a.git.git", ".git.a", "....git"] {
       for folder in ["", "//tree", "//a/b.git"] {
         for revision in revisions {
-          ending = if revision == "" { "" } else { "{mark}{revision}" }
+          ending = if revision == "" { "" } else { "{sign}{revision}" }
           reading =
             classifier.readings("hut:{lead}{owner}{name}{folder}{ending}").first() else continue
           :project(project) = reading.location else panic("not a project")

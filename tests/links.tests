@@ -211,10 +211,10 @@ test "with the option, a page is changed just if it wouldn't name its project ag
 }
 
 // The model: the link that's meant, a character at a time, or none for any other text.
-fn link_in(typed: Str, drops_marks: Bool) -> Text? {
+fn link_in(typed: Str, drops_sentence_marks: Bool) -> Text? {
   var characters = typed.trim().char_list()
   is_bracketed = characters.first() == '<'
-  if is_bracketed or drops_marks {
+  if is_bracketed or drops_sentence_marks {
     while characters.last() is some('.' | ',' | ';' | ':' | '!' | '?' | ' ' | '\t' | '\n') {
       _ = characters.pop()
     }
@@ -250,8 +250,8 @@ test "a copied link means what the bare one does, and other text keeps its parts
   // With a home, the page of a project such as a.com/a. would differ, as the test above checks.
   shorthands = [Shorthand { name: "gh" }]
   off = classifier_for(false, Form.all, shorthands)
-  drops_marks = each(false, true)
-  classifier = classifier_for(drops_marks, Form.all, shorthands)
+  drops_sentence_marks = each(false, true)
+  classifier = classifier_for(drops_sentence_marks, Form.all, shorthands)
   link_start =
     each("HTTPS://a.test", "http://", "http:", "ftp://a.test", "a.com", "wiki:", "me@box")
   start = each("", "<") + link_start
@@ -260,7 +260,7 @@ test "a copied link means what the bare one does, and other text keeps its parts
     for second in pieces {
       for third in pieces {
         typed = "{start}{first}{second}{third}"
-        link = link_in(typed, drops_marks)
+        link = link_in(typed, drops_sentence_marks)
         expect meaning(classifier, typed) == meaning(off, link else typed)
         if link is none and typed.starts_with("<") {
           expect classifier.readings(typed).first()?.spelling == "./{typed.trim()}"

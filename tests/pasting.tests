@@ -60,10 +60,10 @@ test "quotes around a marked path change nothing, and around other text they mar
       for third in pieces {
         inside = "{first}{second}{third}"
         bare = explicit_parts(classifier, inside)
-        is_marked = bare is some((some(:path(_)), _) | (_, some(:malformed(:path, _))))
+        has_path_mark = bare is some((some(:path(_)), _) | (_, some(:malformed(:path, _))))
           and inside[0] is not '"' | '\''
         expect explicit_parts(classifier, "{quote}{inside}{quote}")
-          == if is_marked and not inside.contains(quote) { bare } else { none }
+          == if has_path_mark and not inside.contains(quote) { bare } else { none }
         expect explicit_parts(classifier, "{quote}{inside}x") is none
       }
     }
@@ -103,7 +103,7 @@ test "text that has a password's shape can still be a login" {
 }
 
 // The text's separators have to be written as /.
-fn has_mark(text: Str, style: PathStyle) -> Bool {
+fn has_path_mark(text: Str, style: PathStyle) -> Bool {
   if style is :windows and text.char_list() is ['a'..='z' | 'A'..='Z', ':', ..] {
     return text[2..].starts_with("/") or text[2..].cut('/').0 is "." | ".."
   }
@@ -116,7 +116,7 @@ fn is_private(text: Str, style: PathStyle) -> Bool {
   has_quote = text.starts_with(`"`) or text.starts_with("'")
   unquoted = if has_quote { text[1..] } else { text }
   plain = if style is :windows { unquoted.replace(`\`, "/") } else { unquoted }
-  if has_quote and has_mark(plain, style) { return true }
+  if has_quote and has_path_mark(plain, style) { return true }
 
   characters = plain.char_list()
   if characters is ['~' | '$' | '%', second, ..] and second is not '0'..='9' {

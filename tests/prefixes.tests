@@ -199,15 +199,15 @@ test "a prefix that ends inside a name is accepted only where that can't be a se
     `C:\`,
     `HarddiskVolume1\`,
   ]
-  mark = each(`\\?\`, `\\.\`, `\??\`, `\\`)
+  lead = each(`\\?\`, `\\.\`, `\??\`, `\\`)
   var accepted = 0
   for first in pieces {
     for second in pieces {
       for third in pieces {
-        start = "{mark}{first}{second}{third}".lower_ascii()
+        start = "{lead}{first}{second}{third}".lower_ascii()
         if on_windows(start + "box", ".evil") != start + "box.evil" { continue }
 
-        expect is_on_disk_or_share(start[mark.size..], is_device: mark != `\\`)
+        expect is_on_disk_or_share(start[lead.size..], is_device: lead != `\\`)
         accepted += 1
       }
     }

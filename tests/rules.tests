@@ -73,7 +73,7 @@ fn check_rules(classifier: Classifier, forms: [Form], typed: Str, answers: [Answ
 
   text = without_padding(typed)
   is_explicit = ["./", "a://", "https://", "ssh://", "file:", "search:", "npm:", "go:"].any(
-    mark => text.lower_ascii().starts_with(mark)
+    opening => text.lower_ascii().starts_with(opening)
   )
   readings = classifier.readings(typed, facts)
   if is_explicit {
@@ -224,12 +224,12 @@ test "the rules hold for longer texts, any forms and any answers" (
   chosen: List<Piece>,
   disabled: List<Form>,
   style: PathStyle,
-  drops_marks: Bool,
+  drops_sentence_marks: Bool,
   answers: List<Answer>,
 ) {
   forms = Form.all.filter(form => not disabled.has(form))
   check_rules(
-    classifier_for(forms, style, drops_marks),
+    classifier_for(forms, style, drops_sentence_marks),
     forms,
     chosen.map(at => pieces[at]).join(""),
     answers,
