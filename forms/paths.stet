@@ -90,30 +90,42 @@ pub fn read_url(rest: Str, style: PathStyle) -> LocalPath fails Flaw {
   // These could be part of a name or the end of it, and a wrong guess would open another file.
   if rest.has('?') or rest.has('#') { fail :query_on_path }
 
-  decoded = rest.percent_decode_lenient().into_text() else fail :bad_escape
-  var path = decoded[..]
-  if style is :windows and decoded.bytes.skip(0, windows_separators) >= 3 {
-    path = decoded[2..]  // As in file:///notes, the host is empty.
-  } else if decoded.strip_prefix("//") is some(after) and rest.starts_with("//") {
-    host = after.cut('/').0
-    if host == "" or host.equals_no_case_ascii("localhost") {
-      path = if after == host { "/" } else { after[host.size..] }
-    } else if style is :unix {
-      fail :remote_file
-    }
+  var url = rest.percent_decode_lenient().into_text() else fail :bad_escape
+
+  // Only a // that's written out begins a host. If it's escaped, it's the start of the path.
+  has_host = rest.starts_with("//")
+  if has_host { url = without_localhost(url) }
+
+  match style {
+    :windows => read_windows_url(url)
+    :unix if not has_host => read(url, :unix)
+    :unix if url.starts_with("///") => read(url.trim_prefix("//"), :unix)
+    :unix => fail :remote_file  // Unix has no path to another machine.
   }
-
-  if style is :windows { path = without_extra_separators(path) }
-
-  // In a URL, a drive alone is its root and not its working folder.
-  read(if path.size == 2 and drive_of(path, style) is not none { path + "/" } else { path }, style)
 }
 
-// A drive has no separator before it, and a share has two. Firefox and Word write more.
-fn without_extra_separators(path: Str) -> Str {
-  count = path.bytes.skip(0, windows_separators)
-  if drive_of(path[count..], :windows) is not none { return path[count..] }
-  if count > 2 { path[count - 2..] } else { path }
+// Writes //localhost/notes as ///notes. With no path, //localhost and // are the root.
+fn without_localhost(take url: Text) -> Text {
+  (host, path) = url.trim_prefix("//").cut('/')
+  if host.equals_no_case_ascii("localhost") or url == "//" { "///" + (path else "") } else { url }
+}
+
+// On Windows, the separators straight after "file:" say where the path starts.
+fn read_windows_url(url: Str) -> LocalPath fails Flaw {
+  count = url.bytes.skip(0, windows_separators)
+  names = url[count..]
+  if drive_of(names, :windows) is not none {
+    // In a URL, a drive alone is its root and not its working folder.
+    return read(if names.size == 2 { names + "/" } else { names }, :windows)
+  }
+
+  kept = match count {
+    0..=2 => count  // A relative path, the root, or a share whose server is the URL's host.
+    3 => 1          // The root, after an empty host.
+    else => 2       // A share or a device, after an empty host. Firefox and Word write five.
+  }
+
+  read(url[count - kept..], :windows)
 }
 
 // Returns the same path, written so that its beginning says that it's one.

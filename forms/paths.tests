@@ -78,10 +78,6 @@ test url_path {
   "///a%ff", :unix           => "bad_escape"
 }
 
-test "on Windows, a share's URL can have five slashes" {
-  expect parts(read_url("/////server/share/a", :windows)) == "share server|share|a //server/share/a"
-}
-
 test "on Windows, each way to write a share's URL gives the path that two slashes would begin" {
   pieces = ["", "/", `\`, ".", "..", "a", "C:", "%20", "%2F", "%3F", "localhost"]
   for a in pieces {
