@@ -12,10 +12,19 @@ import ./locator {
 }
 import ./padding
 import ./proofs/copied_links
+import ./proofs/own_homes
 import ./proofs/paddings
 import ./proofs/prefix_hosts
 import ./proofs/spellings
 import ./ranking { are_best }
+
+// The reading is a winner or a suggestion.
+spec fn is_offered(classifier: Classifier, typed: Str, facts: Facts, reading: Reading) -> Bool {
+  (classifier.readings(typed, facts) returns _ and classifier.readings(typed, facts).has(reading))
+    or (classifier.classify(typed, facts) returns _
+      and classifier.classify(typed, facts) is :done(verdict)
+      and winners(verdict).has(reading))
+}
 
 // A reading's spelling gives the same parts, with nothing to ask, whatever the facts are by then.
 pub proof fn spelling_parses_one_way(
@@ -25,8 +34,7 @@ pub proof fn spelling_parses_one_way(
   reading: Reading,
   later: Facts,
 ) {
-  require classifier.readings(typed, facts).has(reading)
-    or (classifier.classify(typed, facts) is :done(verdict) and winners(verdict).has(reading))
+  require is_offered(classifier, typed, facts, reading)
 
   claim if classifier.classify(reading.spelling, later) returns outcome {
     outcome is :done(:decided(again)) and again.location == reading.location
@@ -45,8 +53,7 @@ pub proof fn named_spelling_parses_one_way(
   reading: Reading,
   later: Facts,
 ) {
-  require classifier.readings(typed, facts).has(reading)
-    or (classifier.classify(typed, facts) is :done(verdict) and winners(verdict).has(reading))
+  require is_offered(classifier, typed, facts, reading)
 
   claim if reading.named_project is some(named)
       and classifier.classify(named.spelling, later) returns outcome {
@@ -57,16 +64,8 @@ pub proof fn named_spelling_parses_one_way(
 
   if reading.named_project is some(named) {
     spellings.spelling_is_trimmed(classifier.grammar, named.spelling, named.project)
-    project_spelling_is_bare(classifier, named.spelling, named.project)
+    spellings.project_spelling_is_bare(classifier.grammar, named.spelling, named.project)
   }
-}
-
-proof fn project_spelling_is_bare(classifier: Classifier, text: Str, project: Project) {
-  require classifier.grammar.is_spelling_of(text, project)
-
-  claim text != "" and classifier.grammar.bare(text) == text
-
-  copied_links.other_scheme_is_bare(classifier.grammar, text)
 }
 
 // Invisible marks and whitespace in front of the text change none of its readings or questions.
@@ -362,8 +361,8 @@ pub proof fn prefix_keeps_its_host(
       and classifier.classify(typed, facts) returns :done(:decided(first))
       and classifier.classify(other, facts) returns :done(:decided(second)) {
     // Both winners were read from an expansion.
-    winner_is_expanded(classifier, prefix, typed, rest, facts)
-    winner_is_expanded(classifier, prefix, other, other_rest, facts)
+    prefix_hosts.winner_is_expanded(classifier, prefix, typed, rest, facts)
+    prefix_hosts.winner_is_expanded(classifier, prefix, other, other_rest, facts)
     prefix_hosts.expansions_share_host(
       classifier.grammar,
       prefix,
@@ -372,21 +371,6 @@ pub proof fn prefix_keeps_its_host(
       first.location,
       second.location,
     )
-  }
-}
-
-// What wins after a prefix was read from that prefix's expansion.
-proof fn winner_is_expanded(
-  classifier: Classifier,
-  prefix: Prefix,
-  typed: Str,
-  rest: Str,
-  facts: Facts,
-) {
-  require classifier.grammar.options.prefixes.has(prefix) and begins_with(typed, prefix.name, rest)
-
-  claim if classifier.classify(typed, facts) returns :done(:decided(winner)) {
-    prefix_hosts.leads_to(classifier.grammar, prefix, padding.trim(typed), winner.location)
   }
 }
 
@@ -412,7 +396,7 @@ spec fn is_famous(name: [u8]) -> Bool {
 }
 
 // The text is that name in any case, a colon and the rest.
-spec fn begins_with(typed: Str, name: Str, rest: Str) -> Bool {
+pub spec fn begins_with(typed: Str, name: Str, rest: Str) -> Bool {
   padding.trim(typed).cut(':') is (before, some(after))
     and before.lower_ascii() == name.lower_ascii()
     and after == rest
@@ -457,8 +441,7 @@ pub proof fn private_text_is_not_searched(
   spec text = padding.trim(typed)
   spec style = classifier.grammar.options.path_style
 
-  require classifier.readings(typed, facts).has(reading)
-    or (classifier.classify(typed, facts) is :done(verdict) and winners(verdict).has(reading))
+  require is_offered(classifier, typed, facts, reading)
   require is_variable_path(text, style)
     or (text.get(0) is some('"' | '\'')
       and (paths.has_path_mark(text[1..], style) or is_variable_path(text[1..], style)))
@@ -499,8 +482,7 @@ pub proof fn named_project_is_on_its_home(
   facts: Facts,
   reading: Reading,
 ) {
-  require classifier.readings(typed, facts).has(reading)
-    or (classifier.classify(typed, facts) is :done(verdict) and winners(verdict).has(reading))
+  require is_offered(classifier, typed, facts, reading)
 
   claim if reading.named_project is some(named) {
     classifier.is_enabled(:project) and match reading.location {
@@ -515,7 +497,9 @@ pub proof fn named_project_is_on_its_home(
 
   if reading.named_project is some(named) {
     prove classifier.grammar.may_name(reading.location, named)
-    home_is_unique(classifier, named.project)  // No other shorthand gives that name another home.
+
+    // No other shorthand gives that name another home.
+    own_homes.home_is_unique(classifier, named.project)
   }
 }
 
@@ -527,8 +511,7 @@ pub proof fn package_url_is_on_its_home(
   facts: Facts,
   reading: Reading,
 ) {
-  require classifier.readings(typed, facts).has(reading)
-    or (classifier.classify(typed, facts) is :done(verdict) and winners(verdict).has(reading))
+  require is_offered(classifier, typed, facts, reading)
 
   claim if reading.location is :project(project) {
     has_shorthand_or_home(classifier, reading.spelling, project)
@@ -536,34 +519,19 @@ pub proof fn package_url_is_on_its_home(
 
   if reading.location is :project(project) {
     prove classifier.grammar.read(reading.spelling) == :found(reading.location)
-    project_is_on_its_home(classifier, reading.spelling, project)
+    own_homes.project_is_on_its_home(classifier, reading.spelling, project)
   }
 }
 
-spec fn has_shorthand_or_home(classifier: Classifier, text: Str, project: Project) -> Bool {
+pub spec fn has_shorthand_or_home(classifier: Classifier, text: Str, project: Project) -> Bool {
   (name, some(rest)) = text.cut(':') else return false
   shorthands = classifier.grammar.options.shorthands
   (any shorthand in shorthands { shorthand.name.lower_ascii() == name.lower_ascii() })
     or (hosts.host_in(rest, :lowered) is some(host) and is_own_home(classifier, project, host))
 }
 
-proof fn project_is_on_its_home(classifier: Classifier, text: Str, project: Project) {
-  require classifier.grammar.read(text) == :found(:project(project))
-
-  claim has_shorthand_or_home(classifier, text, project)
-
-  home_is_unique(classifier, project)
-}
-
-// No two shorthands have the same name.
-proof fn home_is_unique(classifier: Classifier, project: Project) {
-  claim every host: Host {
-    if classifier.grammar.is_home_of(project, host) { is_own_home(classifier, project, host) }
-  }
-}
-
 // The project's shorthand was declared, and with no other home than this.
-spec fn is_own_home(classifier: Classifier, project: Project, host: Host) -> Bool {
+pub spec fn is_own_home(classifier: Classifier, project: Project, host: Host) -> Bool {
   shorthands = classifier.grammar.options.shorthands
   (any shorthand in shorthands { shorthand.name == project.shorthand })
     and every shorthand in shorthands {
@@ -581,8 +549,7 @@ pub proof fn addresses_are_on_the_home(
   reading: Reading,
   project: Project,
 ) {
-  require classifier.readings(typed, facts).has(reading)
-    or (classifier.classify(typed, facts) is :done(verdict) and winners(verdict).has(reading))
+  require is_offered(classifier, typed, facts, reading)
   require reading.location == :project(project)
     or (reading.named_project is some(named) and named.project == project)
 
@@ -594,23 +561,15 @@ pub proof fn addresses_are_on_the_home(
     prove classifier.grammar.is_spelling_of(named.spelling, named.project)
   }
 
-  given_project_stays_home(classifier, project)
+  own_homes.given_project_stays_home(classifier, project)
 }
 
-spec fn stays_home(shorthand: Shorthand, project: Project) -> Bool {
+pub spec fn stays_home(shorthand: Shorthand, project: Project) -> Bool {
   home = shorthand.home else return project.addresses is none
   project.addresses is some(given)
     and given.https.starts_with("https://" + hosts.lower(home).bytes + "/")
     and given.ssh.starts_with("ssh://git@" + hosts.lower(home).bytes + "/")
     and given.page.starts_with("https://" + hosts.lower(home).bytes + "/")
-}
-
-proof fn given_project_stays_home(classifier: Classifier, project: Project) {
-  require classifier.grammar.gives(project)
-
-  claim any shorthand in classifier.grammar.options.shorthands {
-    shorthand.name == project.shorthand and stays_home(shorthand, project)
-  }
 }
 
 // No host, user, path, project, folder or revision begins with -, in a winner or in a suggestion.
@@ -620,8 +579,7 @@ pub proof fn nothing_looks_like_an_option(
   facts: Facts,
   reading: Reading,
 ) {
-  require classifier.readings(typed, facts).has(reading)
-    or (classifier.classify(typed, facts) is :done(verdict) and winners(verdict).has(reading))
+  require is_offered(classifier, typed, facts, reading)
 
   claim reading.location.is_no_option()
   claim if reading.named_project is some(named) { named.project.is_no_option() }

@@ -6,7 +6,25 @@ import ../forms/hosts {
 }
 import ../grammar { Grammar }
 import ../location { Location }
+import ../locator { Classifier, Facts }
 import ../options { Prefix }
+import ../padding
+import ../proved { begins_with }
+
+// What wins after a prefix was read from that prefix's expansion.
+pub proof fn winner_is_expanded(
+  classifier: Classifier,
+  prefix: Prefix,
+  typed: Str,
+  rest: Str,
+  facts: Facts,
+) {
+  require classifier.grammar.options.prefixes.has(prefix) and begins_with(typed, prefix.name, rest)
+
+  claim if classifier.classify(typed, facts) returns :done(:decided(winner)) {
+    leads_to(classifier.grammar, prefix, padding.trim(typed), winner.location)
+  }
+}
 
 // Two expansions of one prefix are read as having the same host, or as both having none.
 pub proof fn expansions_share_host(

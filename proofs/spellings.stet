@@ -2,6 +2,7 @@
 
 import ../forms/projects { Project, Shorthand, delimited, are_names, is_written_as }
 import ../grammar { Grammar }
+import ./copied_links
 
 // Cutting the text as the shorthand does gives the project's own parts.
 pub spec fn splits_into(shorthand: Shorthand, rest: Str, project: Project) -> Bool {
@@ -90,4 +91,13 @@ pub proof fn last_space_is_a_character(text: Str) {
 
   width = utf8_width(text[0])
   if width < text.size { last_space_is_a_character(text[width..]) }
+}
+
+// A project's spelling isn't a link, so nothing is dropped from it.
+pub proof fn project_spelling_is_bare(grammar: Grammar, text: Str, project: Project) {
+  require grammar.has_declarations() and grammar.is_spelling_of(text, project)
+
+  claim text != "" and grammar.bare(text) == text
+
+  copied_links.other_scheme_is_bare(grammar, text)
 }
