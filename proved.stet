@@ -1,4 +1,6 @@
-// The package's main rules, as laws about `classify`. Its users can't import this file.
+// The package's promises, as laws about `classify`. They're under the same headings as in
+// README.md, which names each one. Their lemmas are in proofs/. The package's users can't import
+// this file.
 
 import ./forms/addresses
 import ./forms/hosts { Host }
@@ -18,6 +20,8 @@ import ./proofs/prefix_hosts
 import ./proofs/spellings
 import ./ranking { are_best }
 
+// Laws on several subjects use these two terms. Any other term follows the laws that need it.
+
 // The reading is a winner or a suggestion.
 spec fn is_offered(classifier: Classifier, typed: Str, facts: Facts, reading: Reading) -> Bool {
   (classifier.readings(typed, facts) returns _ and classifier.readings(typed, facts).has(reading))
@@ -26,47 +30,14 @@ spec fn is_offered(classifier: Classifier, typed: Str, facts: Facts, reading: Re
       and winners(verdict).has(reading))
 }
 
-// A reading's spelling gives the same parts, with nothing to ask, whatever the facts are by then.
-pub proof fn spelling_parses_one_way(
-  classifier: Classifier,
-  typed: Str,
-  facts: Facts,
-  reading: Reading,
-  later: Facts,
-) {
-  require is_offered(classifier, typed, facts, reading)
-
-  claim if classifier.classify(reading.spelling, later) returns outcome {
-    outcome is :done(:decided(again)) and again.location == reading.location
-  }
-
-  prove classifier.grammar.reads_back(reading.spelling, reading.location)
-
-  paddings.explicit_text_has_no_padding(classifier.grammar, reading.spelling)
+// The text is that name in any case, a colon and the rest.
+pub spec fn begins_with(typed: Str, name: Str, rest: Str) -> Bool {
+  padding.trim(typed).cut(':') is (before, some(after))
+    and before.lower_ascii() == name.lower_ascii()
+    and after == rest
 }
 
-// So does the spelling of the project that it names, which is read as an explicit project.
-pub proof fn named_spelling_parses_one_way(
-  classifier: Classifier,
-  typed: Str,
-  facts: Facts,
-  reading: Reading,
-  later: Facts,
-) {
-  require is_offered(classifier, typed, facts, reading)
-
-  claim if reading.named_project is some(named)
-      and classifier.classify(named.spelling, later) returns outcome {
-    outcome is :done(:decided(again))
-      and again.location == :project(named.project)
-      and again.evidence is :explicit
-  }
-
-  if reading.named_project is some(named) {
-    spellings.spelling_is_trimmed(classifier.grammar, named.spelling, named.project)
-    spellings.project_spelling_is_bare(classifier.grammar, named.spelling, named.project)
-  }
-}
+// ---- What's dropped ----
 
 // Invisible marks and whitespace in front of the text change none of its readings or questions.
 pub proof fn padding_in_front_changes_nothing(
@@ -85,6 +56,8 @@ pub proof fn padding_in_front_changes_nothing(
   paddings.padding_is_skipped(front, text)
   prove padding.trim(typed) == padding.trim(text)
 }
+
+// ---- Marked paths ----
 
 // A leading ./ gives that very path. It's refused only if paths aren't enabled or it has a NUL.
 pub proof fn dot_slash_decides(classifier: Classifier, typed: Str, facts: Facts) {
@@ -129,6 +102,20 @@ pub proof fn quoted_path_decides(
   prove grammar.inside_quotes(padding.trim(typed)) == inside
 }
 
+// On Windows, a file: URL never gives a text that begins with three separators.
+pub proof fn file_url_has_no_third_separator(classifier: Classifier, typed: Str, facts: Facts) {
+  require classifier.grammar.options.path_style is :windows
+  require padding.trim(typed).cut(':') is (name, some(_)) and name.lower_ascii() == "file"
+
+  claim if classifier.classify(typed, facts) returns :done(:decided(winner)) {
+    winner.location is :path(path) and not paths.has_three_separators(path.text)
+  }
+
+  copied_links.other_scheme_is_bare(classifier.grammar, padding.trim(typed))
+}
+
+// ---- Schemes ----
+
 // A built-in scheme, in any case, gives its own form or a refusal. Nothing is asked.
 pub proof fn built_in_scheme_decides(classifier: Classifier, typed: Str, facts: Facts, form: Form) {
   require padding.trim(typed).cut(':') is (name, some(_)) and is_scheme_of(name.lower_ascii(), form)
@@ -152,16 +139,38 @@ spec fn is_scheme_of(name: [u8], form: Form) -> Bool {
   }
 }
 
-// On Windows, a file: URL never gives a text that begins with three separators.
-pub proof fn file_url_has_no_third_separator(classifier: Classifier, typed: Str, facts: Facts) {
-  require classifier.grammar.options.path_style is :windows
-  require padding.trim(typed).cut(':') is (name, some(_)) and name.lower_ascii() == "file"
+// Whatever the scheme before a :// is, the text is never guessed at.
+pub proof fn any_scheme_decides(classifier: Classifier, typed: Str, facts: Facts) {
+  require padding.trim(typed).cut(':') is (name, some(rest))
+    and rest.starts_with("//")
+    and name.size > 0
+    and name[0].is_letter()
+    and every byte in name.bytes {
+      byte.is_letter() or byte.is_digit() or byte is '+' | '-' | '.'
+    }
 
-  claim if classifier.classify(typed, facts) returns :done(:decided(winner)) {
-    winner.location is :path(path) and not paths.has_three_separators(path.text)
-  }
+  claim if classifier.classify(typed, facts) returns outcome { is_explicit(outcome) }
+}
 
-  copied_links.other_scheme_is_bare(classifier.grammar, padding.trim(typed))
+// mailto: and the other famous schemes that have no // are never guessed at either.
+pub proof fn famous_scheme_decides(classifier: Classifier, typed: Str, facts: Facts) {
+  require padding.trim(typed).cut(':') is (name, some(_)) and is_famous(name.lower_ascii())
+
+  claim if classifier.classify(typed, facts) returns outcome { is_explicit(outcome) }
+}
+
+spec fn is_famous(name: [u8]) -> Bool {
+  name == "about"
+    or name == "blob"
+    or name == "data"
+    or name == "javascript"
+    or name == "magnet"
+    or name == "mailto"
+    or name == "sms"
+    or name == "tel"
+    or name == "urn"
+    or name == "vbscript"
+    or name == "view-source"
 }
 
 // A shorthand's name, in any case, gives the project that it reads from the rest, or else a
@@ -186,7 +195,7 @@ pub proof fn own_shorthand_decides(
   }
 }
 
-// The same goes for a web scheme that the caller declares.
+// A web scheme that the caller declares gives the address that's in the rest, or else a refusal.
 pub proof fn own_web_scheme_decides(
   options: Options,
   name: Text,
@@ -211,68 +220,7 @@ pub proof fn own_web_scheme_decides(
   }
 }
 
-// A prefix gives what its expansion would if that were typed, and nothing is asked. But a Windows
-// path is refused if it's on another machine, and a link never loses its last sentence marks.
-pub proof fn prefix_decides(
-  options: Options,
-  prefix: Prefix,
-  typed: Str,
-  rest: Str,
-  expanded: Str,
-  facts: Facts,
-) {
-  require options.prefixes.has(prefix) and begins_with(typed, prefix.name, rest)
-  require expanded
-    == prefix.expands_to
-      + if prefix.percent_encodes { rest.trim().bytes.url_coded() } else { rest.trim().bytes }
-
-  claim if Classifier.new(options) returns classifier
-      and classifier.classify(typed, facts) returns outcome
-      and classifier.classify(expanded, facts) returns direct {
-    is_explicit(outcome)
-      and if classifier.grammar.shortens_link(expanded.trim()) {
-        reads_whole_link(classifier, expanded.trim(), outcome)
-      } else if direct is :done(:decided(meant)) {
-        (outcome is :done(:decided(winner)) and winner.location == meant.location)
-          or (outcome is :done(:refused(_))
-            and options.path_style is :windows
-            and meant.location is :path(_))
-      } else {
-        outcome is :done(:refused(_))
-      }
-  }
-
-  if Classifier.new(options) returns classifier
-      and classifier.classify(typed, facts) returns outcome
-      and classifier.classify(expanded, facts) returns _ {
-    copied_links.other_scheme_is_bare(classifier.grammar, padding.trim(typed))
-    prove classifier.grammar.bare(padding.trim(typed)) == padding.trim(typed)
-    prove classifier.grammar.read(padding.trim(typed)) is none
-    prove classifier.grammar.expand(padding.trim(typed)) is some(text) and text == expanded
-    prove classifier.grammar.read(expanded.trim()) is not none
-    if classifier.grammar.shortens_link(expanded.trim()) {
-      copied_links.link_is_web(classifier.grammar, expanded.trim())
-      prove is_explicit(outcome) and reads_whole_link(classifier, expanded.trim(), outcome)
-    } else {
-      prove classifier.grammar.bare(expanded.trim()) == expanded.trim()
-    }
-  }
-}
-
-// The outcome is what the parser of web addresses makes of this link, with nothing dropped or
-// asked.
-spec fn reads_whole_link(classifier: Classifier, link: Str, outcome: Outcome) -> Bool {
-  (name, some(rest)) = link.cut(':') else return false
-  if not classifier.is_enabled(:web) { return outcome is :done(:refused(:disabled(:web))) }
-
-  if addresses.read(name.lower_ascii(), rest) returns address {
-    outcome is :done(:decided(winner))
-      and winner.location == :web(address)
-      and winner.evidence is :explicit
-  } else {
-    outcome is :done(:refused(:malformed(:web, _)))
-  }
-}
+// ---- Links ----
 
 // A link in angle brackets is read whole, with nothing asked, and so is never a search. It's its
 // own spelling, unless the option would shorten that.
@@ -335,6 +283,71 @@ spec fn has_link_scheme(text: [u8]) -> Bool {
   text.lower_ascii().starts_with("http://") or text.lower_ascii().starts_with("https://")
 }
 
+// The outcome is what the parser of web addresses makes of this link, with nothing dropped or
+// asked.
+spec fn reads_whole_link(classifier: Classifier, link: Str, outcome: Outcome) -> Bool {
+  (name, some(rest)) = link.cut(':') else return false
+  if not classifier.is_enabled(:web) { return outcome is :done(:refused(:disabled(:web))) }
+
+  if addresses.read(name.lower_ascii(), rest) returns address {
+    outcome is :done(:decided(winner))
+      and winner.location == :web(address)
+      and winner.evidence is :explicit
+  } else {
+    outcome is :done(:refused(:malformed(:web, _)))
+  }
+}
+
+// ---- Prefixes ----
+
+// A prefix gives what its expansion would if that were typed, and nothing is asked. But a Windows
+// path is refused if it's on another machine, and a link never loses its last sentence marks.
+pub proof fn prefix_decides(
+  options: Options,
+  prefix: Prefix,
+  typed: Str,
+  rest: Str,
+  expanded: Str,
+  facts: Facts,
+) {
+  require options.prefixes.has(prefix) and begins_with(typed, prefix.name, rest)
+  require expanded
+    == prefix.expands_to
+      + if prefix.percent_encodes { rest.trim().bytes.url_coded() } else { rest.trim().bytes }
+
+  claim if Classifier.new(options) returns classifier
+      and classifier.classify(typed, facts) returns outcome
+      and classifier.classify(expanded, facts) returns direct {
+    is_explicit(outcome)
+      and if classifier.grammar.shortens_link(expanded.trim()) {
+        reads_whole_link(classifier, expanded.trim(), outcome)
+      } else if direct is :done(:decided(meant)) {
+        (outcome is :done(:decided(winner)) and winner.location == meant.location)
+          or (outcome is :done(:refused(_))
+            and options.path_style is :windows
+            and meant.location is :path(_))
+      } else {
+        outcome is :done(:refused(_))
+      }
+  }
+
+  if Classifier.new(options) returns classifier
+      and classifier.classify(typed, facts) returns outcome
+      and classifier.classify(expanded, facts) returns _ {
+    copied_links.other_scheme_is_bare(classifier.grammar, padding.trim(typed))
+    prove classifier.grammar.bare(padding.trim(typed)) == padding.trim(typed)
+    prove classifier.grammar.read(padding.trim(typed)) is none
+    prove classifier.grammar.expand(padding.trim(typed)) is some(text) and text == expanded
+    prove classifier.grammar.read(expanded.trim()) is not none
+    if classifier.grammar.shortens_link(expanded.trim()) {
+      copied_links.link_is_web(classifier.grammar, expanded.trim())
+      prove is_explicit(outcome) and reads_whole_link(classifier, expanded.trim(), outcome)
+    } else {
+      prove classifier.grammar.bare(expanded.trim()) == expanded.trim()
+    }
+  }
+}
+
 // If a prefix has anything after its //, all text that's typed after it gives the same host.
 pub proof fn prefix_keeps_its_host(
   options: Options,
@@ -374,46 +387,7 @@ pub proof fn prefix_keeps_its_host(
   }
 }
 
-// mailto: and the other famous schemes that have no // are never guessed at either.
-pub proof fn famous_scheme_decides(classifier: Classifier, typed: Str, facts: Facts) {
-  require padding.trim(typed).cut(':') is (name, some(_)) and is_famous(name.lower_ascii())
-
-  claim if classifier.classify(typed, facts) returns outcome { is_explicit(outcome) }
-}
-
-spec fn is_famous(name: [u8]) -> Bool {
-  name == "about"
-    or name == "blob"
-    or name == "data"
-    or name == "javascript"
-    or name == "magnet"
-    or name == "mailto"
-    or name == "sms"
-    or name == "tel"
-    or name == "urn"
-    or name == "vbscript"
-    or name == "view-source"
-}
-
-// The text is that name in any case, a colon and the rest.
-pub spec fn begins_with(typed: Str, name: Str, rest: Str) -> Bool {
-  padding.trim(typed).cut(':') is (before, some(after))
-    and before.lower_ascii() == name.lower_ascii()
-    and after == rest
-}
-
-// Whatever the scheme before a :// is, the text is never guessed at.
-pub proof fn any_scheme_decides(classifier: Classifier, typed: Str, facts: Facts) {
-  require padding.trim(typed).cut(':') is (name, some(rest))
-    and rest.starts_with("//")
-    and name.size > 0
-    and name[0].is_letter()
-    and every byte in name.bytes {
-      byte.is_letter() or byte.is_digit() or byte is '+' | '-' | '.'
-    }
-
-  claim if classifier.classify(typed, facts) returns outcome { is_explicit(outcome) }
-}
+// ---- Searches ----
 
 // If paths are enabled, a search wins only if the text asked for one, can't be a path because of a
 // NUL, or is known not to name a file.
@@ -474,6 +448,22 @@ spec fn has_password(text: Str) -> Bool {
 
 spec fn is_one_word(text: Str) -> Bool { not text.chars.any(character => character.is_space()) }
 
+// ---- Verdicts and questions ----
+
+// The other rules on this subject are claims on `classify`, `resolve` and `readings` in
+// locator.stet.
+
+// The verdict holds the readings that rank highest, and all of them. Text is refused only if it has
+// no reading.
+pub proof fn best_evidence_wins(classifier: Classifier, typed: Str, facts: Facts) {
+  claim if classifier.classify(typed, facts) returns :done(verdict)
+      and classifier.readings(typed, facts) returns readings {
+    are_best(winners(verdict), readings)
+  }
+}
+
+// ---- Projects ----
+
 // Only an http or https address or a login names a project. It has no port, it's on that project's
 // own home, and projects are enabled.
 pub proof fn named_project_is_on_its_home(
@@ -523,6 +513,7 @@ pub proof fn package_url_is_on_its_home(
   }
 }
 
+// The text begins with a shorthand's name, or is a URL on the project's own home.
 pub spec fn has_shorthand_or_home(classifier: Classifier, text: Str, project: Project) -> Bool {
   (name, some(rest)) = text.cut(':') else return false
   shorthands = classifier.grammar.options.shorthands
@@ -572,6 +563,50 @@ pub spec fn stays_home(shorthand: Shorthand, project: Project) -> Bool {
     and given.page.starts_with("https://" + hosts.lower(home).bytes + "/")
 }
 
+// ---- Every reading ----
+
+// A reading's spelling gives the same parts, with nothing to ask, whatever the facts are by then.
+pub proof fn spelling_parses_one_way(
+  classifier: Classifier,
+  typed: Str,
+  facts: Facts,
+  reading: Reading,
+  later: Facts,
+) {
+  require is_offered(classifier, typed, facts, reading)
+
+  claim if classifier.classify(reading.spelling, later) returns outcome {
+    outcome is :done(:decided(again)) and again.location == reading.location
+  }
+
+  prove classifier.grammar.reads_back(reading.spelling, reading.location)
+
+  paddings.explicit_text_has_no_padding(classifier.grammar, reading.spelling)
+}
+
+// The spelling of the project that a reading names is read as that project, and is explicit.
+pub proof fn named_spelling_parses_one_way(
+  classifier: Classifier,
+  typed: Str,
+  facts: Facts,
+  reading: Reading,
+  later: Facts,
+) {
+  require is_offered(classifier, typed, facts, reading)
+
+  claim if reading.named_project is some(named)
+      and classifier.classify(named.spelling, later) returns outcome {
+    outcome is :done(:decided(again))
+      and again.location == :project(named.project)
+      and again.evidence is :explicit
+  }
+
+  if reading.named_project is some(named) {
+    spellings.spelling_is_trimmed(classifier.grammar, named.spelling, named.project)
+    spellings.project_spelling_is_bare(classifier.grammar, named.spelling, named.project)
+  }
+}
+
 // No host, user, path, project, folder or revision begins with -, in a winner or in a suggestion.
 pub proof fn nothing_looks_like_an_option(
   classifier: Classifier,
@@ -583,13 +618,4 @@ pub proof fn nothing_looks_like_an_option(
 
   claim reading.location.is_no_option()
   claim if reading.named_project is some(named) { named.project.is_no_option() }
-}
-
-// The verdict holds the readings that rank highest, and all of them. Text is refused only if it has
-// no reading.
-pub proof fn best_evidence_wins(classifier: Classifier, typed: Str, facts: Facts) {
-  claim if classifier.classify(typed, facts) returns :done(verdict)
-      and classifier.readings(typed, facts) returns readings {
-    are_best(winners(verdict), readings)
-  }
 }
