@@ -1,3 +1,5 @@
+import ./tests/helpers { declare }
+
 fn describe(grammar: Grammar, text: Str) -> Text {
   match grammar.read(text) {
     some(:found(location)) => location.form().name
@@ -46,16 +48,7 @@ test "on Windows, a drive isn't a scheme" {
 }
 
 fn with_shorthand(take shorthand: Shorthand, path_style: PathStyle = :unix) -> Text {
-  _ = Grammar.new(Options {
-    forms: [],
-    path_style,
-    other_web_schemes: ["ftp"],
-    shorthands: [shorthand],
-  }) catch problem {
-    return "{problem}"
-  }
-
-  "accepted"
+  declare(Options { forms: [], path_style, other_web_schemes: ["ftp"], shorthands: [shorthand] })
 }
 
 test "a declaration that couldn't work is refused" {

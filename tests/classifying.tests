@@ -1,8 +1,8 @@
 import locator { Classifier, Facts, Form, Options, Shorthand }
-import ./helpers { describe, dialog, with_forms }
+import ./helpers { classifier_for, default_shorthands, describe, dialog }
 
 fn path_or_search(typed: Str, answers: Str) -> Text {
-  dialog(with_forms([:path, :search]), typed, answers)
+  dialog(classifier_for([:path, :search]), typed, answers)
 }
 
 test path_or_search {
@@ -19,13 +19,14 @@ test path_or_search {
 }
 
 test "with one form, there's nothing to ask" {
-  expect dialog(with_forms([:path]), "new.txt") == "./new.txt"
-  expect dialog(with_forms([:search]), "notes") == "search:notes"
-  expect dialog(with_forms([]), "notes") == "refused: that isn't in any form that's accepted here"
+  expect dialog(classifier_for([:path]), "new.txt") == "./new.txt"
+  expect dialog(classifier_for([:search]), "notes") == "search:notes"
+  expect dialog(classifier_for([]), "notes")
+    == "refused: that isn't in any form that's accepted here"
 }
 
 test "a caller can answer in its own time" {
-  classifier = with_forms([:path, :search])
+  classifier = classifier_for([:path, :search])
   var facts = Facts()
   facts[:path_exists("./other")] = :no
   expect classifier.classify("notes", facts) == :ask(:path_exists("./notes"))
@@ -42,11 +43,12 @@ test "a caller can answer in its own time" {
 data DiskFailed {}
 
 test "a failure to answer reaches the caller" {
-  expect with_forms([:path, :search]).resolve("notes", _ => fail DiskFailed {}) fails DiskFailed {}
+  expect classifier_for([:path, :search])
+    .resolve("notes", _ => fail DiskFailed {}) fails DiskFailed {}
 }
 
 test "an answer may use the classifier itself" {
-  classifier = with_forms([:path, :search])
+  classifier = classifier_for([:path, :search])
   verdict = classifier.resolve("notes", _ => {
     expect dialog(classifier, "notes", "no") == "path ./notes? no, search:notes"
     :yes
@@ -83,7 +85,7 @@ test with_own_schemes {
 test "a revision that climbs is refused, and isn't guessed at" {
   expect with_own_schemes("gh:team/repo#../../x")
     == "refused: that isn't a valid project shorthand: its revision isn't valid"
-  expect with_forms(Form.all)
+  expect classifier_for(shorthands: default_shorthands)
     .readings("team/repo#../../x")
     .all(reading => reading.location is not :project(_))
 }

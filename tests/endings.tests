@@ -1,7 +1,7 @@
 // Domain endings, which make a name look like a web host.
 
 import locator { Classifier, Form, Options }
-import ./helpers { forge_shorthands, project_in, winner, with_forges }
+import ./helpers { classifier_for, declare, forge_shorthands, project_in, winner }
 
 fn with_ending(ending: Str) -> Classifier {
   Classifier.new(Options {
@@ -23,7 +23,7 @@ test "a host has an ending only after a dot" {
 }
 
 test "a site whose ending isn't listed loses until its host is known to exist" {
-  classifier = with_forges()
+  classifier = classifier_for()
   expect project_in(classifier, "onet.pl/sport") == "gh onet.pl sport - -"
   expect winner(classifier, "example.xyz/reset?token=abc").location is :search(_)
 
@@ -39,10 +39,7 @@ test "a site whose ending isn't listed loses until its host is known to exist" {
   expect verdict is :decided(site) and site.location is :web(_) and site.evidence is :site_name
 }
 
-fn declared(ending: Str) -> Text {
-  _ = with_ending(ending) catch problem { return "{problem}" }
-  "accepted"
-}
+fn declared(ending: Str) -> Text { declare(Options { forms: [], domain_endings: [ending] }) }
 
 test declared {
   "LAN"   => "accepted"

@@ -1,7 +1,7 @@
 // file: URLs, as browsers, Word and Outlook write them.
 
 import locator { Classifier, Form, Options, PathStyle, Prefix }
-import ./helpers { winner, with_forges }
+import ./helpers { classifier_for, winner }
 
 // Lists the path's anchor, names and text.
 fn path_parts(typed: Str, path_style: PathStyle) -> Text {
@@ -43,5 +43,6 @@ test path_parts {
 }
 
 test "on Unix, a URL with another host is refused" {
-  expect with_forges().classify("file://box/a") == :done(:refused(:malformed(:path, :remote_file)))
+  expect classifier_for().classify("file://box/a")
+    == :done(:refused(:malformed(:path, :remote_file)))
 }

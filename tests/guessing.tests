@@ -1,8 +1,8 @@
 import locator { Classifier, Form, Location, Options, Shorthand }
-import ./helpers { dialog, winner, with_forms }
+import ./helpers { classifier_for, default_shorthands, dialog, winner }
 
 fn with_every_form(typed: Str, answers: Str) -> Text {
-  dialog(with_forms(Form.all), typed, answers)
+  dialog(classifier_for(shorthands: default_shorthands), typed, answers)
 }
 
 test with_every_form {
@@ -32,13 +32,13 @@ test with_every_form {
 }
 
 test "an IP address counts as existing, so it's suggested above a file that may not" {
-  expect with_forms([:path, :login])
+  expect classifier_for([:path, :login])
       .readings("10.0.0.1")
       .map(reading => (reading.spelling, reading.rank()))
     == [("ssh://10.0.0.1", 61), ("./10.0.0.1", 30)]
 }
 
-fn in_a_browser(typed: Str) -> Text { dialog(with_forms([:web, :search]), typed) }
+fn in_a_browser(typed: Str) -> Text { dialog(classifier_for([:web, :search]), typed) }
 
 test in_a_browser {
   "localhost:3000/a"      => "http://localhost:3000/a"
@@ -58,7 +58,7 @@ test in_a_browser {
   "example.com:"          => "search:example.com:"
 }
 
-fn as_a_login(typed: Str) -> Text { dialog(with_forms([:login]), typed) }
+fn as_a_login(typed: Str) -> Text { dialog(classifier_for([:login]), typed) }
 
 test as_a_login {
   "box"                   => "ssh://box"
@@ -93,7 +93,7 @@ fn is_message(after_colon: Str, has_user: Bool) -> Bool {
 }
 
 test "host:path is guessed to be a login just when it isn't a message" {
-  classifier = with_forms([:login])
+  classifier = classifier_for([:login])
   user = each("", "me@")
   host = each("box", "localhost", "10.0.0.1", "[::1]")
   pieces = ["", "8", "99999", "٥", ":", "a", "./", " ", "\u{a0}", "\u{3000}"]
@@ -114,12 +114,12 @@ test "a scheme that isn't known, or a host and a port before words, can pass for
     ("localhost:3000/api returned 500", "localhost", "3000/api returned 500"),
   )
 
-  expect winner(with_forms(Form.all), typed).location
+  expect winner(classifier_for(shorthands: default_shorthands), typed).location
     == :login(locator.Login { user: none, host: :name(host), port: none, path })
 }
 
 test "a host that's named like a famous scheme needs tcp://" {
-  expect winner(with_forms(Form.all), "tcp://data:5432").location
+  expect winner(classifier_for(shorthands: default_shorthands), "tcp://data:5432").location
     == :endpoint(locator.Endpoint { host: :name("data"), port: 5432 })
 }
 
@@ -130,7 +130,7 @@ test "a login's path can still have spaces" {
     ("me@box:2026 taxes.pdf", "2026 taxes.pdf"),
   )
 
-  expect parts(with_forms(Form.all), typed) is :login(login)
+  expect parts(classifier_for(shorthands: default_shorthands), typed) is :login(login)
     and login.host == :name("box")
     and login.path == path
 }

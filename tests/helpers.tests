@@ -1,6 +1,12 @@
-import locator { Answer, Classifier, Form, Options, Project, Question, Reading, Shorthand, Verdict }
+// What the tests share.
 
-pub fn with_forms(forms: [Form]) -> Classifier { Classifier.new(Options { forms: copy forms }) }
+import locator {
+  Answer, Classifier, Form, Options, PathStyle, Prefix, Project, Question, Reading, Shorthand,
+  Verdict,
+}
+
+// These are what a caller gets if it declares none.
+pub const default_shorthands: List<Shorthand> = Options { forms: [] }.shorthands
 
 pub const forge_shorthands: List<Shorthand> = [
   Shorthand { name: "gh", home: "github.com" },
@@ -11,8 +17,27 @@ pub const forge_shorthands: List<Shorthand> = [
 pub const dropped_in_front = " \t\n\r\u{c}\u{a0}\u{200b}\u{200c}\u{200d}\u{200e}\u{200f}"
   + "\u{202a}\u{202b}\u{202c}\u{202d}\u{202e}\u{2066}\u{2067}\u{2068}\u{2069}\u{feff}"
 
-pub fn with_forges(forms: [Form] = Form.all) -> Classifier {
-  Classifier.new(Options { forms: copy forms, shorthands: forge_shorthands })
+// It always has the web scheme ftp and the prefix wiki.
+pub fn classifier_for(
+  forms: [Form] = Form.all,
+  path_style: PathStyle = :unix,
+  shorthands: [Shorthand] = forge_shorthands,
+  drops_sentence_marks: Bool = false,
+) -> Classifier {
+  Classifier.new(Options {
+    forms: copy forms,
+    path_style,
+    other_web_schemes: ["ftp"],
+    shorthands: copy shorthands,
+    prefixes: [Prefix { name: "wiki", expands_to: "https://wiki.test/" }],
+    drops_sentence_marks,
+  })
+}
+
+// Returns "accepted", or else why the options are refused.
+pub fn declare(take options: Options) -> Text {
+  _ = Classifier.new(options) catch problem { return "{problem}" }
+  "accepted"
 }
 
 // Returns the winner when there's no such file, and hosts and projects are unsure.

@@ -3,7 +3,7 @@
 import locator { Classifier, Options, Project, ProjectAddresses, Shorthand }
 import unicode
 import url
-import ./helpers { project_in, winner, with_forges }
+import ./helpers { classifier_for, declare, project_in, winner }
 
 fn with_homes(first: Str, second: Str) -> Text {
   shorthands: List<Shorthand> = [
@@ -12,8 +12,7 @@ fn with_homes(first: Str, second: Str) -> Text {
     Shorthand { name: "lab", home: second },
   ]
 
-  _ = Classifier.new(Options { forms: [], shorthands }) catch problem { return "{problem}" }
-  "accepted"
+  declare(Options { forms: [], shorthands })
 }
 
 test with_homes {
@@ -43,7 +42,7 @@ test "a home is a host and nothing more" {
     == "the home of the shorthand gh has to be a host and nothing more"
 }
 
-fn typed_project(typed: Str) -> Text { project_in(with_forges(), typed) }
+fn typed_project(typed: Str) -> Text { project_in(classifier_for(), typed) }
 
 test typed_project {
   "gh:team/repo.git"                => "gh team repo - -"
@@ -73,13 +72,13 @@ fn addresses_of(classifier: Classifier, typed: Str) -> ProjectAddresses? {
 }
 
 test "a project with a home gives three addresses" {
-  expect addresses_of(with_forges(), "gh:team/repo.git") == ProjectAddresses {
+  expect addresses_of(classifier_for(), "gh:team/repo.git") == ProjectAddresses {
     https: "https://github.com/team/repo.git",
     ssh: "ssh://git@github.com/team/repo.git",
     page: "https://github.com/team/repo",
   }
 
-  expect addresses_of(with_forges(), "npm:@team/repo.git") is none
+  expect addresses_of(classifier_for(), "npm:@team/repo.git") is none
 }
 
 test "addresses have the home in lower case, and no lead" {
@@ -92,7 +91,7 @@ test "addresses have the home in lower case, and no lead" {
   }
 }
 
-fn page(typed: Str) -> Text? { addresses_of(with_forges(), typed)?.page }
+fn page(typed: Str) -> Text? { addresses_of(classifier_for(), typed)?.page }
 
 test page {
   "team/repo//docs/api#release/1.2" => "https://github.com/team/repo/tree/release%2F1.2/docs/api"
@@ -174,7 +173,7 @@ test "whatever a project's parts are, its addresses stay in it and name it again
 }
 
 test "any revision comes back from its page" (revision: Text) {
-  classifier = with_forges()
+  classifier = classifier_for()
   for reading in classifier.readings("{each("gh", "lab")}:team/repo#v{revision}") {
     if reading.location is :project(project) { check_read_back(classifier, project) }
   }

@@ -1,19 +1,10 @@
 // Invisible marks that are pasted in front of the text.
 
-import locator { Classifier, Form, Options, PathStyle, Prefix }
-import ./helpers { dialog, dropped_in_front, forge_shorthands }
-
-fn classifier_for(path_style: PathStyle) -> Classifier {
-  Classifier.new(Options {
-    forms: copy Form.all,
-    path_style,
-    shorthands: forge_shorthands,
-    prefixes: [Prefix { name: "wiki", expands_to: "https://wiki.test/" }],
-  })
-}
+import locator { Classifier, Options }
+import ./helpers { classifier_for, dialog, dropped_in_front }
 
 // Returns the whole exchange when there's no such file.
-fn pasted(typed: Str) -> Text { dialog(classifier_for(:unix), typed, "no") }
+fn pasted(typed: Str) -> Text { dialog(classifier_for(), typed, "no") }
 
 test pasted {
   "\u{feff} ./a"                    => "./a"
@@ -26,7 +17,7 @@ test pasted {
 }
 
 test "a path from Windows's Properties dialog is that path, and nothing is asked" {
-  expect classifier_for(:windows).classify("\u{202a}" + `C:\Users\ann\a.pdf`)
+  expect classifier_for(path_style: :windows).classify("\u{202a}" + `C:\Users\ann\a.pdf`)
       is :done(:decided(winner))
     and winner.evidence is :explicit
     and winner.location is :path(path)
@@ -34,14 +25,14 @@ test "a path from Windows's Properties dialog is that path, and nothing is asked
 }
 
 test "after ./ a name keeps its mark" {
-  expect classifier_for(:unix).classify("./\u{feff}a") is :done(:decided(winner))
+  expect classifier_for().classify("./\u{feff}a") is :done(:decided(winner))
     and winner.location is :path(path)
     and path.names == ["\u{feff}a"]
 }
 
 test "any mix of marks and whitespace in front changes no reading and no question" {
   set_time_limit(120s)
-  classifier = classifier_for(each(:unix, :windows))
+  classifier = classifier_for(path_style: each(:unix, :windows))
   text = each(
     "",
     "./a ",

@@ -1,24 +1,9 @@
 // Links that are copied out of mail or chat, along with what surrounds them.
 
 import locator {
-  Classifier, Form, Location, Options, Prefix, Project, ProjectAddresses, Reading, Shorthand,
-  Verdict,
+  Classifier, Form, Location, Options, Project, ProjectAddresses, Reading, Shorthand, Verdict,
 }
-import ./helpers { describe, dialog, forge_shorthands, project_parts, verdict_on, winner }
-
-fn classifier_for(
-  drops_sentence_marks: Bool,
-  forms: [Form] = Form.all,
-  shorthands: [Shorthand] = forge_shorthands,
-) -> Classifier {
-  Classifier.new(Options {
-    forms: copy forms,
-    other_web_schemes: ["ftp"],
-    shorthands: copy shorthands,
-    prefixes: [Prefix { name: "wiki", expands_to: "https://wiki.test/" }],
-    drops_sentence_marks,
-  })
-}
+import ./helpers { classifier_for, describe, dialog, project_parts, verdict_on, winner }
 
 // Lists an explicit web address's scheme, host, port, path, query and fragment, and then its
 // spelling. Nothing may be asked.
@@ -32,10 +17,12 @@ fn link_parts(classifier: Classifier, typed: Str) -> Text {
   "{start} {address.path} {address.query else "-"} {address.fragment else "-"} as {reading.spelling}"
 }
 
-fn with_option(typed: Str) -> Text { link_parts(classifier_for(true), typed) }
+fn with_option(typed: Str) -> Text {
+  link_parts(classifier_for(drops_sentence_marks: true), typed)
+}
 
 fn either_way(typed: Str) -> Text {
-  parts = link_parts(classifier_for(false), typed)
+  parts = link_parts(classifier_for(), typed)
   expect with_option(typed) == parts
   parts
 }
@@ -74,7 +61,7 @@ test "without the option, a link keeps its last marks" {
 }
 
 test "with the option, other explicit text keeps its last marks" {
-  classifier = classifier_for(true)
+  classifier = classifier_for(drops_sentence_marks: true)
   expect winner(classifier, "./notes.").location is :path(path) and path.text == "./notes."
   expect winner(classifier, "ssh://box/a.").location is :login(login) and login.path == "/a."
   expect winner(classifier, "search:why?").location == :search("why?")
@@ -92,23 +79,24 @@ test "with the option, a spelling is in brackets if it would lose a mark that ma
     ("wiki:a > b?", "/a%20%3E%20b", "<https://wiki.test/a %3E b?>"),
   )
 
-  classifier = classifier_for(true)
+  classifier = classifier_for(drops_sentence_marks: true)
   reading = winner(classifier, typed)
   expect reading.location is :web(address) and address.path == path
-  expect reading.location == winner(classifier_for(false), typed).location
+  expect reading.location == winner(classifier_for(), typed).location
   expect reading.spelling == spelling
   expect winner(classifier, spelling).location == reading.location
 }
 
 test "a copied link names a project" {
   typed = each("https://github.com/team/repo.git,", "<https://github.com/team/repo>.")
-  reading = winner(classifier_for(true), typed)
+  reading = winner(classifier_for(drops_sentence_marks: true), typed)
   expect reading.location is :web(_)
   expect reading.named_project is some(named) and project_parts(named.project) == "gh team repo - -"
 }
 
 test "a link in brackets is refused if web addresses aren't enabled" {
-  classifier = classifier_for(each(false, true), [:path, :login, :endpoint, :project, :search])
+  forms = Form.all.filter(form => form is not :web)
+  classifier = classifier_for(forms, drops_sentence_marks: each(false, true))
   expect classifier.classify("<https://example.com>") == :done(:refused(:disabled(:web)))
   expect classifier.classify("https://example.com") == :done(:refused(:disabled(:web)))
 }
@@ -123,7 +111,7 @@ test "a lone link with other brackets is a path" {
     "<ssh://box/a>",
   )
 
-  expect dialog(classifier_for(each(false, true)), typed) == "./{typed}"
+  expect dialog(classifier_for(drops_sentence_marks: each(false, true)), typed) == "./{typed}"
 }
 
 test "other text with brackets may be a file, and is then searched for" {
@@ -138,7 +126,7 @@ test "other text with brackets may be a file, and is then searched for" {
     "<example.com>",
   )
 
-  expect dialog(classifier_for(each(false, true)), typed, "no")
+  expect dialog(classifier_for(drops_sentence_marks: each(false, true)), typed, "no")
     == "path ./{typed}? no, search:{typed}"
 }
 
@@ -148,7 +136,7 @@ fn project_for(classifier: Classifier, typed: Str) -> Project? {
 }
 
 fn page_with_option(typed: Str) -> Text {
-  project_for(classifier_for(true), typed)?.addresses?.page else "no page"
+  project_for(classifier_for(drops_sentence_marks: true), typed)?.addresses?.page else "no page"
 }
 
 test page_with_option {
@@ -165,8 +153,10 @@ test "a name's last dot is kept either way, and only the option puts a slash aft
   (drops_sentence_marks, page) =
     each((true, "https://github.com/team/repo./"), (false, "https://github.com/team/repo."))
 
-  expect project_for(classifier_for(drops_sentence_marks), "git+ssh://git@github.com:team/repo.")
-      is some(project)
+  expect project_for(
+    classifier_for(drops_sentence_marks: drops_sentence_marks),
+    "git+ssh://git@github.com:team/repo.",
+  ) is some(project)
     and project.name == "repo."
     and project.addresses?.page == page
 }
@@ -177,7 +167,7 @@ test "a link after an invisible mark loses its last dot unless it's in brackets"
     ("<https://github.com/team/repo.>,", "<https://github.com/team/repo.>", "gh:team/repo."),
   )
 
-  reading = winner(classifier_for(true), "\u{200b}{typed}")
+  reading = winner(classifier_for(drops_sentence_marks: true), "\u{200b}{typed}")
   expect reading.spelling == spelling and reading.named_project?.spelling == named
 }
 
@@ -187,8 +177,8 @@ fn is_named_by(project: Project, classifier: Classifier, address: Str) -> Bool {
 }
 
 test "with the option, a page is changed just if it wouldn't name its project again" {
-  off = classifier_for(false)
-  on = classifier_for(true)
+  off = classifier_for()
+  on = classifier_for(drops_sentence_marks: true)
   start = each("gh:team/", "lab:team/", "lab:team/sub./")
   for name in ["a", "a.", "a..", "...", "a.git.", "a..git"] {
     for folder in ["", "//a", "//a.", "//...", "//a/..."] {
@@ -249,9 +239,9 @@ test "a copied link means what the bare one does, and other text keeps its parts
 
   // With a home, the page of a project such as a.com/a. would differ, as the test above checks.
   shorthands = [Shorthand { name: "gh" }]
-  off = classifier_for(false, Form.all, shorthands)
+  off = classifier_for(shorthands: shorthands)
   drops_sentence_marks = each(false, true)
-  classifier = classifier_for(drops_sentence_marks, Form.all, shorthands)
+  classifier = classifier_for(shorthands: shorthands, drops_sentence_marks: drops_sentence_marks)
   link_start =
     each("HTTPS://a.test", "http://", "http:", "ftp://a.test", "a.com", "wiki:", "me@box")
   start = each("", "<") + link_start

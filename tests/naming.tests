@@ -1,13 +1,13 @@
 // Which project a web address or a login names.
 
 import locator { Classifier, Form, NamedProject, Options, Prefix, Reading, Shorthand }
-import ./helpers { dialog, forge_shorthands, project_parts, winner, with_forges }
+import ./helpers { classifier_for, dialog, forge_shorthands, project_parts, winner }
 
 fn named_by(reading: Reading) -> Text {
   project_parts((reading.named_project else return "none").project)
 }
 
-fn named(typed: Str) -> Text { named_by(winner(with_forges(), typed)) }
+fn named(typed: Str) -> Text { named_by(winner(classifier_for(), typed)) }
 
 test named {
   "https://GitHub.com/team/repo/?tab=readme#top"      => "gh team repo - -"
@@ -32,8 +32,10 @@ test named {
 
 // Reads the text as it would be if no shorthand had a home.
 fn without_homes() -> Classifier {
-  shorthands = forge_shorthands.map(shorthand => Shorthand { ..shorthand, home: none })
-  Classifier.new(Options { forms: copy Form.all, shorthands })
+  classifier_for(shorthands: forge_shorthands.map(shorthand => Shorthand {
+    ..shorthand,
+    home: none,
+  }))
 }
 
 test "an address that names a project keeps its form, parts, rank and questions" {
@@ -44,12 +46,12 @@ test "an address that names a project keeps its form, parts, rank and questions"
     ("ssh://git@GITHUB.COM/team/repo", Form.login),
   )
 
-  reading = winner(with_forges(), typed)
+  reading = winner(classifier_for(), typed)
   expect reading.location.form() == form
   expect Reading { ..reading, named_project: none } == winner(without_homes(), typed)
 
   answers = each("yes", "no yes", "no unsure", "no no")
-  expect dialog(with_forges(), typed, answers) == dialog(without_homes(), typed, answers)
+  expect dialog(classifier_for(), typed, answers) == dialog(without_homes(), typed, answers)
 }
 
 test "any other address is read as before, and names no project" {
@@ -82,16 +84,16 @@ test "any other address is read as before, and names no project" {
     "github.com@evil.test:team/repo",
   )
 
-  reading = winner(with_forges(), typed)
+  reading = winner(classifier_for(), typed)
   expect reading.named_project is none and reading.location is :web(_) | :login(_)
   expect reading == winner(without_homes(), typed)
 }
 
 test "a named project's spelling is read as an explicit project" {
   link = "https://github.com/team/repo/tree/release%2F1.2/docs/"
-  expect winner(with_forges(), link).named_project is some(found)
+  expect winner(classifier_for(), link).named_project is some(found)
     and found.spelling == "gh:team/repo//docs#release/1.2"
-    and with_forges().classify(found.spelling) is :done(:decided(again))
+    and classifier_for().classify(found.spelling) is :done(:decided(again))
     and again.evidence is :explicit
     and again.location == :project(found.project)
 }
@@ -115,8 +117,8 @@ test "an address from a prefix names its project, and one with the caller's own 
 
 test "naming a project takes both forms" {
   link = "https://github.com/team/repo"
-  expect winner(with_forges([:web]), link).named_project is none
-  expect with_forges([:project]).classify(link) == :done(:refused(:disabled(:web)))
+  expect winner(classifier_for([:web]), link).named_project is none
+  expect classifier_for([:project]).classify(link) == :done(:refused(:disabled(:web)))
 }
 
 fn is_name(piece: Str) -> Bool {

@@ -1,7 +1,9 @@
 // Package managers' URLs, such as git+https://github.com/team/repo.git#v1.
 
 import locator { Classifier, Form, Options, Prefix, Shorthand }
-import ./helpers { dialog, forge_shorthands, project_in, winner, with_forges, with_forms }
+import ./helpers {
+  classifier_for, default_shorthands, dialog, forge_shorthands, project_in, winner,
+}
 
 test "a package manager's URL is an explicit project, and nothing is asked" {
   typed = each(
@@ -11,12 +13,12 @@ test "a package manager's URL is an explicit project, and nothing is asked" {
     "GIT://github.com/team/repo#v1",
   )
 
-  expect with_forges().classify(typed) is :done(:decided(reading))
+  expect classifier_for().classify(typed) is :done(:decided(reading))
     and reading.evidence is :explicit
-    and reading.location == winner(with_forges(), "gh:team/repo#v1").location
+    and reading.location == winner(classifier_for(), "gh:team/repo#v1").location
 }
 
-fn package(typed: Str) -> Text { project_in(with_forges(), typed) }
+fn package(typed: Str) -> Text { project_in(classifier_for(), typed) }
 
 test package {
   "git+https://ann:a=b@GitHub.com/team/repo/"      => "gh team repo - -"
@@ -42,7 +44,7 @@ test package {
   `git://evil.test\@github.com/team/repo`          => "bad_host"
 }
 
-fn refusal(typed: Str) -> Text { dialog(with_forges(), typed) }
+fn refusal(typed: Str) -> Text { dialog(classifier_for(), typed) }
 
 test refusal {
   "git+ssh://git@github.com:22/team/repo.git"    => "refused: that isn't a valid project shorthand: it can't have a port"
@@ -69,8 +71,9 @@ test "on any other host, or with a port, the refusal says which, unless there's 
 
   typed = "{scheme}://{authority}/team/repo"
   expect package(typed) == flaw
-  expect with_forges([:web]).classify(typed) == :done(:refused(:disabled(:project)))
-  expect with_forms(Form.all).classify(typed) == :done(:refused(:unknown_scheme(scheme)))
+  expect classifier_for([:web]).classify(typed) == :done(:refused(:disabled(:project)))
+  expect classifier_for(shorthands: default_shorthands).classify(typed)
+    == :done(:refused(:unknown_scheme(scheme)))
 }
 
 test "the colon after a host is a slash just in git+ssh, and where it can't be a port's" {
@@ -108,16 +111,17 @@ test "the colon after a host is a slash just in git+ssh, and where it can't be a
 
 test "no other scheme is a package manager's" {
   scheme = each("git+http", "git+file", "hg+https", "ssh+git")
-  expect with_forges().classify("{scheme}://github.com/team/repo")
+  expect classifier_for().classify("{scheme}://github.com/team/repo")
     == :done(:refused(:unknown_scheme(scheme)))
 }
 
 test "without its slashes, git: is still a host" {
-  expect winner(with_forges(), "git:docs").location is :login(login) and login.host == :name("git")
+  expect winner(classifier_for(), "git:docs").location is :login(login)
+    and login.host == :name("git")
 }
 
 test "a user is accepted just if it would be in an https address, or a login" {
-  classifier = with_forges()
+  classifier = classifier_for()
   (scheme, plain) = each(("git", "https"), ("git+https", "https"), ("git+ssh", "ssh"))
   pieces = ["", "a", "ü", "-", "%2D", "%", ":", "@", "=", `\`, "$", " ", "\t"]
   for first in pieces {
@@ -130,8 +134,8 @@ test "a user is accepted just if it would be in an https address, or a login" {
 
 test "it needs projects to be enabled, and nothing else" {
   typed = "git+https://github.com/team/repo"
-  expect with_forges([:web]).classify(typed) == :done(:refused(:disabled(:project)))
-  expect project_in(with_forges([:project]), typed) == "gh team repo - -"
+  expect classifier_for([:web]).classify(typed) == :done(:refused(:disabled(:project)))
+  expect project_in(classifier_for([:project]), typed) == "gh team repo - -"
 }
 
 test "the caller's own shorthand or prefix takes the name over" {

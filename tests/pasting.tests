@@ -1,11 +1,7 @@
 // Text that's pasted from a file manager, a terminal or a settings file.
 
-import locator { Classifier, Form, Location, Login, Options, PathStyle, Refusal, Shorthand }
-import ./helpers { dialog, winner }
-
-fn classifier_for(forms: [Form], path_style: PathStyle) -> Classifier {
-  Classifier.new(Options { forms: copy forms, path_style, shorthands: [Shorthand { name: "gh" }] })
-}
+import locator { Classifier, Form, Location, Login, PathStyle, Refusal }
+import ./helpers { classifier_for, dialog, winner }
 
 // Returns the text of the explicit path that this is, or else what happens when there's no such
 // file.
@@ -36,7 +32,7 @@ test explicit_path {
 }
 
 test "a path in quotes is refused if paths aren't enabled" {
-  expect dialog(classifier_for([:web, :search], :unix), `"./a"`)
+  expect dialog(classifier_for([:web, :search]), `"./a"`)
     == "refused: a local path isn't accepted here"
 }
 
@@ -93,12 +89,12 @@ test "a path at a home folder or a variable, or a password, isn't searched for" 
 
 test "other text with those characters is still searched for" {
   typed = each("$5/month", "$PATH not set", "~ann", "$a\u{a0}b/c", "ann@a.test:", "to: ann@a.test")
-  expect classifier_for([:path, :search], :unix).resolve(typed, _ => :no) is :decided(winner)
+  expect classifier_for([:path, :search]).resolve(typed, _ => :no) is :decided(winner)
     and winner.location == :search(typed)
 }
 
 test "text that has a password's shape can still be a login" {
-  expect dialog(classifier_for(Form.all, :unix), "box:logo@2x.png", "no unsure")
+  expect dialog(classifier_for(), "box:logo@2x.png", "no unsure")
     == "path ./box:logo@2x.png? no, host box? unsure, ssh://box/~/logo@2x.png"
 }
 
@@ -177,7 +173,7 @@ test "a search is guessed for just the text that isn't private" {
 }
 
 test "name:password@host can be a login, with the password in its path" {
-  classifier = classifier_for(Form.all, :unix)
+  classifier = classifier_for()
   expect winner(classifier, "ann:secret@example.com").location
     == :login(Login { user: none, host: :name("ann"), port: none, path: "secret@example.com" })
   expect dialog(classifier, "ann:secret@example.com", "no no")

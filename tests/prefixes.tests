@@ -1,5 +1,5 @@
 import locator { Classifier, Form, Location, Options, Prefix }
-import ./helpers { dialog, winner }
+import ./helpers { declare, dialog, winner }
 
 const prefixes: List<Prefix> = [
   Prefix { name: "wiki", expands_to: "https://a.test/wiki/" },
@@ -43,14 +43,7 @@ test "a prefix doesn't enable its form" {
 }
 
 fn declared(name: Str, expands_to: Str) -> Text {
-  _ = Classifier.new(Options {
-    forms: [],
-    prefixes: prefixes + [Prefix { name, expands_to }],
-  }) catch problem {
-    return "{problem}"
-  }
-
-  "accepted"
+  declare(Options { forms: [], prefixes: prefixes + [Prefix { name, expands_to }] })
 }
 
 test declared {

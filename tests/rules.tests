@@ -1,12 +1,12 @@
 // Tries the rules in NOTES.md on every text that a few awkward pieces can make, and on generated
 // ones.
 
-import unicode
 import locator {
   Answer, Classifier, Facts, Form, Location, Options, PathStyle, Prefix, Reading, Shorthand,
   Verdict,
 }
-import ./helpers { dropped_in_front }
+import unicode
+import ./helpers { classifier_for, dropped_in_front }
 
 const pieces = [
   "",
@@ -38,29 +38,18 @@ const pieces = [
   "file:",
   "search:",
   "npm:",
-  "go:",
+  "wiki:",
   "me@box:",
 ]
 
 type Piece = Int where 0 <= it < pieces.size
 
-fn classifier_for(
-  forms: [Form],
-  path_style: PathStyle,
-  drops_sentence_marks: Bool = false,
-) -> Classifier {
-  Classifier.new(Options {
-    forms: copy forms,
-    path_style,
-    shorthands: [
-      Shorthand { name: "hub" },
-      Shorthand { name: "gh", home: "a.com" },
-      Shorthand { name: "npm", lead: "@", revision_mark: :at },
-    ],
-    prefixes: [Prefix { name: "go", expands_to: "https://go.test/" }],
-    drops_sentence_marks,
-  })
-}
+// The first two have one shape, so they can tie, and the pieces can spell the home.
+const shorthands: List<Shorthand> = [
+  Shorthand { name: "hub" },
+  Shorthand { name: "gh", home: "a.com" },
+  Shorthand { name: "npm", lead: "@", revision_mark: :at },
+]
 
 fn check_rules(classifier: Classifier, forms: [Form], typed: Str, answers: [Answer]) {
   var facts = Facts()
@@ -72,7 +61,7 @@ fn check_rules(classifier: Classifier, forms: [Form], typed: Str, answers: [Answ
   })
 
   text = without_padding(typed)
-  is_explicit = ["./", "a://", "https://", "ssh://", "file:", "search:", "npm:", "go:"].any(
+  is_explicit = ["./", "a://", "https://", "ssh://", "file:", "search:", "npm:", "wiki:"].any(
     opening => text.lower_ascii().starts_with(opening)
   )
   readings = classifier.readings(typed, facts)
@@ -126,8 +115,8 @@ fn check_rules(classifier: Classifier, forms: [Form], typed: Str, answers: [Answ
     expect facts.get(:path_exists("./{text}")) == :no
   }
 
-  if text.starts_with("go:") and best.first()?.location is some(:web(address)) {
-    expect address.host == :name("go.test")
+  if text.starts_with("wiki:") and best.first()?.location is some(:web(address)) {
+    expect address.host == :name("wiki.test")
   }
 }
 
@@ -168,7 +157,7 @@ fn arguments(location: Location) -> List<Text> {
 
 test "the rules hold for every three pieces" {
   set_time_limit(120s)
-  classifier = classifier_for(Form.all, each(:unix, :windows))
+  classifier = classifier_for(Form.all, each(:unix, :windows), shorthands)
   for first in pieces {
     for second in pieces {
       for third in pieces {
@@ -181,7 +170,7 @@ test "the rules hold for every three pieces" {
 // Three pieces are too few to fill every part, as in https://-@a.test.
 test "the rules hold for two pieces in each part of each form" {
   set_time_limit(120s)
-  classifier = classifier_for(Form.all, :unix, each(false, true))
+  classifier = classifier_for(Form.all, :unix, shorthands, drops_sentence_marks: each(false, true))
   shape = each(
     "https://*@a.test/",
     "https://me@*/",
@@ -189,7 +178,7 @@ test "the rules hold for two pieces in each part of each form" {
     "<https://a.test*>",
     "<https://a.test/>*",
     "a.com/<*",
-    "go:*>.",
+    "wiki:*>.",
     "ssh://*@box",
     "ssh://me@*",
     "ssh://box/~/*",
@@ -229,7 +218,7 @@ test "the rules hold for longer texts, any forms and any answers" (
 ) {
   forms = Form.all.filter(form => not disabled.has(form))
   check_rules(
-    classifier_for(forms, style, drops_sentence_marks),
+    classifier_for(forms, style, shorthands, drops_sentence_marks),
     forms,
     chosen.map(at => pieces[at]).join(""),
     answers,
@@ -237,19 +226,19 @@ test "the rules hold for longer texts, any forms and any answers" (
 }
 
 test "the rules hold for any text" (typed: Text, style: PathStyle, answers: List<Answer>) {
-  check_rules(classifier_for(Form.all, style), Form.all, typed, answers)
+  check_rules(classifier_for(Form.all, style, shorthands), Form.all, typed, answers)
 }
 
 test "the rules hold for a scheme in any case" {
-  typed = each("searCh:a", "HTTPS://a.test", "File:a", "GO:a")
-  check_rules(classifier_for(Form.all, :unix), Form.all, typed, [])
+  typed = each("searCh:a", "HTTPS://a.test", "File:a", "WIKI:a")
+  check_rules(classifier_for(shorthands: shorthands), Form.all, typed, [])
 }
 
 // Two names with the same key are one host to a resolver.
 fn host_key(name: Str) -> Text { unicode.nfkc(unicode.fold_full(unicode.nfkc(name))) }
 
 test "whatever capital a host has, the caller gets the same host in lower case" {
-  classifier = classifier_for([:web, :login, :endpoint], :unix)
+  classifier = classifier_for([:web, :login, :endpoint])
   var hosts = List<(Text, Text)>()
   for code in 0..=0x10ffff {
     capital = Char.of(u32(code)) else continue
@@ -273,9 +262,12 @@ test "whatever capital a host has, the caller gets the same host in lower case" 
 test "a megabyte of one piece is read without a limit or a long wait" {
   set_time_limit(120s)
   piece = each("a", "a/", "a.", "a:", "a@", "[", "%", "ü")
-  check_rules(classifier_for(Form.all, :unix), Form.all, piece.repeat(1_000_000 / piece.size), [
-    :no,
-  ])
+  check_rules(
+    classifier_for(shorthands: shorthands),
+    Form.all,
+    piece.repeat(1_000_000 / piece.size),
+    [:no],
+  )
 }
 
 test "a megabyte of a folder or a revision is read without a limit or a long wait" {
@@ -284,7 +276,7 @@ test "a megabyte of a folder or a revision is read without a limit or a long wai
     each("gh:a/b//", "https://a.com/a/b/tree/", "git+ssh://me@a.com/a/b#", "git+ssh://me@a.com:")
   piece = each("a/", "%", "ü")
   check_rules(
-    classifier_for(Form.all, :unix),
+    classifier_for(shorthands: shorthands),
     Form.all,
     start + piece.repeat(1_000_000 / piece.size) + "a",
     [],
@@ -295,7 +287,12 @@ test "a megabyte of marks or brackets is read without a limit or a long wait" {
   set_time_limit(120s)
   shape = each("https://a.com/*", "<https://a.com/*>", "<https://a.com/>*", "a.com/*.")
   typed = shape.replace("*", each(".", "<").repeat(1_000_000))
-  check_rules(classifier_for(Form.all, :unix, true), Form.all, typed, [:no])
+  check_rules(
+    classifier_for(Form.all, :unix, shorthands, drops_sentence_marks: true),
+    Form.all,
+    typed,
+    [:no],
+  )
 }
 
 test "whatever follows a prefix that was accepted is read without a guess" {
@@ -303,13 +300,13 @@ test "whatever follows a prefix that was accepted is read without a guess" {
   path_style: PathStyle = each(:unix, :windows)
   for first in pieces {
     for second in pieces {
-      prefixes: List<Prefix> = [Prefix { name: "go", expands_to: "{first}{second}" }]
+      prefixes: List<Prefix> = [Prefix { name: "wiki", expands_to: "{first}{second}" }]
       classifier = Classifier.new(Options { forms: copy Form.all, path_style, prefixes }) catch _ {
         continue
       }
 
       for rest in pieces {
-        expect classifier.classify("go:{rest}") is :done(verdict)
+        expect classifier.classify("wiki:{rest}") is :done(verdict)
           and winners(verdict).all(winner => winner.evidence is :explicit)
       }
     }

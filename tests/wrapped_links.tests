@@ -1,6 +1,6 @@
 // Text that has :// but isn't explicit, such as a link in quotes or a database's URL.
 
-import ./helpers { winner, with_forges }
+import ./helpers { classifier_for, winner }
 
 test "a wrapped link is a path, or else is refused" {
   typed = each(
@@ -12,13 +12,13 @@ test "a wrapped link is a path, or else is refused" {
     "my_app://open?token=abc",
   )
 
-  expect winner(with_forges(), typed).location is :path(path) and path.text == "./{typed}"
-  expect with_forges().readings(typed).all(reading => reading.location is :path(_))
-  expect with_forges([:web, :login, :search]).classify(typed) == :done(:refused(:unrecognized))
+  expect winner(classifier_for(), typed).location is :path(path) and path.text == "./{typed}"
+  expect classifier_for().readings(typed).all(reading => reading.location is :path(_))
+  expect classifier_for([:web, :login, :search]).classify(typed) == :done(:refused(:unrecognized))
 }
 
 test "text with :// can still be a user's login, a web address, or a search among other words" {
-  classifier = with_forges()
+  classifier = classifier_for()
   expect winner(classifier, "me@box://srv/a").location is :login(login) and login.path == "//srv/a"
   expect winner(classifier, "a.com/r?to=https://b.test").location is :web(address)
     and address.host == :name("a.com")
@@ -30,7 +30,7 @@ test "text with :// can still be a user's login, a web address, or a search amon
 
 test "a search, or a login with no user, is guessed for just the text that isn't a lone link" {
   set_time_limit(120s)
-  classifier = with_forges([:login, :search])
+  classifier = classifier_for([:login, :search])
   (start, has_user) = each(("my_app:", false), ("[::1]:", false), ("me@box:", true))
   pieces = ["", "a", ":", "/", "//", "://", "?t=1", `"`, ")", "a b", "a\u{a0}", "\u{200b}"]
   for first in pieces {
