@@ -1,4 +1,5 @@
 import url
+import ../tests/helpers { joined }
 
 test "an address is split into its parts" {
   expect read("https", "//ann:pw@Example.COM:8443/a b/ü%2F?q=1?2#top#2") == WebAddress {
@@ -50,21 +51,15 @@ test host_and_path {
 
 test "it finds the same parts as the url package, wherever that accepts the address" {
   pieces = ["", "a.test", "B", "@", ":", "80", "/", "?", "#", "[::1]"]
-  for a in pieces {
-    for b in pieces {
-      for c in pieces {
-        for d in pieces {
-          rest = "//{a}{b}{c}{d}"
-          whole = "https:{rest}"
-          expected = url.parse(whole) else continue
-          address = read("https", rest)
-          expect some(address.host) == hosts.read((expected.raw_host else "").lower_ascii())
-          expect address.user_info == expected.userinfo and address.port == expected.port
-          expect address.path == if expected.path == "" { "/" } else { expected.path }
-          expect address.query == expected.query and address.fragment == expected.fragment
-        }
-      }
-    }
+  for text in joined(pieces, 4) {
+    rest = "//{text}"
+    whole = "https:{rest}"
+    expected = url.parse(whole) else continue
+    address = read("https", rest)
+    expect some(address.host) == hosts.read((expected.raw_host else "").lower_ascii())
+    expect address.user_info == expected.userinfo and address.port == expected.port
+    expect address.path == if expected.path == "" { "/" } else { expected.path }
+    expect address.query == expected.query and address.fragment == expected.fragment
   }
 }
 

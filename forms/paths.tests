@@ -1,3 +1,5 @@
+import ../tests/helpers { joined }
+
 fn parts(path: LocalPath) -> Text { "{path.anchor} {path.names.join("|")} {path.text}" }
 
 fn on_unix(text: Str) -> Text { parts(read(text, :unix)) }
@@ -40,16 +42,10 @@ fn kind_to_windows(text: Str) -> Text {
 
 test "a path that begins with a separator has the anchor that Windows gives it" {
   pieces = ["", `\`, "/", ".", "?", "a"]
-  for a in pieces {
-    for b in pieces {
-      for c in pieces {
-        for d in pieces {
-          text = `\` + "{a}{b}{c}{d}"
-          expect "{read(text, :windows).anchor}" == kind_to_windows(text)
-          expect read("/{a}{b}{c}{d}", :unix).anchor is :root
-        }
-      }
-    }
+  for rest in joined(pieces, 4) {
+    text = `\` + rest
+    expect "{read(text, :windows).anchor}" == kind_to_windows(text)
+    expect read("/{rest}", :unix).anchor is :root
   }
 }
 
@@ -80,27 +76,22 @@ test url_path {
 
 test "on Windows, each way to write a share's URL gives the path that two slashes would begin" {
   pieces = ["", "/", `\`, ".", "..", "a", "C:", "%20", "%2F", "%3F", "localhost"]
-  for a in pieces {
-    for b in pieces {
-      for c in pieces {
-        tail = "{a}{b}{c}"
-        path = tail.percent_decode_lenient().utf8_lossy()
-        for slashes in ["//", "////", "/////"] {
-          expect read_url("{slashes}box{tail}", :windows) == read("//box{path}", :windows)
-        }
-
-        var start = "//{path}"
-        while start.get(2) is some('/' | '\\') { start = start[1..] }
-        if start[2..].starts_with("C:") {
-          start = if start.size == 4 { "C:/" } else { start[2..] }
-        }
-
-        expect read_url("/////{tail}", :windows) == read(start, :windows)
-
-        // On Unix, five slashes mean nothing special.
-        expect read_url("/////{tail}", :unix) == read("///{path}", :unix)
-      }
+  for tail in joined(pieces, 3) {
+    path = tail.percent_decode_lenient().utf8_lossy()
+    for slashes in ["//", "////", "/////"] {
+      expect read_url("{slashes}box{tail}", :windows) == read("//box{path}", :windows)
     }
+
+    var start = "//{path}"
+    while start.get(2) is some('/' | '\\') { start = start[1..] }
+    if start[2..].starts_with("C:") {
+      start = if start.size == 4 { "C:/" } else { start[2..] }
+    }
+
+    expect read_url("/////{tail}", :windows) == read(start, :windows)
+
+    // On Unix, five slashes mean nothing special.
+    expect read_url("/////{tail}", :unix) == read("///{path}", :unix)
   }
 }
 

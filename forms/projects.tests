@@ -1,4 +1,5 @@
 import url
+import ../tests/helpers { joined }
 
 const plain = Shorthand { name: "project" }
 const nested = Shorthand { name: "lab", max_names: 20 }
@@ -42,20 +43,13 @@ fn climbs(path: Str) -> Bool {
 test "a revision stays in its project's URL, and is refused just if a piece of it wouldn't" {
   (shorthand, start) = each((plain, "team/repo#"), (scoped, "@team/repo@"), (image, "repo:"))
   pieces = ["", "a", ".", "..", "%2e", "%2E", "%252e", "/", `\`]
-  for a in pieces {
-    for b in pieces {
-      for c in pieces {
-        for d in pieces {
-          revision = "{a}{b}{c}{d}"
-          is_valid = revision != "" and not revision.split_in(ascii_set(`/\`)).any(climbs)
-          project = shorthand.read(start + revision) catch _ {
-            expect not is_valid
-            continue
-          }
-
-          expect project.revision == revision and not climbs(revision) and is_valid
-        }
-      }
+  for revision in joined(pieces, 4) {
+    is_valid = revision != "" and not revision.split_in(ascii_set(`/\`)).any(climbs)
+    project = shorthand.read(start + revision) catch _ {
+      expect not is_valid
+      continue
     }
+
+    expect project.revision == revision and not climbs(revision) and is_valid
   }
 }

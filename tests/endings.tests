@@ -1,7 +1,7 @@
 // Domain endings, which make a name look like a web host.
 
 import locator { Classifier, Form, Options }
-import ./helpers { classifier_for, declare, forge_shorthands, project_in, winner }
+import ./helpers { classifier_for, declare, forge_shorthands, joined, project_in, winner }
 
 fn with_ending(ending: Str) -> Classifier {
   Classifier.new(Options {
@@ -65,25 +65,21 @@ test "an ending is refused unless it's labels, and then counts for just the host
   set_time_limit(120s)
   plain = ["", "a", "Co", "Рф", "İ", "1", "-", "_", "."]
   pieces = plain[..] + ["*", " ", "/", ":", "@", "[::1]", "。", "\u{200b}"]
-  for first in pieces {
-    for second in pieces {
-      for third in pieces {
-        ending = "{first}{second}{third}"
-        is_labels = [first, second, third].all(piece => plain.has(piece)) and has_shape(ending)
-        classifier = with_ending(ending) catch problem {
-          expect not is_labels and "{problem}".contains("\"{ending}\"")
-          continue
-        }
+  all_plain = Set.of(joined(plain, 3))
+  for ending in joined(pieces, 3) {
+    is_labels = all_plain.has(ending) and has_shape(ending)
+    classifier = with_ending(ending) catch problem {
+      expect not is_labels and "{problem}".contains("\"{ending}\"")
+      continue
+    }
 
-        expect is_labels
-        for host in ["x.{ending}", "x.{ending}.", "X.y.{ending.upper_ascii()}"] {
-          expect is_web_host(classifier, host)
-        }
+    expect is_labels
+    for host in ["x.{ending}", "x.{ending}.", "X.y.{ending.upper_ascii()}"] {
+      expect is_web_host(classifier, host)
+    }
 
-        for host in [ending, "x{ending}", "x.x{ending}", "x.{ending}x", "x.{ending}.x"] {
-          expect not is_web_host(classifier, host)
-        }
-      }
+    for host in [ending, "x{ending}", "x.x{ending}", "x.{ending}x", "x.{ending}.x"] {
+      expect not is_web_host(classifier, host)
     }
   }
 }

@@ -1,5 +1,5 @@
 import locator { Classifier, Form, Location, Options, Shorthand }
-import ./helpers { classifier_for, default_shorthands, dialog, winner }
+import ./helpers { classifier_for, default_shorthands, dialog, joined, winner }
 
 fn with_every_form(typed: Str, answers: Str) -> Text {
   dialog(classifier_for(shorthands: default_shorthands), typed, answers)
@@ -97,14 +97,10 @@ test "host:path is guessed to be a login just when it isn't a message" {
   user = each("", "me@")
   host = each("box", "localhost", "10.0.0.1", "[::1]")
   pieces = ["", "8", "99999", "٥", ":", "a", "./", " ", "\u{a0}", "\u{3000}"]
-  for first in pieces {
-    for second in pieces {
-      for third in pieces {
-        path = "{first}{second}{third}z"
-        expect classifier.readings("{user}{host}:{path}").is_empty()
-          == (path.starts_with(":") or is_message(path, has_user: user != ""))
-      }
-    }
+  for start in joined(pieces, 3) {
+    path = "{start}z"
+    expect classifier.readings("{user}{host}:{path}").is_empty()
+      == (path.starts_with(":") or is_message(path, has_user: user != ""))
   }
 }
 

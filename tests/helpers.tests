@@ -40,6 +40,16 @@ pub fn declare(take options: Options) -> Text {
   "accepted"
 }
 
+// Lists every text that's made of this many pieces. An empty piece lets in the shorter ones too.
+pub fn joined(pieces: [Str], count: Int) -> List<Text> {
+  var texts: List<Text> = [""]
+  for _ in 0..count {
+    texts = texts.flat_map(text => pieces.map(piece => text + piece))
+  }
+
+  texts
+}
+
 // Returns the winner when there's no such file, and hosts and projects are unsure.
 pub fn verdict_on(classifier: Classifier, typed: Str) -> Verdict {
   classifier.resolve(typed, question => if question is :path_exists(_) { :no } else { :unsure })
@@ -92,3 +102,5 @@ fn subject(question: Question) -> Text {
     :project_exists(project) => "{project.shorthand} {project.name}"
   }
 }
+
+expect joined(["", "a"], 2) == ["", "a", "a", "aa"]

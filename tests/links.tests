@@ -3,7 +3,7 @@
 import locator {
   Classifier, Form, Location, Options, Project, ProjectAddresses, Reading, Shorthand, Verdict,
 }
-import ./helpers { classifier_for, describe, dialog, project_parts, verdict_on, winner }
+import ./helpers { classifier_for, describe, dialog, joined, project_parts, verdict_on, winner }
 
 // Lists an explicit web address's scheme, host, port, path, query and fragment, and then its
 // spelling. Nothing may be asked.
@@ -246,23 +246,19 @@ test "a copied link means what the bare one does, and other text keeps its parts
     each("HTTPS://a.test", "http://", "http:", "ftp://a.test", "a.com", "wiki:", "me@box")
   start = each("", "<") + link_start
   pieces = ["", "/a", "<", ">", ".", ":", "?", ",;!", " ", "\n", ")", "#", "@", "%2", "ü"]
-  for first in pieces {
-    for second in pieces {
-      for third in pieces {
-        typed = "{start}{first}{second}{third}"
-        link = link_in(typed, drops_sentence_marks)
-        expect meaning(classifier, typed) == meaning(off, link else typed)
-        if link is none and typed.starts_with("<") {
-          expect classifier.readings(typed).first()?.spelling == "./{typed.trim()}"
-        }
+  for rest in joined(pieces, 3) {
+    typed = "{start}{rest}"
+    link = link_in(typed, drops_sentence_marks)
+    expect meaning(classifier, typed) == meaning(off, link else typed)
+    if link is none and typed.starts_with("<") {
+      expect classifier.readings(typed).first()?.spelling == "./{typed.trim()}"
+    }
 
-        // A spelling is in brackets only if it has to be.
-        for today in off.readings(link else typed) {
-          is_kept = winner_of(classifier, today.spelling) == today.location
-          expect classifier.readings(typed).any(reading => reading.spelling == today.spelling)
-            == is_kept
-        }
-      }
+    // A spelling is in brackets only if it has to be.
+    for today in off.readings(link else typed) {
+      is_kept = winner_of(classifier, today.spelling) == today.location
+      expect classifier.readings(typed).any(reading => reading.spelling == today.spelling)
+        == is_kept
     }
   }
 }

@@ -2,7 +2,7 @@
 
 import locator { Classifier, Form, Options, Prefix, Shorthand }
 import ./helpers {
-  classifier_for, default_shorthands, dialog, forge_shorthands, project_in, winner,
+  classifier_for, default_shorthands, dialog, forge_shorthands, joined, project_in, winner,
 }
 
 test "a package manager's URL is an explicit project, and nothing is asked" {
@@ -89,22 +89,17 @@ test "the colon after a host is a slash just in git+ssh, and where it can't be a
   scheme = each("git", "git+https", "git+ssh")
   start = scheme + "://" + each("git@github.com", "GitHub.com", "git@[::1]")
   pieces = ["", "team", "22", "٥", "/", "/repo.git", ":", "-", "..", "#v1", "?", "/a@v1"]
-  for first in pieces {
-    for second in pieces {
-      for third in pieces {
-        path = "{first}{second}{third}"
-        word = path.split_in(ascii_set("/?#")).first() else ""
-        outcome = project_in(classifier, "{start}:{path}")
-        if word == "" {
-          expect outcome == project_in(classifier, start + path)
-        } else if word.to_u64() is some(port) {
-          expect outcome == if port <= 65535 { "has_port" } else { "bad_port" }
-        } else if scheme == "git+ssh" {
-          expect outcome == project_in(classifier, "{start}/{path}")
-        } else {
-          expect outcome == "bad_port"
-        }
-      }
+  for path in joined(pieces, 3) {
+    word = path.split_in(ascii_set("/?#")).first() else ""
+    outcome = project_in(classifier, "{start}:{path}")
+    if word == "" {
+      expect outcome == project_in(classifier, start + path)
+    } else if word.to_u64() is some(port) {
+      expect outcome == if port <= 65535 { "has_port" } else { "bad_port" }
+    } else if scheme == "git+ssh" {
+      expect outcome == project_in(classifier, "{start}/{path}")
+    } else {
+      expect outcome == "bad_port"
     }
   }
 }
@@ -124,11 +119,9 @@ test "a user is accepted just if it would be in an https address, or a login" {
   classifier = classifier_for()
   (scheme, plain) = each(("git", "https"), ("git+https", "https"), ("git+ssh", "ssh"))
   pieces = ["", "a", "ü", "-", "%2D", "%", ":", "@", "=", `\`, "$", " ", "\t"]
-  for first in pieces {
-    for second in pieces {
-      rest = "://{first}{second}@github.com/team/repo"
-      expect classifier.readings(scheme + rest).size == classifier.readings(plain + rest).size
-    }
+  for user in joined(pieces, 2) {
+    rest = "://{user}@github.com/team/repo"
+    expect classifier.readings(scheme + rest).size == classifier.readings(plain + rest).size
   }
 }
 

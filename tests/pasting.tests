@@ -1,7 +1,7 @@
 // Text that's pasted from a file manager, a terminal or a settings file.
 
 import locator { Classifier, Form, Location, Login, PathStyle, Refusal }
-import ./helpers { classifier_for, dialog, winner }
+import ./helpers { classifier_for, dialog, joined, winner }
 
 // Returns the text of the explicit path that this is, or else what happens when there's no such
 // file.
@@ -51,18 +51,13 @@ test "quotes around a marked path change nothing, and around other text they mar
   quote = each(`"`, "'")
   classifier = classifier_for(Form.all, style)
   pieces = ["", "/", `\`, ".", "~", "C:", "File:", "ssh:", "a b", "ü", "%20", "#", `"`, "'"]
-  for first in pieces {
-    for second in pieces {
-      for third in pieces {
-        inside = "{first}{second}{third}"
-        bare = explicit_parts(classifier, inside)
-        has_path_mark = bare is some((some(:path(_)), _) | (_, some(:malformed(:path, _))))
-          and inside[0] is not '"' | '\''
-        expect explicit_parts(classifier, "{quote}{inside}{quote}")
-          == if has_path_mark and not inside.contains(quote) { bare } else { none }
-        expect explicit_parts(classifier, "{quote}{inside}x") is none
-      }
-    }
+  for inside in joined(pieces, 3) {
+    bare = explicit_parts(classifier, inside)
+    has_path_mark = bare is some((some(:path(_)), _) | (_, some(:malformed(:path, _))))
+      and inside[0] is not '"' | '\''
+    expect explicit_parts(classifier, "{quote}{inside}{quote}")
+      == if has_path_mark and not inside.contains(quote) { bare } else { none }
+    expect explicit_parts(classifier, "{quote}{inside}x") is none
   }
 }
 
@@ -155,20 +150,13 @@ test "a search is guessed for just the text that isn't private" {
     `C:\`,
     "file:",
   ]
-  for a in pieces {
-    for b in pieces {
-      for c in pieces {
-        for d in pieces {
-          typed = "{start}{a}{b}{c}{d}"
-          if classifier.classify(typed) is :done(:refused(refusal))
-              and refusal is not :unrecognized {
-            continue
-          }
-
-          expect classifier.readings(typed).is_empty() == is_private(typed.trim(), style)
-        }
-      }
+  for rest in joined(pieces, 4) {
+    typed = "{start}{rest}"
+    if classifier.classify(typed) is :done(:refused(refusal)) and refusal is not :unrecognized {
+      continue
     }
+
+    expect classifier.readings(typed).is_empty() == is_private(typed.trim(), style)
   }
 }
 

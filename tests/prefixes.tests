@@ -1,5 +1,5 @@
 import locator { Classifier, Form, Location, Options, Prefix }
-import ./helpers { declare, dialog, winner }
+import ./helpers { declare, dialog, joined, winner }
 
 const prefixes: List<Prefix> = [
   Prefix { name: "wiki", expands_to: "https://a.test/wiki/" },
@@ -194,16 +194,12 @@ test "a prefix that ends inside a name is accepted only where that can't be a se
   ]
   lead = each(`\\?\`, `\\.\`, `\??\`, `\\`)
   var accepted = 0
-  for first in pieces {
-    for second in pieces {
-      for third in pieces {
-        start = "{lead}{first}{second}{third}".lower_ascii()
-        if on_windows(start + "box", ".evil") != start + "box.evil" { continue }
+  for folders in joined(pieces, 3) {
+    start = "{lead}{folders}".lower_ascii()
+    if on_windows(start + "box", ".evil") != start + "box.evil" { continue }
 
-        expect is_on_disk_or_share(start[lead.size..], is_device: lead != `\\`)
-        accepted += 1
-      }
-    }
+    expect is_on_disk_or_share(start[lead.size..], is_device: lead != `\\`)
+    accepted += 1
   }
 
   expect accepted > 0
@@ -262,12 +258,10 @@ test "whatever follows a prefix that names a host, or a local path, stays there"
     options = Options { forms: copy Form.all, path_style: :windows, prefixes: own }
     classifier = Classifier.new(options) catch _ { continue }
 
-    for first in pieces {
-      for second in pieces {
-        for reading in classifier.readings("go:{first}{second}") {
-          expect host_reached(reading.location) == host
-          readings += 1
-        }
+    for rest in joined(pieces, 2) {
+      for reading in classifier.readings("go:{rest}") {
+        expect host_reached(reading.location) == host
+        readings += 1
       }
     }
   }

@@ -6,7 +6,7 @@ import locator {
   Verdict,
 }
 import unicode
-import ./helpers { classifier_for, dropped_in_front }
+import ./helpers { classifier_for, dropped_in_front, joined }
 
 const pieces = [
   "",
@@ -158,13 +158,7 @@ fn arguments(location: Location) -> List<Text> {
 test "the rules hold for every three pieces" {
   set_time_limit(120s)
   classifier = classifier_for(Form.all, each(:unix, :windows), shorthands)
-  for first in pieces {
-    for second in pieces {
-      for third in pieces {
-        check_rules(classifier, Form.all, "{first}{second}{third}", [:no])
-      }
-    }
-  }
+  for typed in joined(pieces, 3) { check_rules(classifier, Form.all, typed, [:no]) }
 }
 
 // Three pieces are too few to fill every part, as in https://-@a.test.
@@ -202,10 +196,8 @@ test "the rules hold for two pieces in each part of each form" {
     "git+https://a.com/team/repo*",
   )
 
-  for first in pieces {
-    for second in pieces {
-      check_rules(classifier, Form.all, shape.replace("*", "{first}{second}"), [:no])
-    }
+  for part in joined(pieces, 2) {
+    check_rules(classifier, Form.all, shape.replace("*", part), [:no])
   }
 }
 
@@ -298,17 +290,15 @@ test "a megabyte of marks or brackets is read without a limit or a long wait" {
 test "whatever follows a prefix that was accepted is read without a guess" {
   set_time_limit(120s)
   path_style: PathStyle = each(:unix, :windows)
-  for first in pieces {
-    for second in pieces {
-      prefixes: List<Prefix> = [Prefix { name: "wiki", expands_to: "{first}{second}" }]
-      classifier = Classifier.new(Options { forms: copy Form.all, path_style, prefixes }) catch _ {
-        continue
-      }
+  for expands_to in joined(pieces, 2) {
+    prefixes: List<Prefix> = [Prefix { name: "wiki", expands_to }]
+    classifier = Classifier.new(Options { forms: copy Form.all, path_style, prefixes }) catch _ {
+      continue
+    }
 
-      for rest in pieces {
-        expect classifier.classify("wiki:{rest}") is :done(verdict)
-          and winners(verdict).all(winner => winner.evidence is :explicit)
-      }
+    for rest in pieces {
+      expect classifier.classify("wiki:{rest}") is :done(verdict)
+        and winners(verdict).all(winner => winner.evidence is :explicit)
     }
   }
 }

@@ -1,6 +1,6 @@
 // Text that has :// but isn't explicit, such as a link in quotes or a database's URL.
 
-import ./helpers { classifier_for, winner }
+import ./helpers { classifier_for, joined, winner }
 
 test "a wrapped link is a path, or else is refused" {
   typed = each(
@@ -33,16 +33,11 @@ test "a search, or a login with no user, is guessed for just the text that isn't
   classifier = classifier_for([:login, :search])
   (start, has_user) = each(("my_app:", false), ("[::1]:", false), ("me@box:", true))
   pieces = ["", "a", ":", "/", "//", "://", "?t=1", `"`, ")", "a b", "a\u{a0}", "\u{200b}"]
-  for first in pieces {
-    for second in pieces {
-      for third in pieces {
-        path = "{first}{second}{third}"
-        typed = start + path
-        is_lone_link = typed.contains("://") and not (path.has(' ') or path.contains("\u{a0}"))
-        forms = classifier.readings(typed).map(reading => reading.location.form())
-        expect forms.has(:search) == not is_lone_link
-        expect forms.has(:login) == (not path.starts_with(":") and (has_user or not is_lone_link))
-      }
-    }
+  for path in joined(pieces, 3) {
+    typed = start + path
+    is_lone_link = typed.contains("://") and not (path.has(' ') or path.contains("\u{a0}"))
+    forms = classifier.readings(typed).map(reading => reading.location.form())
+    expect forms.has(:search) == not is_lone_link
+    expect forms.has(:login) == (not path.starts_with(":") and (has_user or not is_lone_link))
   }
 }
