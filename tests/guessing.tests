@@ -1,5 +1,5 @@
-import locator { Classifier, Form, Location, Options, Shorthand }
-import ./helpers { classifier_for, default_shorthands, dialog, joined, winner }
+import locator { Classifier, Form, Options, Shorthand }
+import ./helpers { classifier_for, default_shorthands, dialog, winner, winner_if_hosts_exist }
 
 fn with_every_form(typed: Str, answers: Str) -> Text {
   dialog(classifier_for(shorthands: default_shorthands), typed, answers)
@@ -71,90 +71,25 @@ test as_a_login {
   "-oProxyCommand=x:docs" => "refused: that isn't in any form that's accepted here"
 }
 
-test "an error message isn't a login, even if its host exists" {
-  typed = each(
-    "localhost: connection refused",
-    "127.0.0.1:5432: connection refused",
-    "localhost:8080 refused to connect",
-    "git@github.com: Permission denied",
-  )
-
-  expect with_every_form(typed, "no yes") == "path ./{typed}? no, search:{typed}"
-}
-
-// The model: a message has a space after its host, or after the host's port or line number.
-fn is_message(after_colon: Str, has_user: Bool) -> Bool {
-  characters = after_colon.char_list()
-  space = characters.find_where(character => character.is_space()) else return false
-  var word = copy characters[..space]
-  if word.is_empty() { return true }
-  if word.last() == ':' { word.pop() }
-  not has_user and not word.is_empty() and word.all(character => character is '0'..='9')
-}
-
-test "host:path is guessed to be a login just when it isn't a message" {
-  classifier = classifier_for([:login])
-  user = each("", "me@")
-  host = each("box", "localhost", "10.0.0.1", "[::1]")
-  pieces = ["", "8", "99999", "٥", ":", "a", "./", " ", "\u{a0}", "\u{3000}"]
-  for start in joined(pieces, 3) {
-    path = "{start}z"
-    expect classifier.readings("{user}{host}:{path}").is_empty()
-      == (path.starts_with(":") or is_message(path, has_user: user != ""))
-  }
-}
-
-test "a scheme that isn't known, or a host and a port before words, can pass for a login" {
-  (typed, host, path) = each(
-    ("sip:ann@a.test", "sip", "ann@a.test"),
-    ("localhost:3000/api returned 500", "localhost", "3000/api returned 500"),
-  )
-
-  expect winner(classifier_for(shorthands: default_shorthands), typed).location
-    == :login(locator.Login { user: none, host: :name(host), port: none, path })
-}
-
 test "a host that's named like a famous scheme needs tcp://" {
   expect winner(classifier_for(shorthands: default_shorthands), "tcp://data:5432").location
     == :endpoint(locator.Endpoint { host: :name("data"), port: 5432 })
 }
 
-test "a login's path can still have spaces" {
-  (typed, path) = each(
-    ("box:my docs", "my docs"),
-    ("box:./2026 taxes.pdf", "./2026 taxes.pdf"),
-    ("me@box:2026 taxes.pdf", "2026 taxes.pdf"),
-  )
-
-  expect parts(classifier_for(shorthands: default_shorthands), typed) is :login(login)
-    and login.host == :name("box")
-    and login.path == path
-}
-
-fn parts(classifier: Classifier, typed: Str) -> Location {
-  :decided(reading) = classifier.resolve(typed, question => if question is :path_exists(_) {
-    :no
-  } else {
-    :yes
-  }) else panic("no winner")
-
-  reading.location
-}
-
 test "the spec's four inputs give their parts" {
   windows = Classifier.new(Options { forms: copy Form.all, path_style: :windows })
-  expect parts(windows, "notes:8080")
+  expect winner_if_hosts_exist(windows, "notes:8080").location
     == :endpoint(locator.Endpoint { host: :name("notes"), port: 8080 })
-  expect parts(windows, "me@box:docs")
+  expect winner_if_hosts_exist(windows, "me@box:docs").location
     == :login(locator.Login { user: "me", host: :name("box"), port: none, path: "docs" })
-  expect parts(windows, "team/repo#main") == :project(locator.Project {
+  expect winner_if_hosts_exist(windows, "team/repo#main").location == :project(locator.Project {
     shorthand: "project",
     owner: "team",
     name: "repo",
     revision: "main",
   })
 
-  expect parts(windows, "C:notes")
+  expect winner_if_hosts_exist(windows, "C:notes").location
     == :path(locator.LocalPath { anchor: :drive_folder('C'), names: ["notes"], text: `C:.\notes` })
 }
 

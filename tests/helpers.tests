@@ -60,6 +60,14 @@ pub fn winner(classifier: Classifier, typed: Str) -> Reading {
   reading
 }
 
+// Returns the winner when there's no such file, and every host and project exists.
+pub fn winner_if_hosts_exist(classifier: Classifier, typed: Str) -> Reading {
+  verdict =
+    classifier.resolve(typed, question => if question is :path_exists(_) { :no } else { :yes })
+  :decided(reading) = verdict else panic("no winner")
+  reading
+}
+
 // Lists the shorthand, owner, name, revision and folder.
 pub fn project_parts(project: Project) -> Text {
   names = "{project.shorthand} {project.owner else "-"} {project.name}"
