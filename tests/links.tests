@@ -51,7 +51,7 @@ test with_option {
   "https://..."                       => "refused: that isn't a valid web address: its host isn't a name or an IP address"
 }
 
-test "without the option, a link keeps its last marks" {
+test "without the option, a link keeps its last sentence marks" {
   classifier = Classifier.new(Options { forms: copy Form.all })
   expect link_parts(classifier, "https://example.com/a.")
     == "https example.com - /a. - - as https://example.com/a."
@@ -60,7 +60,7 @@ test "without the option, a link keeps its last marks" {
   expect classifier.classify("https://example.com,") == :done(:refused(:malformed(:web, :bad_host)))
 }
 
-test "with the option, other explicit text keeps its last marks" {
+test "with the option, other explicit text keeps its last sentence marks" {
   classifier = classifier_for(drops_sentence_marks: true)
   expect winner(classifier, "./notes.").location is :path(path) and path.text == "./notes."
   expect winner(classifier, "ssh://box/a.").location is :login(login) and login.path == "/a."
@@ -68,7 +68,7 @@ test "with the option, other explicit text keeps its last marks" {
   expect with_option("ftp://a.test/a.") == "ftp a.test - /a. - - as ftp://a.test/a."
 }
 
-test "with the option, a spelling is in brackets if it would lose a mark that matters" {
+test "with the option, a spelling is in brackets if it would lose a sentence mark that matters" {
   (typed, path, spelling) = each(
     ("<https://a.test/a.>", "/a.", "<https://a.test/a.>"),
     ("<https://a.test/a? >.", "/a", "<https://a.test/a?>"),
@@ -184,17 +184,19 @@ test "with the option, a page is changed just if it wouldn't name its project ag
     for folder in ["", "//a", "//a.", "//...", "//a/..."] {
       for revision in ["", "#a", "#a.", "#.", "#...", "#a/.", "#a?", "#!", "#%2e%2e.", "#a/.%2e."] {
         typed = "{start}{name}{folder}{revision}"
-        today = project_for(off, typed) else panic("no project")
-        project = project_for(on, typed) else panic("no project")
-        before = today.addresses else panic("no addresses")
-        given = project.addresses else panic("no addresses")
+        project_off = project_for(off, typed) else panic("no project")
+        project_on = project_for(on, typed) else panic("no project")
+        addresses_off = project_off.addresses else panic("no addresses")
+        addresses_on = project_on.addresses else panic("no addresses")
 
-        for address in [given.https, given.ssh, given.page] {
-          expect is_named_by(project, on, address)
+        for address in [addresses_on.https, addresses_on.ssh, addresses_on.page] {
+          expect is_named_by(project_on, on, address)
         }
 
-        page = if is_named_by(today, on, before.page) { before.page } else { before.page + "/" }
-        expect project == Project { ..today, addresses: ProjectAddresses { ..before, page } }
+        needs_slash = not is_named_by(project_off, on, addresses_off.page)
+        page = addresses_off.page + if needs_slash { "/" } else { "" }
+        expect project_on
+          == Project { ..project_off, addresses: ProjectAddresses { ..addresses_off, page } }
       }
     }
   }
@@ -255,9 +257,9 @@ test "a copied link means what the bare one does, and other text keeps its parts
     }
 
     // A spelling is in brackets only if it has to be.
-    for today in off.readings(link else typed) {
-      is_kept = winner_of(classifier, today.spelling) == today.location
-      expect classifier.readings(typed).any(reading => reading.spelling == today.spelling)
+    for reading_off in off.readings(link else typed) {
+      is_kept = winner_of(classifier, reading_off.spelling) == reading_off.location
+      expect classifier.readings(typed).any(reading => reading.spelling == reading_off.spelling)
         == is_kept
     }
   }

@@ -54,7 +54,7 @@ test "an address that names a project keeps its form, parts, rank and questions"
   expect dialog(classifier_for(), typed, answers) == dialog(without_homes(), typed, answers)
 }
 
-test "any other address is read as before, and names no project" {
+test "any other address is read as it is without homes, and names no project" {
   typed = each(
     "https://github.com.evil.test/team/repo",
     "https://github.com@evil.test/team/repo",

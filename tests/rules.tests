@@ -275,7 +275,7 @@ test "a megabyte of a folder or a revision is read without a limit or a long wai
   )
 }
 
-test "a megabyte of marks or brackets is read without a limit or a long wait" {
+test "a megabyte of sentence marks or brackets is read without a limit or a long wait" {
   set_time_limit(120s)
   shape = each("https://a.com/*", "<https://a.com/*>", "<https://a.com/>*", "a.com/*.")
   typed = shape.replace("*", each(".", "<").repeat(1_000_000))
