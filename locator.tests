@@ -1,5 +1,6 @@
-import locator { Classifier, Facts, Form, Options, Shorthand }
-import ./helpers { classifier_for, default_shorthands, describe, dialog }
+// The calls that a caller makes. The rules on each subject are tested in tests/.
+
+import ./tests/helpers { classifier_for, default_shorthands, describe, dialog }
 
 fn path_or_search(typed: Str, answers: Str) -> Text {
   dialog(classifier_for([:path, :search]), typed, answers)
