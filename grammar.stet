@@ -1,5 +1,5 @@
 // Reads explicit text, which has only one meaning. It begins with a scheme or a path's mark, or is
-// a marked path in quotes.
+// a marked path in quotes. The parts in grammar/ build a grammar, and refine what it reads.
 
 part grammar/brackets, grammar/declarations, grammar/machines, grammar/named_projects
 
@@ -151,23 +151,35 @@ pub fn Grammar.read(self, text: Str) -> Parsed? {
   }
 
   (opening, rest) = try @split_opening(text)
-  match opening {
-    :path => @read_as(:path, () => :path(paths.read(rest, @options.path_style)))
-    :file => @read_as(:path, () => :path(paths.read_url(rest, @options.path_style)))
-    :web(scheme) => @read_as(:web, () => :web(addresses.read(scheme, rest)))
-    :ssh => @read_as(:login, () => :login(logins.read(rest)))
-    :tcp => @read_as(:endpoint, () => :endpoint(hosts.read_endpoint(rest)))
-    :search => @read_as(:search, () => :search(read_query(rest)))
-    :project(shorthand) =>
-      @read_as(:project, () => :project(shorthand.read(rest, @options.drops_sentence_marks)))
-    :package_url(syntax) => @read_as(:project, () => :project(@read_package_url(syntax, rest)))
-    :unknown(scheme) => :refused(:unknown_scheme(scheme))
+  form: Form = match opening {
+    :path | :file => :path
+    :web(_) => :web
+    :ssh => :login
+    :tcp => :endpoint
+    :search => :search
+    :project(_) | :package_url(_) => :project
+    :unknown(scheme) => return :refused(:unknown_scheme(scheme))
   }
+
+  if not @options.forms.has(form) { return :refused(:disabled(form)) }
+  :found(@parse(opening, rest) catch flaw { return :refused(:malformed(form, flaw)) })
 }
 
-fn Grammar.read_as(self, form: Form, read: fn() -> Location fails Flaw) -> Parsed {
-  if not @options.forms.has(form) { return :refused(:disabled(form)) }
-  :found(read() catch flaw { return :refused(:malformed(form, flaw)) })
+// Gives the rest of the text to the parser that its opening chooses.
+fn Grammar.parse(self, opening: Opening, rest: Str) -> Location fails Flaw {
+  proved require opening is not :unknown(_)
+
+  match opening {
+    :path => :path(paths.read(rest, @options.path_style))
+    :file => :path(paths.read_url(rest, @options.path_style))
+    :web(scheme) => :web(addresses.read(scheme, rest))
+    :ssh => :login(logins.read(rest))
+    :tcp => :endpoint(hosts.read_endpoint(rest))
+    :search => :search(read_query(rest))
+    :project(shorthand) => :project(shorthand.read(rest, @options.drops_sentence_marks))
+    :package_url(syntax) => :project(@read_package_url(syntax, rest))
+    :unknown(_) => never
+  }
 }
 
 fn Grammar.read_package_url(self, syntax: package_urls.Syntax, rest: Str) -> Project fails Flaw {
@@ -189,7 +201,8 @@ fn read_query(rest: Str) -> Text fails Flaw {
   query
 }
 
-fn Grammar.split_opening(self, text: Str) -> (Opening, Str)? {
+// Returns what the text says that it is, and the rest. It's inline since every guess is read too.
+inline fn Grammar.split_opening(self, text: Str) -> (Opening, Str)? {
   // No path's mark and no built-in scheme hides a name that the caller could declare.
   claim if text.cut(':') is (name, some(rest)) and @can_declare(name) {
     if @schemes.get(name.lower_ascii()) is some(opening) {

@@ -68,6 +68,7 @@ pub spec fn has_three_separators(text: [u8]) -> Bool {
 pub fn read(text: Str, style: PathStyle) -> LocalPath fails Flaw {
   claim fails == text.has(0)
   claim if succeeds { result.text == with_path_mark(text, style) }
+  claim if succeeds { not result.text.starts_with("-") }
 
   // A system call would stop at a NUL, and so open another file.
   if text.has(0) { fail :control_character }
@@ -86,6 +87,7 @@ pub fn read(text: Str, style: PathStyle) -> LocalPath fails Flaw {
 pub fn read_url(rest: Str, style: PathStyle) -> LocalPath fails Flaw {
   // Windows would find no share in such a text.
   claim if succeeds and style is :windows { not has_three_separators(result.text) }
+  claim if succeeds { not result.text.starts_with("-") }
 
   // These could be part of a name or the end of it, and a wrong guess would open another file.
   if rest.has('?') or rest.has('#') { fail :query_on_path }
