@@ -53,6 +53,8 @@ pub proof fn padding_in_front_changes_nothing(
   claim classifier.classify(typed, facts) == classifier.classify(text, facts)
   claim classifier.readings(typed, facts) == classifier.readings(text, facts)
 
+  // This proof follows the code of `Classifier.candidates`, which is about as large as the prover
+  // will look inside. After a change to the grammar, try it with `stet prove --fresh`.
   paddings.padding_is_skipped(front, text)
   prove padding.trim(typed) == padding.trim(text)
 }

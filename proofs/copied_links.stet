@@ -77,6 +77,11 @@ proof fn escaped_link_is_alike(grammar: Grammar, link: Str, other: Str, location
   escapes.escaped_plain(name)
   prove other_name == name
   escapes.address_is_alike(name.lower_ascii(), rest, other_rest)
+
+  // Without these steps, a harmless edit to the grammar can upset the search for a proof.
+  prove is_read_as(grammar, link, :found(location))
+  prove addresses.read(name.lower_ascii(), rest) returns address and location == :web(address)
+  prove is_read_as(grammar, other, :found(location))
 }
 
 // Only a link is shortened, so text with any other scheme is read whole.
