@@ -24,7 +24,6 @@ pub proof fn spelling_splits(shorthand: Shorthand, rest: Str, project: Project) 
   if project.folder is some(folder) { names_are_plain(folder) }
 
   after_lead = rest.strip_prefix(shorthand.lead) else never
-  prove after_lead == project.path() + delimited([revision_mark], project.revision)
   (path, revision) = after_lead.cut(revision_mark)
   folder_splits(path, project.full_name(), project.folder)
 }
