@@ -201,8 +201,8 @@ fn read_query(rest: Str) -> Text fails Flaw {
   query
 }
 
-// Returns what the text says that it is, and the rest. It's inline since every guess is read too.
-inline fn Grammar.split_opening(self, text: Str) -> (Opening, Str)? {
+// Returns what the text says that it is, and the rest of it.
+fn Grammar.split_opening(self, text: Str) -> (Opening, Str)? {
   // No path's mark and no built-in scheme hides a name that the caller could declare.
   claim if text.cut(':') is (name, some(rest)) and @can_declare(name) {
     if @schemes.get(name.lower_ascii()) is some(opening) {
